@@ -1,0 +1,21 @@
+# Notes
+
+## Open questions for the owner
+- **Which kind of damper?** SPEC.md doesn't say. This is a monotube: two oil chambers, a piston with
+  one valve for each direction, and gas behind a floating piston. There's no base valve.
+- **Do the valves have mass?** Here they don't. A valve with mass stays open for a moment after the
+  pressure has gone, and lets oil back through, which SPEC.md seems to rule out. So the lag comes
+  from the oil's springiness and from bubbles that have to collapse.
+- **Is it only vapor that bubbles?** Here it is. Air that comes out of solution, and foam that
+  lingers, aren't modeled. A real damper may therefore bubble sooner, and recover later.
+
+## Rules that must always hold
+1. No oil appears or goes missing: the chambers hold what was poured in, to one part in 10^12,
+   however long the run.
+2. A one-way valve is open only while the pressure overcomes its spring in the permitted direction,
+   and oil never goes through it backward.
+3. A step that can't be solved within the subdivision limit is refused, and a refused step leaves the
+   damper exactly as it was.
+4. A step that's accepted goes all the way, and its results are finite numbers.
+5. Oil is never below its vapor pressure. It bubbles instead, and the bubbling is reported.
+6. The damper never drives the car: the work that it absorbs becomes heat in the oil.

@@ -1,0 +1,1 @@
+// A monotube shock absorber, for a C program to step through time.
