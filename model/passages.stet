@@ -1,0 +1,95 @@
+// The ways that oil gets past the piston: a bleed hole, the gap around its edge, and two valves.
+
+import math { pi }
+import ./oil { Fluid }
+
+// The share of an opening that the jet through it fills, as is usual for a short hole.
+const discharge_coefficient = 0.7
+
+// A hole through the piston that's always open. Both sizes are in m.
+pub data Bleed {
+  // Zero means that there's no hole.
+  diameter: F64,
+  length: F64,
+}
+
+// The gap between the piston and the tube. Hot, thin oil slips through it, which is most of why a
+// damper fades. Both sizes are in m.
+pub data Leak {
+  // On each side of the piston. Zero means a perfect seal.
+  clearance: F64,
+  length: F64,
+}
+
+// A one-way valve: a plate that a spring holds down on some round ports.
+pub data Valve {
+  // Zero means that there's no valve.
+  ports: u8,
+  // In m.
+  port_diameter: F64,
+  // The width of the rim around each port that the plate rests on, in m.
+  seat_width: F64,
+  // The spring's force on the shut plate, in N.
+  preload: F64,
+  // In N/m.
+  stiffness: F64,
+  // Where the plate meets its stop, in m.
+  max_lift: F64,
+}
+
+// What a valve is doing.
+pub data ValveState {
+  // How far the plate is off its seat, in m. It's zero when the valve is shut.
+  lift: F64,
+  // In the permitted direction, in m³/s.
+  flow: F64,
+}
+
+pub fn circle_area(diameter: F64) -> F64 { pi / 4.0 * diameter * diameter }
+
+// An opening across which a flow Q loses `drag` × viscosity × Q of pressure to friction, and also
+// all the kinetic energy of its jet.
+type Opening { area: F64, drag: F64 }
+
+// A slit that's `width` across, `gap` thin and `length` long in the direction of the flow.
+fn slit(width: F64, gap: F64, length: F64) -> Opening {
+  Opening { area: width * gap, drag: 12.0 * length / (width * gap * gap * gap) }
+}
+
+// The flow in m³/s, which has the sign of the pressure `drop`.
+fn Opening.flow(self, drop: F64, fluid: Fluid) -> F64 {
+  if @area == 0.0 or drop == 0.0 { return 0.0 }
+
+  jet_area = discharge_coefficient * @area
+  linear = @drag * fluid.viscosity
+  quadratic = fluid.resting_density / (2.0 * jet_area * jet_area)
+
+  // This form of the quadratic formula keeps its digits when friction dominates.
+  2.0 * drop / (linear + (linear * linear + 4.0 * quadratic * drop.abs()).sqrt())
+}
+
+pub fn Bleed.flow(self, drop: F64, fluid: Fluid) -> F64 {
+  area = circle_area(@diameter)
+  Opening { area, drag: 8.0 * pi * @length / (area * area) }.flow(drop, fluid)
+}
+
+pub fn Leak.flow(self, bore: F64, drop: F64, fluid: Fluid) -> F64 {
+  slit(pi * bore, @clearance, @length).flow(drop, fluid)
+}
+
+// The area of the plate that the pressure pushes on.
+pub fn Valve.port_area(self) -> F64 { F64(@ports) * circle_area(@port_diameter) }
+
+// `drop` is how much higher the pressure is at the valve's inlet than at its outlet.
+pub fn Valve.respond(self, drop: F64, fluid: Fluid) -> ValveState {
+  push = drop * @port_area()
+  if not (drop > 0.0 and push > @preload) { return ValveState { lift: 0.0, flow: 0.0 } }
+
+  lift = min((push - @preload) / @stiffness, @max_lift)
+  rim = slit(F64(@ports) * pi * @port_diameter, lift, @seat_width)
+
+  // The oil makes one jet in the ports and another under the plate, and their losses add up.
+  squeeze = rim.area / @port_area()
+  opening = Opening { ..rim, area: rim.area / (1.0 + squeeze * squeeze).sqrt() }
+  ValveState { lift, flow: opening.flow(drop, fluid) }
+}
