@@ -1,1 +1,61 @@
 // A monotube shock absorber, for a C program to step through time.
+// Units are SI, temperatures are in °C, and pressures are absolute.
+
+import ./model/chambers { Chamber, State }
+import ./model/design { BadInput, Design, check_temperature }
+import ./model/passages { ValveState }
+
+// A damper at one moment of its run.
+pub type Damper { design: Design, fill: F64, time: F64, state: State }
+
+// What can be measured in a damper.
+pub data Reading {
+  // Since the damper was made, in s.
+  time: F64,
+  // How far it's compressed from full extension, in m.
+  position: F64,
+  // How hard it pushes its ends apart, in N, including the gas's push on the rod. It's negative
+  // when it resists being extended.
+  force: F64,
+  // Of the oil, in °C.
+  temperature: F64,
+  rebound: Chamber,
+  compression: Chamber,
+  rebound_valve: ValveState,
+  compression_valve: ValveState,
+  // In m³. The gas has the compression chamber's pressure.
+  gas_volume: F64,
+}
+
+// Makes a damper that's at rest, `position` m from full extension and at `temperature` °C.
+export fn Damper.new(design: Design, position: F64, temperature: F64) -> Damper fails BadInput {
+  design.check()
+  if not design.has_position(position) {
+    fail BadInput { field: "position", must_be: "within the stroke" }
+  }
+
+  check_temperature("temperature", temperature)
+  fill = chambers.filled_mass(design)
+  state = chambers.at_rest(design, fill, position, temperature)
+    else fail BadInput { field: "design", must_be: "able to rest at this position and temperature" }
+
+  Damper { design, fill, time: 0.0, state }
+}
+
+// The oil that was poured in, in kg.
+export fn Damper.oil_mass(self) -> F64 { @fill }
+
+// The damper as it is now.
+export fn Damper.reading(self) -> Reading {
+  Reading {
+    time: @time,
+    position: @state.position,
+    force: @state.force(@design),
+    temperature: @state.temperature,
+    rebound: @state.rebound,
+    compression: @state.compression,
+    rebound_valve: @state.rebound_valve,
+    compression_valve: @state.compression_valve,
+    gas_volume: @state.gas_volume,
+  }
+}

@@ -1,0 +1,165 @@
+// The inside of the damper at one instant.
+//
+// Once the piston's position and the temperature are known, one more number settles everything: the
+// volume of the *cushion*, which is the gas and any vapor in the compression chamber. It gives that
+// chamber's pressure and so its oil, and the rest of the oil is in the rebound chamber. So a solver
+// has one unknown, and no error of its can lose oil.
+
+import ./design { Design }
+import ./oil { Contents, Fluid, atmosphere, fill_temperature, kelvin }
+import ./passages { ValveState }
+import ./root
+
+// The oil in the two chambers differs from what was poured in by at most this share of it.
+export const mass_tolerance = 1e-12
+
+// The cushion is solved to this share of the space that it's in, which is about 0.01 Pa in a car's
+// damper.
+const cushion_tolerance = 1e-12
+
+// One of the two oil chambers.
+pub data Chamber {
+  // Absolute, in Pa.
+  pressure: F64,
+  // Of liquid and vapor together, in m³.
+  volume: F64,
+  // In m³. It's above zero while the oil bubbles.
+  vapor_volume: F64,
+  // The liquid's volume times its density, in kg.
+  oil_mass: F64,
+}
+
+pub data State {
+  position: F64,
+  temperature: F64,
+  cushion: F64,
+  gas_volume: F64,
+  rebound: Chamber,
+  compression: Chamber,
+  rebound_valve: ValveState,
+  compression_valve: ValveState,
+  // From the compression chamber to the rebound chamber by all passages, in kg/s.
+  mass_flow: F64,
+}
+
+// All that doesn't depend on the cushion, worked out once for each search.
+type Conditions {
+  position: F64,
+  temperature: F64,
+  fluid: Fluid,
+  // What the compression chamber and the gas share.
+  space: F64,
+  rebound_volume: F64,
+  // The gas's pressure at this temperature if it had the volume that it was filled to.
+  warm_gas_pressure: F64,
+}
+
+// The oil that was poured in, in kg.
+pub fn filled_mass(design: Design) -> F64 {
+  density = design.oil.at(fill_temperature).density(design.gas.pressure)
+  density * (design.rebound_volume + design.compression_volume)
+}
+
+fn conditions(design: Design, position: F64, temperature: F64) -> Conditions {
+  Conditions {
+    position,
+    temperature,
+    fluid: design.oil.at(temperature),
+    space: design.compression_volume + design.gas.volume - design.piston_area() * position,
+    rebound_volume: design.rebound_volume + design.ring_area() * position,
+    warm_gas_pressure: design.gas.pressure * kelvin(temperature) / kelvin(fill_temperature),
+  }
+}
+
+// The gas sets the compression chamber's pressure, unless that would be below the vapor pressure.
+// Then the gas stops expanding, and the rest of the cushion is vapor.
+fn compression_contents(design: Design, at: Conditions, cushion: F64) -> Contents {
+  gas = design.gas
+  pressure = at.warm_gas_pressure * (gas.volume / cushion).pow(gas.exponent)
+  if pressure >= at.fluid.vapor_pressure { return Contents { pressure, vapor_volume: 0.0 } }
+
+  gas_volume = cushion * (pressure / at.fluid.vapor_pressure).pow(1.0 / gas.exponent)
+  Contents { pressure: at.fluid.vapor_pressure, vapor_volume: cushion - gas_volume }
+}
+
+fn chamber(fluid: Fluid, contents: Contents, volume: F64) -> Chamber {
+  Chamber {
+    pressure: contents.pressure,
+    volume,
+    vapor_volume: contents.vapor_volume,
+    oil_mass: fluid.weigh(contents, volume),
+  }
+}
+
+fn state_for(design: Design, fill: F64, at: Conditions, cushion: F64) -> State {
+  fluid = at.fluid
+  below = compression_contents(design, at, cushion)
+  gas_volume = cushion - below.vapor_volume
+  compression = chamber(fluid, below, at.space - gas_volume)
+  above = fluid.confine(fill - compression.oil_mass, at.rebound_volume)
+  rebound = chamber(fluid, above, at.rebound_volume)
+
+  drop = compression.pressure - rebound.pressure
+  compression_valve = design.compression_valve.respond(drop, fluid)
+  rebound_valve = design.rebound_valve.respond(rebound.pressure - compression.pressure, fluid)
+  open_flow = design.bleed.flow(drop, fluid) + design.leak.flow(design.bore, drop, fluid)
+  flow = open_flow + compression_valve.flow - rebound_valve.flow
+
+  State {
+    position: at.position,
+    temperature: at.temperature,
+    cushion,
+    gas_volume,
+    rebound,
+    compression,
+    rebound_valve,
+    compression_valve,
+    mass_flow: flow * fluid.density((compression.pressure + rebound.pressure) / 2.0),
+  }
+}
+
+// Finds the state in which `surplus` is zero. That's how much more oil the rebound chamber has than
+// it should, in kg, and it has to rise with the cushion. Returns none if there's no such state.
+fn solve(
+  design: Design,
+  fill: F64,
+  at: Conditions,
+  guess: F64,
+  surplus: fn(State) -> F64,
+) -> State? {
+  search = root.Search {
+    low: 0.0,
+    high: at.space,
+    guess,
+    least_slope: at.fluid.resting_density,
+    tolerance: cushion_tolerance * at.space,
+  }
+
+  cushion = try root.find_root(search, trial => surplus(state_for(design, fill, at, trial)))
+  state = state_for(design, fill, at, cushion)
+  if state.is_sound(design, fill) { state } else { none }
+}
+
+// Numbers that are absurdly large or small can overflow, or round the oil away. A state like that
+// is no solution.
+fn State.is_sound(self, design: Design, fill: F64) -> Bool {
+  @force(design).is_finite()
+    and @temperature.is_finite()
+    and @rebound.oil_mass > 0.0
+    and @compression.oil_mass > 0.0
+    and (@rebound.oil_mass + @compression.oil_mass - fill).abs() <= mass_tolerance * fill
+}
+
+// The state in which the damper has been held still, so that both chambers have one pressure.
+pub fn at_rest(design: Design, fill: F64, position: F64, temperature: F64) -> State? {
+  at = conditions(design, position, temperature)
+  solve(design, fill, at, design.gas.volume, state => {
+    state.rebound.oil_mass - at.fluid.density(state.compression.pressure) * at.rebound_volume
+  })
+}
+
+// How hard the damper pushes its ends apart, in N.
+pub fn State.force(self, design: Design) -> F64 {
+  (@compression.pressure - @rebound.pressure) * design.ring_area()
+    + (@compression.pressure - atmosphere) * design.rod_area()
+}
