@@ -4,9 +4,10 @@
 import ./model/chambers { Chamber, State }
 import ./model/design { BadInput, Design, check_temperature }
 import ./model/passages { ValveState }
+import ./model/subdivision { Limits, Motion, Refusal }
 
 // A damper at one moment of its run.
-pub type Damper { design: Design, fill: F64, time: F64, state: State }
+pub type Damper { design: Design, fill: F64, time: F64, state: State, substeps: Int = 0 }
 
 // What can be measured in a damper.
 pub data Reading {
@@ -25,6 +26,8 @@ pub data Reading {
   compression_valve: ValveState,
   // In m³. The gas has the compression chamber's pressure.
   gas_volume: F64,
+  // How many substeps the latest step tried, which is the lowest limit that it could have had.
+  substeps: Int,
 }
 
 // Makes a damper that's at rest, `position` m from full extension and at `temperature` °C.
@@ -42,6 +45,23 @@ export fn Damper.new(design: Design, position: F64, temperature: F64) -> Damper 
   Damper { design, fill, time: 0.0, state }
 }
 
+// Moves the piston at a steady speed to `position` over `duration` seconds, and returns the damper
+// as it is then. A step that's refused changes nothing, so it can be tried again in shorter steps
+// or with other limits.
+export fn Damper.step(edit self, position: F64, duration: F64, limits: Limits) -> Reading
+    fails Refusal {
+  end_time = @time + duration
+  if not (duration > 0.0 and end_time.is_finite()) { fail :bad_duration }
+  if not limits.are_valid() { fail :bad_limits }
+  if not @design.has_position(position) { fail :outside_stroke }
+
+  solution = subdivision.solve(@design, @fill, @state, Motion { position, duration }, limits)
+
+  // Nothing is changed until here, where nothing more can fail.
+  (@time, @state, @substeps) = (end_time, solution.state, solution.substeps)
+  @reading()
+}
+
 // The oil that was poured in, in kg.
 export fn Damper.oil_mass(self) -> F64 { @fill }
 
@@ -57,5 +77,6 @@ export fn Damper.reading(self) -> Reading {
     rebound_valve: @state.rebound_valve,
     compression_valve: @state.compression_valve,
     gas_volume: @state.gas_volume,
+    substeps: @substeps,
   }
 }

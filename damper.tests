@@ -1,9 +1,12 @@
 import math { pi }
 import ./model/design { Gas, example_design }
 import ./model/oil { Oil }
+import ./model/passages { Bleed, Leak, Valve }
+import ./model/subdivision { default_limits }
 
 const example = example_design()
 const rod_area = pi * 0.007 * 0.007
+const ring_area = pi * 0.023 * 0.023 - rod_area
 
 test "a damper at rest as it was filled has the gas's pressure, which pushes the rod out" {
   reading = Damper.new(example, 0.0, 20.0).reading()
@@ -51,4 +54,96 @@ test "a damper whose oil has shrunk until the pistons meet is refused" {
   tight = Design { ..example, compression_volume: 242e-6 }
   expect Damper.new(tight, 0.16, 20.0) succeeds
   expect Damper.new(tight, 0.16, -30.0) fails BadInput { field: "design", .. }
+}
+
+// The example with no way past its piston.
+const sealed = Design {
+  ..example,
+  bleed: Bleed { diameter: 0.0, length: 0.0 },
+  leak: Leak { clearance: 0.0, length: 0.0 },
+  compression_valve: Valve { ..example.compression_valve, ports: 0 },
+  rebound_valve: Valve { ..example.rebound_valve, ports: 0 },
+}
+
+fn Reading.drop(self) -> F64 { @compression.pressure - @rebound.pressure }
+
+// Moves a fresh damper 2 cm from the middle of its stroke, in one step.
+fn after_steady_move(design: Design, speed: F64, temperature: F64 = 20.0) -> Reading {
+  var damper = Damper.new(design, 0.08, temperature)
+  damper.step(0.08 + 0.02.copysign(speed), 0.02 / speed.abs(), default_limits)
+}
+
+test "at a steady speed, a plain hole resists as Bernoulli says" {
+  speed = each(0.1, -0.1)
+  holed = Design { ..sealed, bleed: Bleed { diameter: 3e-3, length: 0.0 } }
+  jet_speed = speed * ring_area / (0.7 * pi * 1.5e-3 * 1.5e-3)
+  expected = 850.0 / 2.0 * jet_speed * jet_speed.abs()
+  expect (after_steady_move(holed, speed).drop() / expected).is_near(1.0, 0.003)
+}
+
+test "the pressure lags the piston by the time that it takes to squeeze the oil" {
+  // A slow leak is a resistance, and the rebound chamber's oil is a spring.
+  leaky = Design { ..sealed, leak: Leak { clearance: 20e-6, length: 0.01 } }
+  resistance = 12.0 * 16e-6 * 837.3 * 0.01 / (pi * 0.046 * 20e-6.powi(3))
+  lag = resistance * (30e-6 + ring_area * 0.08) / 1.2e9
+  speed = -1e-5
+
+  var damper = Damper.new(leaky, 0.08, 40.0)
+  limits = Limits { ..default_limits, pressure_tolerance: 5.0 }
+  for lags in [1.0, 2.0, 3.0] {
+    drop = damper.step(0.08 + speed * lag * lags, lag, limits).drop()
+    expect (drop / (resistance * speed * ring_area)).is_near(1.0 - (-lags).exp(), 0.005)
+  }
+}
+
+test "each valve opens only for its own direction, and neither for a crawl" {
+  (bump, droop) = (after_steady_move(example, 0.5), after_steady_move(example, -0.5))
+  expect bump.compression_valve.flow > 0.0 and bump.rebound_valve.lift == 0.0
+  expect droop.rebound_valve.flow > 0.0 and droop.compression_valve.lift == 0.0
+  expect bump.force > 1000.0 and droop.force < -1000.0
+
+  crawl = after_steady_move(example, each(0.01, -0.01))
+  expect crawl.rebound_valve.lift == 0.0 and crawl.compression_valve.lift == 0.0
+}
+
+test "a step is solved with exactly the substeps that it reports, and refused with fewer" {
+  start = Damper.new(example, 0.08, 20.0)
+  var roomy = copy start, exact = copy start
+  reading = roomy.step(0.07, 0.01, default_limits)
+  expect reading.substeps > 10 and reading.position == 0.07 and reading.time == 0.01
+
+  for max_substeps in 1..reading.substeps {
+    expect exact.step(0.07, 0.01, Limits {
+      ..default_limits,
+      max_substeps,
+    }) fails :subdivision_limit
+
+    expect exact == start
+  }
+
+  limits = Limits { ..default_limits, max_substeps: reading.substeps }
+  expect exact.step(0.07, 0.01, limits) == reading
+}
+
+test "a step with a bad argument is refused" {
+  var damper = Damper.new(example, 0.08, 20.0)
+  bad = each(-1e-9, F64.nan(), F64.infinity())
+  expect damper.step(bad, 0.01, default_limits) fails :outside_stroke
+  expect damper.step(0.1601, 0.01, default_limits) fails :outside_stroke
+  expect damper.step(0.08, bad, default_limits) fails :bad_duration
+  expect damper.step(0.08, 0.0, default_limits) fails :bad_duration
+  expect damper.step(0.08, 1.0, Limits {
+    ..default_limits,
+    pressure_tolerance: bad,
+  }) fails :bad_limits
+
+  expect damper.step(0.08, 1.0, Limits { ..default_limits, max_substeps: 0 }) fails :bad_limits
+  expect damper == Damper.new(example, 0.08, 20.0)
+}
+
+test "a step in which the piston would hit the floating piston has no solution" {
+  start = Damper.new(Design { ..example, compression_volume: 242e-6 }, 0.08, -30.0)
+  var damper = copy start
+  expect damper.step(0.16, each(0.1, 1.0, 1000.0), default_limits) fails :no_solution
+  expect damper == start
 }

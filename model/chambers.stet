@@ -17,6 +17,10 @@ export const mass_tolerance = 1e-12
 // damper.
 const cushion_tolerance = 1e-12
 
+// A chamber with less than this share of the oil has run dry. It's well above the solver's
+// tolerance, within which a piston could otherwise creep on through an empty chamber.
+const least_oil = 1e-9
+
 // One of the two oil chambers.
 pub data Chamber {
   // Absolute, in Pa.
@@ -140,13 +144,13 @@ fn solve(
   if state.is_sound(design, fill) { state } else { none }
 }
 
-// Numbers that are absurdly large or small can overflow, or round the oil away. A state like that
-// is no solution.
+// A state is no solution if a chamber has run dry, or if absurdly large or small numbers have
+// overflowed, or rounded the oil away.
 fn State.is_sound(self, design: Design, fill: F64) -> Bool {
   @force(design).is_finite()
     and @temperature.is_finite()
-    and @rebound.oil_mass > 0.0
-    and @compression.oil_mass > 0.0
+    and @rebound.oil_mass > least_oil * fill
+    and @compression.oil_mass > least_oil * fill
     and (@rebound.oil_mass + @compression.oil_mass - fill).abs() <= mass_tolerance * fill
 }
 
@@ -162,4 +166,17 @@ pub fn at_rest(design: Design, fill: F64, position: F64, temperature: F64) -> St
 pub fn State.force(self, design: Design) -> F64 {
   (@compression.pressure - @rebound.pressure) * design.ring_area()
     + (@compression.pressure - atmosphere) * design.rod_area()
+}
+
+// The stage of an implicit method: the state in which the rebound chamber has `known_mass` of oil,
+// plus what that same state's flow brings it in `seconds`.
+pub data Stage { position: F64, temperature: F64, known_mass: F64, seconds: F64 }
+
+// `near` is a state from shortly before.
+pub fn after_flow(design: Design, fill: F64, near: State, stage: Stage) -> State? {
+  // Oil hardly compresses, so the cushion gives up about what the rod takes.
+  guess = near.cushion - design.rod_area() * (stage.position - near.position)
+  solve(design, fill, conditions(design, stage.position, stage.temperature), guess, state => {
+    state.rebound.oil_mass - stage.known_mass - stage.seconds * state.mass_flow
+  })
 }

@@ -43,8 +43,32 @@ static void a_bad_design_is_refused_by_name(void) {
   damper_drop_BadInput(&made.failed);
 }
 
+static void a_refused_step_changes_no_byte_and_can_be_tried_again(void) {
+  damper_Design design = damper_example_design();
+  damper_Damper damper = make(&design), before;
+  memcpy(&before, &damper, sizeof damper);
+
+  damper_Limits tight = damper_default_limits;
+  tight.max_substeps = 5;
+  damper_ReadingOrRefusal step = damper_Damper_step(&damper, 0.07, 0.01, &tight);
+  EXPECT(step.kind == damper_ReadingOrRefusal_failed);
+  EXPECT(step.failed == damper_Refusal_subdivision_limit);
+  EXPECT(memcmp(&before, &damper, sizeof damper) == 0);
+
+  step = damper_Damper_step(&damper, NAN, 0.01, &damper_default_limits);
+  EXPECT(step.kind == damper_ReadingOrRefusal_failed);
+  EXPECT(step.failed == damper_Refusal_outside_stroke);
+  EXPECT(memcmp(&before, &damper, sizeof damper) == 0);
+
+  step = damper_Damper_step(&damper, 0.07, 0.01, &damper_default_limits);
+  EXPECT(step.kind == damper_ReadingOrRefusal_ok);
+  EXPECT(step.ok.position == 0.07 && step.ok.time == 0.01 && step.ok.force < -1000);
+  damper_drop_Damper(&damper);
+}
+
 int main(void) {
   a_resting_damper_pushes_its_rod_out();
   a_bad_design_is_refused_by_name();
+  a_refused_step_changes_no_byte_and_can_be_tried_again();
   puts("The C checks passed.");
 }

@@ -1,0 +1,74 @@
+// Splits a caller's step into substeps that are short enough to be accurate.
+
+import ./chambers { State }
+import ./design { Design }
+import ./substep
+
+// How carefully to solve a step, and when to give up.
+pub data Limits {
+  // A substep is tried again, shorter, if a pressure bends from a straight line by more than this,
+  // in Pa.
+  pressure_tolerance: F64,
+  // The subdivision limit: how many substeps may be tried, counting those that are thrown away.
+  max_substeps: Int,
+}
+
+// A tolerance of 0.01 bar, which is under 2 N in a car's damper.
+export const default_limits = Limits { pressure_tolerance: 1000.0, max_substeps: 1000 }
+
+// Why a step wasn't taken.
+pub type Refusal = bad_duration | bad_limits | outside_stroke | subdivision_limit | no_solution
+
+// The reason in words, with no zero byte after it.
+export table Refusal.message(self) -> Str {
+  :bad_duration      => "the duration has to be positive and finite"
+  :bad_limits        => "the tolerance has to be positive and finite, and max_substeps at least 1"
+  :outside_stroke    => "the position is outside the stroke"
+  :subdivision_limit => "the step can't be solved within the subdivision limit"
+  :no_solution       => "no substep is short enough, as when a chamber runs out of oil"
+}
+
+pub fn Limits.are_valid(self) -> Bool {
+  @pressure_tolerance > 0.0 and @pressure_tolerance.is_finite() and @max_substeps >= 1
+}
+
+// The piston goes at a steady speed from where it is to `position`.
+pub data Motion { position: F64, duration: F64 }
+
+pub data Solution { state: State, substeps: Int }
+
+// The most that one substep's length may differ from the one before, as a factor.
+const most_shrinkage = 0.1
+const most_growth = 4.0
+
+pub fn solve(design: Design, fill: F64, start: State, motion: Motion, limits: Limits) -> Solution {
+  var state = start, elapsed = 0.0, length = motion.duration
+  for tried in 0..limits.max_substeps {
+    until = min(elapsed + length, motion.duration)
+    if not until > elapsed { fail Refusal.no_solution }
+
+    is_last = until == motion.duration
+    position = if is_last { motion.position } else { motion.position_at(start.position, until) }
+    length = min(length, motion.duration - elapsed)
+    piece = substep.attempt(design, fill, state, position, until - elapsed) else {
+      length *= most_shrinkage
+      continue
+    }
+
+    error = piece.error(state)
+    if error <= limits.pressure_tolerance {
+      if is_last { return Solution { state: piece.end, substeps: tried + 1 } }
+      (state, elapsed) = (piece.end, until)
+    }
+
+    // The error goes as the square of the length. Aiming low saves on substeps that are thrown
+    // away.
+    length *= (0.8 * (limits.pressure_tolerance / error).sqrt()).clamp(most_shrinkage, most_growth)
+  }
+
+  fail Refusal.subdivision_limit
+}
+
+fn Motion.position_at(self, start: F64, elapsed: F64) -> F64 {
+  start + (@position - start) * (elapsed / @duration)
+}
