@@ -1,5 +1,5 @@
 import math { pi }
-import ./model/design { Gas, example_design }
+import ./model/design { Cooling, Gas, example_design }
 import ./model/oil { Oil }
 import ./model/passages { Bleed, Leak, Valve }
 import ./model/subdivision { default_limits }
@@ -56,9 +56,11 @@ test "a damper whose oil has shrunk until the pistons meet is refused" {
   expect Damper.new(tight, 0.16, -30.0) fails BadInput { field: "design", .. }
 }
 
+const insulated = Design { ..example, cooling: Cooling { ..example.cooling, conductance: 0.0 } }
+
 // The example with no way past its piston.
 const sealed = Design {
-  ..example,
+  ..insulated,
   bleed: Bleed { diameter: 0.0, length: 0.0 },
   leak: Leak { clearance: 0.0, length: 0.0 },
   compression_valve: Valve { ..example.compression_valve, ports: 0 },
@@ -142,8 +144,57 @@ test "a step with a bad argument is refused" {
 }
 
 test "a step in which the piston would hit the floating piston has no solution" {
-  start = Damper.new(Design { ..example, compression_volume: 242e-6 }, 0.08, -30.0)
+  start = Damper.new(Design { ..insulated, compression_volume: 242e-6 }, 0.08, -30.0)
   var damper = copy start
   expect damper.step(0.16, each(0.1, 1.0, 1000.0), default_limits) fails :no_solution
   expect damper == start
+}
+
+// Shakes a damper about the middle of its stroke for one cycle, and returns the work done on it.
+fn Damper.cycle(edit self, amplitude: F64, hertz: F64, steps: Int) -> F64 {
+  var before = @reading(), work = 0.0
+  for i in 1..=steps {
+    position = 0.08 + amplitude * (2.0 * pi * F64(i) / F64(steps)).sin()
+    after = @step(position, 1.0 / (hertz * F64(steps)), default_limits)
+    work += (before.force + after.force) / 2.0 * (after.position - before.position)
+    before = after
+  }
+
+  work
+}
+
+test "the work that a damper absorbs becomes heat, whether or not it bubbles" {
+  gas = Gas { ..example.gas, pressure: each(20e5, 3e5) }
+  var damper = Damper.new(Design { ..insulated, gas }, 0.08, 20.0)
+
+  // The first cycle starts from rest, so it also leaves some energy in the oil's springiness.
+  _ = damper.cycle(0.03, 4.0, 100)
+  before = damper.reading().temperature
+  work = damper.cycle(0.03, 4.0, 1000)
+  heat = (damper.reading().temperature - before) * (700.0 + 1900.0 * damper.oil_mass())
+  expect work > 100.0 and (heat / work).is_near(1.0, 0.003)
+}
+
+test "a resting damper cools as Newton says, in one step or in many" {
+  steps = each(1, 60)
+  var damper = Damper.new(example, 0.08, 120.0)
+  for _ in 0..steps { _ = damper.step(0.08, 600.0 / F64(steps), default_limits) }
+
+  expected = 20.0 + 100.0 * (-4.0 * 600.0 / (700.0 + 1900.0 * damper.oil_mass())).exp()
+  expect damper.reading().temperature.is_near(expected, 1e-6)
+}
+
+test "a hot damper is softer, in both directions" {
+  speed = each(0.05, 0.5, -0.05, -0.5)
+  drops = [0.0, 40.0, 80.0, 120.0].map(celsius => after_steady_move(example, speed, celsius).drop())
+  for i in 1..drops.size { expect 0.0 < drops[i] / drops[i - 1] < 0.98 }
+}
+
+test "a damper that's worked hard warms up and fades" {
+  // With little metal to heat, seconds do the work of minutes.
+  light = Design { ..insulated, cooling: Cooling { ..insulated.cooling, heat_capacity: 0.0 } }
+  var damper = Damper.new(light, 0.08, 20.0)
+  work = List.filled_by(40, _ => damper.cycle(0.06, 2.0, 40))
+  expect damper.reading().temperature > 45.0
+  for i in 2..work.size { expect work[i] < work[i - 1] }
 }

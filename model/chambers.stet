@@ -44,6 +44,8 @@ pub data State {
   compression_valve: ValveState,
   // From the compression chamber to the rebound chamber by all passages, in kg/s.
   mass_flow: F64,
+  // The power that the passages turn into heat, in W.
+  heating: F64,
 }
 
 // All that doesn't depend on the cushion, worked out once for each search.
@@ -119,6 +121,7 @@ fn state_for(design: Design, fill: F64, at: Conditions, cushion: F64) -> State {
     rebound_valve,
     compression_valve,
     mass_flow: flow * fluid.density((compression.pressure + rebound.pressure) / 2.0),
+    heating: drop * flow,
   }
 }
 

@@ -2,6 +2,7 @@
 
 import ./chambers { Stage, State }
 import ./design { Design }
+import ./heat
 
 pub data Substep { middle: State, end: State }
 
@@ -9,11 +10,12 @@ pub data Substep { middle: State, end: State }
 //
 // Pressures settle in well under a millisecond, so an explicit method would need tiny steps even
 // on a smooth road. This is TR-BDF2, with the trapezoid rule up to the middle and a backward
-// difference from there. It's of second order, and stable for any duration.
+// difference from there. It's of second order, and stable for any duration. The temperature
+// changes slowly, so the midpoint rule does for that.
 pub fn attempt(design: Design, fill: F64, start: State, position: F64, duration: F64) -> Substep? {
   first_half = Stage {
     position: (start.position + position) / 2.0,
-    temperature: start.temperature,
+    temperature: heat.warmed(design, fill, start.temperature, start.heating, duration / 2.0),
     known_mass: start.rebound.oil_mass + duration / 4.0 * start.mass_flow,
     seconds: duration / 4.0,
   }
@@ -21,7 +23,7 @@ pub fn attempt(design: Design, fill: F64, start: State, position: F64, duration:
   middle = try chambers.after_flow(design, fill, start, first_half)
   second_half = Stage {
     position,
-    temperature: start.temperature,
+    temperature: heat.warmed(design, fill, start.temperature, middle.heating, duration),
     known_mass: (4.0 * middle.rebound.oil_mass - start.rebound.oil_mass) / 3.0,
     seconds: duration / 3.0,
   }

@@ -1,0 +1,16 @@
+// How the oil warms, and how the air cools it.
+
+import ./design { Design }
+
+// The temperature after `seconds` of steady `heating`, in W. This is the exact solution, so a
+// damper can be left to cool for an hour in one step.
+pub fn warmed(design: Design, fill: F64, temperature: F64, heating: F64, seconds: F64) -> F64 {
+  cooling = design.cooling
+  capacity = cooling.heat_capacity + fill * design.oil.specific_heat
+  rate = (heating - cooling.conductance * (temperature - cooling.air_temperature)) / capacity
+
+  // The rate falls off as the temperature nears the one at which the air takes all the heat.
+  decay = cooling.conductance * seconds / capacity
+  mean_share = if decay == 0.0 { 1.0 } else { -(-decay).expm1() / decay }
+  temperature + rate * seconds * mean_share
+}
