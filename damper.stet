@@ -1,13 +1,21 @@
 // A monotube shock absorber, for a C program to step through time.
 // Units are SI, temperatures are in °C, and pressures are absolute.
 
+import ./model/bubbles { Bubbles, Interval }
 import ./model/chambers { Chamber, State }
 import ./model/design { BadInput, Design, check_temperature }
 import ./model/passages { ValveState }
 import ./model/subdivision { Limits, Motion, Refusal }
 
 // A damper at one moment of its run.
-pub type Damper { design: Design, fill: F64, time: F64, state: State, substeps: Int = 0 }
+pub type Damper {
+  design: Design,
+  fill: F64,
+  time: F64,
+  state: State,
+  substeps: Int = 0,
+  bubbles: Bubbles,
+}
 
 // What can be measured in a damper.
 pub data Reading {
@@ -42,7 +50,10 @@ export fn Damper.new(design: Design, position: F64, temperature: F64) -> Damper 
   state = chambers.at_rest(design, fill, position, temperature)
     else fail BadInput { field: "design", must_be: "able to rest at this position and temperature" }
 
-  Damper { design, fill, time: 0.0, state }
+  // Hot oil with too little gas behind it boils from the start.
+  var bubbles = Bubbles {}
+  bubbles.observe(0.0, state, 0.0, state)
+  Damper { design, fill, time: 0.0, state, bubbles }
 }
 
 // Moves the piston at a steady speed to `position` over `duration` seconds, and returns the damper
@@ -55,12 +66,22 @@ export fn Damper.step(edit self, position: F64, duration: F64, limits: Limits) -
   if not limits.are_valid() { fail :bad_limits }
   if not @design.has_position(position) { fail :outside_stroke }
 
-  solution = subdivision.solve(@design, @fill, @state, Motion { position, duration }, limits)
+  motion = Motion { position, start_time: @time, duration }
+  solution = subdivision.solve(@design, @fill, @state, motion, limits)
 
   // Nothing is changed until here, where nothing more can fail.
   (@time, @state, @substeps) = (end_time, solution.state, solution.substeps)
+  @bubbles.append(solution.bubbles)
   @reading()
 }
+
+// Each interval so far in which the rebound chamber's oil bubbled, oldest first, even if it began
+// and ended inside one step. That happens when the damper is compressed faster than the gas can
+// push oil through the piston. The result is good until the next step.
+export fn Damper.rebound_bubbles(self) -> [Interval] { @bubbles.rebound.intervals }
+
+// The same for the compression chamber, which bubbles only if the gas is below the vapor pressure.
+export fn Damper.compression_bubbles(self) -> [Interval] { @bubbles.compression.intervals }
 
 // The oil that was poured in, in kg.
 export fn Damper.oil_mass(self) -> F64 { @fill }

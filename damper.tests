@@ -198,3 +198,78 @@ test "a damper that's worked hard warms up and fades" {
   expect damper.reading().temperature > 45.0
   for i in 2..work.size { expect work[i] < work[i - 1] }
 }
+
+// The example after most of its gas has leaked away.
+const worn = Design { ..example, gas: Gas { ..example.gas, pressure: 3e5 } }
+
+test "enough gas keeps the oil from bubbling, and too little gives an interval in each bump" {
+  var healthy = Damper.new(example, 0.08, 20.0), tired = Damper.new(worn, 0.08, 20.0)
+  for _ in 0..3 {
+    _ = healthy.cycle(0.03, 4.0, 100)
+    _ = tired.cycle(0.03, 4.0, 100)
+  }
+
+  expect healthy.rebound_bubbles().is_empty() and healthy.compression_bubbles().is_empty()
+  expect tired.compression_bubbles().is_empty()
+
+  // The run starts and ends in the middle of a bump, so there are two halves and two whole ones.
+  intervals = tired.rebound_bubbles()
+  expect intervals.size == 4
+  expect (intervals[2].start - intervals[1].start).is_near(0.25, 1e-3)
+  expect intervals[3].end == tired.reading().time and tired.reading().rebound.vapor_volume > 0.0
+}
+
+test "a sealed chamber bubbles just while it's too large for its oil, however the steps fall" {
+  steps = each(1, 2, 7, 100)
+  var damper = Damper.new(Design { ..sealed, gas: Gas { ..example.gas, volume: 1.0 } }, 0.08, 20.0)
+  for i in 1..=steps {
+    _ = damper.step(0.08 + 1e-3 * F64(i) / F64(steps), 0.01 / F64(steps), default_limits)
+  }
+
+  for i in 1..=steps {
+    _ = damper.step(0.081 - 1e-3 * F64(i) / F64(steps), 0.01 / F64(steps), default_limits)
+  }
+
+  // The oil expands by this much as it loses its 20 bar, and the piston then leaves it behind.
+  slack = (30e-6 + ring_area * 0.08) * 20e5 / 1.2e9
+  onset = slack / (ring_area * 0.1)
+  [interval] = damper.rebound_bubbles() else panic("there should be one interval")
+  expect interval.start.is_near(onset, 1e-6) and interval.end.is_near(0.02 - onset, 1e-6)
+  expect interval.peak_volume.is_near(ring_area * 1e-3 - slack, 1e-9)
+}
+
+test "bubbles that come and go inside one step are reported" {
+  // At this speed the gas is too weak only at first, until the rod has squeezed it.
+  var damper = Damper.new(Design { ..worn, gas: Gas { ..worn.gas, volume: 40e-6 } }, 0.0, 20.0)
+  reading = damper.step(0.16, 1.0, default_limits)
+  expect reading.rebound.vapor_volume == 0.0
+  expect damper.rebound_bubbles() is [interval] and 0.0 < interval.start < interval.end < 0.9
+}
+
+test "after bubbling, there's no rebound damping until the vapor has collapsed" {
+  var damper = Damper.new(worn, 0.08, 20.0)
+  _ = damper.step(0.12, 0.04, default_limits)
+  expect damper.step(0.11, 0.01, default_limits).force > 0.0
+  expect damper.step(0.08, 0.03, default_limits).force < -3000.0
+}
+
+test "oil that boils from the start is reported until it has cooled" {
+  var damper =
+    Damper.new(Design { ..example, gas: Gas { ..example.gas, pressure: 1e4 } }, 0.0, 100.0)
+  expect damper.compression_bubbles() is [first] and first.start == 0.0 and first.end == 0.0
+
+  reading = damper.step(0.0, 600.0, Limits { ..default_limits, pressure_tolerance: 10.0 })
+  expect reading.compression.vapor_volume == 0.0
+  expect damper.compression_bubbles() is [only] and only.start == 0.0 and 60.0 < only.end < 200.0
+}
+
+test "a step that's refused after it has found bubbles records none" {
+  start = Damper.new(worn, 0.08, 20.0)
+  var solved = copy start, refused = copy start
+  needed = solved.step(0.12, 0.04, default_limits).substeps
+  expect solved.rebound_bubbles().size == 1
+
+  limits = Limits { ..default_limits, max_substeps: needed - 1 }
+  expect refused.step(0.12, 0.04, limits) fails :subdivision_limit
+  expect refused == start
+}

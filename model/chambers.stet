@@ -29,6 +29,8 @@ pub data Chamber {
   volume: F64,
   // In m³. It's above zero while the oil bubbles.
   vapor_volume: F64,
+  // How much more room it would take to make the oil bubble, in m³. It's zero while it does.
+  reserve: F64,
   // The liquid's volume times its density, in kg.
   oil_mass: F64,
 }
@@ -58,6 +60,8 @@ type Conditions {
   rebound_volume: F64,
   // The gas's pressure at this temperature if it had the volume that it was filled to.
   warm_gas_pressure: F64,
+  // The gas's volume if it were down to the vapor pressure.
+  largest_gas_volume: F64,
 }
 
 // The oil that was poured in, in kg.
@@ -67,13 +71,17 @@ pub fn filled_mass(design: Design) -> F64 {
 }
 
 fn conditions(design: Design, position: F64, temperature: F64) -> Conditions {
+  (gas, fluid) = (design.gas, design.oil.at(temperature))
+  warm_gas_pressure = gas.pressure * kelvin(temperature) / kelvin(fill_temperature)
   Conditions {
     position,
     temperature,
-    fluid: design.oil.at(temperature),
-    space: design.compression_volume + design.gas.volume - design.piston_area() * position,
+    fluid,
+    space: design.compression_volume + gas.volume - design.piston_area() * position,
     rebound_volume: design.rebound_volume + design.ring_area() * position,
-    warm_gas_pressure: design.gas.pressure * kelvin(temperature) / kelvin(fill_temperature),
+    warm_gas_pressure,
+    largest_gas_volume: gas.volume
+      * (warm_gas_pressure / fluid.vapor_pressure).pow(1.0 / gas.exponent),
   }
 }
 
@@ -82,17 +90,15 @@ fn conditions(design: Design, position: F64, temperature: F64) -> Conditions {
 fn compression_contents(design: Design, at: Conditions, cushion: F64) -> Contents {
   gas = design.gas
   pressure = at.warm_gas_pressure * (gas.volume / cushion).pow(gas.exponent)
-  if pressure >= at.fluid.vapor_pressure { return Contents { pressure, vapor_volume: 0.0 } }
-
-  gas_volume = cushion * (pressure / at.fluid.vapor_pressure).pow(1.0 / gas.exponent)
-  Contents { pressure: at.fluid.vapor_pressure, vapor_volume: cushion - gas_volume }
+  at.fluid.settle(pressure, cushion - at.largest_gas_volume)
 }
 
 fn chamber(fluid: Fluid, contents: Contents, volume: F64) -> Chamber {
   Chamber {
     pressure: contents.pressure,
     volume,
-    vapor_volume: contents.vapor_volume,
+    vapor_volume: contents.vapor_volume(),
+    reserve: max(-contents.slack, 0.0),
     oil_mass: fluid.weigh(contents, volume),
   }
 }
@@ -100,7 +106,7 @@ fn chamber(fluid: Fluid, contents: Contents, volume: F64) -> Chamber {
 fn state_for(design: Design, fill: F64, at: Conditions, cushion: F64) -> State {
   fluid = at.fluid
   below = compression_contents(design, at, cushion)
-  gas_volume = cushion - below.vapor_volume
+  gas_volume = cushion - below.vapor_volume()
   compression = chamber(fluid, below, at.space - gas_volume)
   above = fluid.confine(fill - compression.oil_mass, at.rebound_volume)
   rebound = chamber(fluid, above, at.rebound_volume)

@@ -61,20 +61,32 @@ pub fn Fluid.density(self, pressure: F64) -> F64 {
 }
 
 // What fills a chamber: liquid at some pressure, and perhaps vapor, whose mass is ignored.
-pub data Contents { pressure: F64, vapor_volume: F64 }
+pub data Contents {
+  pressure: F64,
+  // How much more room there is than the liquid and any gas would fill at the vapor pressure. It's
+  // negative until the oil bubbles, and passes smoothly through zero, where the pressure has a
+  // kink.
+  slack: F64,
+}
 
-// Puts `mass` of oil in a sealed `volume`. If it would have to be stretched below its vapor
-// pressure to fill that, it stays at that pressure, and vapor takes up the rest.
+pub fn Contents.vapor_volume(self) -> F64 { max(@slack, 0.0) }
+
+// The oil's `pressure` is what it would be without bubbling. It can't be stretched below its vapor
+// pressure, so it stays at that, and vapor takes up the slack.
+pub fn Fluid.settle(self, pressure: F64, slack: F64) -> Contents {
+  Contents {
+    pressure: if slack <= 0.0 and pressure > @vapor_pressure { pressure } else { @vapor_pressure },
+    slack,
+  }
+}
+
+// Puts `mass` of oil in a sealed `volume`.
 pub fn Fluid.confine(self, mass: F64, volume: F64) -> Contents {
   pressure = atmosphere + @bulk_modulus * (mass / (@resting_density * volume) - 1.0)
-  if pressure >= @vapor_pressure { return Contents { pressure, vapor_volume: 0.0 } }
-
-  // At the very onset, rounding could otherwise make the vapor's volume negative.
-  vapor_volume = max(volume - mass / @density(@vapor_pressure), 0.0)
-  Contents { pressure: @vapor_pressure, vapor_volume }
+  @settle(pressure, volume - mass / @density(@vapor_pressure))
 }
 
 // The mass of the oil in a chamber of this `volume`.
 pub fn Fluid.weigh(self, contents: Contents, volume: F64) -> F64 {
-  @density(contents.pressure) * (volume - contents.vapor_volume)
+  @density(contents.pressure) * (volume - contents.vapor_volume())
 }

@@ -32,14 +32,14 @@ test "hotter oil is thinner and lighter, and bubbles sooner" {
 
 test "squeezing in a thousandth more oil takes a thousandth of the bulk modulus" {
   contents = light_oil.at(20.0).confine(0.85 * 1.001, 1e-3)
-  expect contents.pressure.is_near(1_101_325.0, 1e-3) and contents.vapor_volume == 0.0
+  expect contents.pressure.is_near(1_101_325.0, 1e-3) and contents.vapor_volume() == 0.0
 }
 
 test "oil that can't fill its chamber leaves vapor, and isn't stretched" {
   fluid = light_oil.at(20.0)
   contents = fluid.confine(0.85 * 0.9, 1e-3)
   expect contents.pressure == fluid.vapor_pressure
-  expect contents.vapor_volume.is_near(1e-4, 1e-7)
+  expect contents.vapor_volume().is_near(1e-4, 1e-7)
 }
 
 test "confined oil weighs what was put in" (milligrams: u16, celsius: u8) {

@@ -1,5 +1,6 @@
 // Splits a caller's step into substeps that are short enough to be accurate.
 
+import ./bubbles { Bubbles }
 import ./chambers { State }
 import ./design { Design }
 import ./substep
@@ -33,16 +34,16 @@ pub fn Limits.are_valid(self) -> Bool {
 }
 
 // The piston goes at a steady speed from where it is to `position`.
-pub data Motion { position: F64, duration: F64 }
+pub data Motion { position: F64, start_time: F64, duration: F64 }
 
-pub data Solution { state: State, substeps: Int }
+pub data Solution { state: State, substeps: Int, bubbles: Bubbles }
 
 // The most that one substep's length may differ from the one before, as a factor.
 const most_shrinkage = 0.1
 const most_growth = 4.0
 
 pub fn solve(design: Design, fill: F64, start: State, motion: Motion, limits: Limits) -> Solution {
-  var state = start, elapsed = 0.0, length = motion.duration
+  var state = start, elapsed = 0.0, length = motion.duration, bubbles = Bubbles {}
   for tried in 0..limits.max_substeps {
     until = min(elapsed + length, motion.duration)
     if not until > elapsed { fail Refusal.no_solution }
@@ -57,7 +58,15 @@ pub fn solve(design: Design, fill: F64, start: State, motion: Motion, limits: Li
 
     error = piece.error(state)
     if error <= limits.pressure_tolerance {
-      if is_last { return Solution { state: piece.end, substeps: tried + 1 } }
+      (began, ended) = (motion.start_time + elapsed, motion.start_time + until)
+      halfway = began + (ended - began) / 2.0
+      bubbles.observe(began, state, halfway, piece.middle)
+      bubbles.observe(halfway, piece.middle, ended, piece.end)
+
+      if is_last {
+        return Solution { state: piece.end, substeps: tried + 1, bubbles }
+      }
+
       (state, elapsed) = (piece.end, until)
     }
 

@@ -66,9 +66,30 @@ static void a_refused_step_changes_no_byte_and_can_be_tried_again(void) {
   damper_drop_Damper(&damper);
 }
 
+static void bubbles_come_back_as_intervals(void) {
+  damper_Design design = damper_example_design();
+  design.gas.pressure = 3e5;
+  damper_Damper damper = make(&design);
+  for (int i = 0; i < 1000; i++) {
+    double position = i % 2 == 0 ? 0.12 : 0.08;
+    damper_ReadingOrRefusal step = damper_Damper_step(&damper, position, 0.05, &damper_default_limits);
+    EXPECT(step.kind == damper_ReadingOrRefusal_ok);
+  }
+
+  damper_IntervalSlice bubbles = damper_Damper_rebound_bubbles(&damper);
+  EXPECT(bubbles.size == 500 && damper_Damper_compression_bubbles(&damper).size == 0);
+  for (size_t i = 0; i < bubbles.size; i++) {
+    damper_Interval interval = bubbles.data[i];
+    EXPECT(0.1 * i < interval.start && interval.start < 0.1 * i + 0.005);
+    EXPECT(0.1 * i + 0.05 < interval.end && interval.end < 0.1 * i + 0.1);
+  }
+  damper_drop_Damper(&damper);
+}
+
 int main(void) {
   a_resting_damper_pushes_its_rod_out();
   a_bad_design_is_refused_by_name();
   a_refused_step_changes_no_byte_and_can_be_tried_again();
+  bubbles_come_back_as_intervals();
   puts("The C checks passed.");
 }

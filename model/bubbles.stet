@@ -1,0 +1,63 @@
+// The record of when the oil bubbled.
+
+import ./chambers { Chamber, State }
+
+// A stretch of time during which there was vapor in one chamber.
+pub data Interval {
+  // When the oil began to bubble, in s since the damper was made.
+  start: F64,
+  // When the last bubble collapsed. While there's still vapor, it's the damper's present time.
+  end: F64,
+  // The most vapor that there was, in m³.
+  peak_volume: F64,
+}
+
+// One chamber's intervals, oldest first, with time between each and the next.
+pub type History { pub readonly intervals: List<Interval> = [] }
+
+// Joins `interval` to the latest one if they touch.
+fn History.add(edit self, interval: Interval) {
+  if edit @intervals.last() is some(latest) and interval.start <= latest.end {
+    latest.end = interval.end
+    latest.peak_volume = max(latest.peak_volume, interval.peak_volume)
+  } else {
+    @intervals.push(interval)
+  }
+}
+
+// If there's vapor at only one end of the span, the moment of the change is interpolated.
+fn History.observe(edit self, start: F64, before: Chamber, end: F64, after: Chamber) {
+  match (before.vapor_volume > 0.0, after.vapor_volume > 0.0) {
+    (false, false) => {}
+    (true, true) => {
+      @add(Interval { start, end, peak_volume: max(before.vapor_volume, after.vapor_volume) })
+    }
+    (false, true) => {
+      onset = crossing(start, before.reserve, end, after.vapor_volume)
+      @add(Interval { start: onset, end, peak_volume: after.vapor_volume })
+    }
+    (true, false) => {
+      collapse = crossing(start, before.vapor_volume, end, after.reserve)
+      @add(Interval { start, end: collapse, peak_volume: before.vapor_volume })
+    }
+  }
+}
+
+// When a straight line is at zero, if it's `before` from zero at `start`, and `after` beyond it at
+// `end`. The clamp only undoes rounding.
+fn crossing(start: F64, before: F64, end: F64, after: F64) -> F64 {
+  (start + (end - start) * (before / (before + after))).clamp(start, end)
+}
+
+pub data Bubbles { rebound: History = History {}, compression: History = History {} }
+
+// Records the span between two states that the solver found one after the other.
+pub fn Bubbles.observe(edit self, start: F64, before: State, end: F64, after: State) {
+  @rebound.observe(start, before.rebound, end, after.rebound)
+  @compression.observe(start, before.compression, end, after.compression)
+}
+
+pub fn Bubbles.append(edit self, later: Bubbles) {
+  for interval in later.rebound.intervals { @rebound.add(interval) }
+  for interval in later.compression.intervals { @compression.add(interval) }
+}
