@@ -158,9 +158,21 @@ fn solve(
 fn State.is_sound(self, design: Design, fill: F64) -> Bool {
   @force(design).is_finite()
     and @temperature.is_finite()
-    and @rebound.oil_mass > least_oil * fill
-    and @compression.oil_mass > least_oil * fill
+    and @gas_volume.is_finite()
+    and @rebound.is_sound(fill)
+    and @compression.is_sound(fill)
+    and @rebound_valve.is_finite()
+    and @compression_valve.is_finite()
     and (@rebound.oil_mass + @compression.oil_mass - fill).abs() <= mass_tolerance * fill
+}
+
+fn Chamber.is_sound(self, fill: F64) -> Bool {
+  @pressure.is_finite()
+    and @volume.is_finite()
+    and @vapor_volume.is_finite()
+    and @reserve.is_finite()
+    and @oil_mass.is_finite()
+    and @oil_mass > least_oil * fill
 }
 
 // The state in which the damper has been held still, so that both chambers have one pressure.

@@ -45,6 +45,8 @@ pub data ValveState {
   flow: F64,
 }
 
+pub fn ValveState.is_finite(self) -> Bool { @lift.is_finite() and @flow.is_finite() }
+
 pub fn circle_area(diameter: F64) -> F64 { pi / 4.0 * diameter * diameter }
 
 // An opening across which a flow Q loses `drag` × viscosity × Q of pressure to friction, and also

@@ -1,0 +1,147 @@
+// Tries the rules of NOTES.md on generated dampers and roads, using only what a caller can read.
+
+import math { pi }
+import /damper { Damper, Reading }
+import /model/bubbles { Interval }
+import /model/design { Cooling, Design, Gas, example_design }
+import /model/oil { Oil }
+import /model/passages { Bleed, Leak, Valve, ValveState }
+import /model/subdivision { Limits, default_limits }
+
+// Each number picks a size from a wide range.
+data Variation {
+  gas_pressure: u8,
+  bulk_modulus: u8,
+  bleed: u8,
+  clearance: u8,
+  preload: u8,
+  stiffness: u8,
+  temperature: u8,
+}
+
+data Move { to: u8, duration: u8, max_substeps: u8? }
+type Road = List<Move> where it.size <= 12
+
+fn linear(pick: u8, low: F64, high: F64) -> F64 { low + (high - low) * (F64(pick) / 255.0) }
+fn geometric(pick: u8, low: F64, high: F64) -> F64 { linear(pick, low.ln(), high.ln()).exp() }
+
+fn Variation.design(self) -> Design {
+  example = example_design()
+  (preload, stiffness) = (linear(@preload, 0.0, 200.0), geometric(@stiffness, 1e3, 1e7))
+  Design {
+    ..example,
+    gas: Gas { ..example.gas, pressure: geometric(@gas_pressure, 5e3, 50e5) },
+    oil: Oil { ..example.oil, bulk_modulus: geometric(@bulk_modulus, 1e8, 2e9) },
+    bleed: Bleed { ..example.bleed, diameter: linear(@bleed, 0.0, 5e-3) },
+    leak: Leak { ..example.leak, clearance: linear(@clearance, 0.0, 1e-4) },
+    compression_valve: Valve { ..example.compression_valve, preload, stiffness },
+    rebound_valve: Valve { ..example.rebound_valve, preload: 2.0 * preload, stiffness },
+    cooling: Cooling { ..example.cooling, conductance: 0.0 },
+  }
+}
+
+// Works out the oil from the pressures, the temperature and the room that the gas and vapor leave.
+fn oil_in(design: Design, reading: Reading) -> F64 {
+  (piston, rod) = (pi / 4.0 * design.bore.powi(2), pi / 4.0 * design.rod_diameter.powi(2))
+  upper = design.rebound_volume + (piston - rod) * reading.position
+  lower =
+    design.compression_volume + design.gas.volume - piston * reading.position - reading.gas_volume
+  warm_density = design.oil.density / (design.oil.expansion * (reading.temperature - 20.0)).exp()
+  [(upper, reading.rebound), (lower, reading.compression)].sum(((volume, chamber)) => {
+    squeeze = 1.0 + (chamber.pressure - 101_325.0) / design.oil.bulk_modulus
+    warm_density * squeeze * (volume - chamber.vapor_volume)
+  })
+}
+
+fn expect_valve_obeys(valve: Valve, state: ValveState, inlet: F64, outlet: F64) {
+  push = (inlet - outlet) * F64(valve.ports) * pi / 4.0 * valve.port_diameter.powi(2)
+  expect 0.0 <= state.lift <= valve.max_lift and state.flow >= 0.0
+  if state.lift > 0.0 or state.flow > 0.0 { expect inlet > outlet and push > valve.preload - 1e-9 }
+  if push > valve.preload + 1e-9 { expect state.lift > 0.0 and state.flow > 0.0 }
+}
+
+fn expect_reported(intervals: [Interval], vapor_volume: F64, now: F64) {
+  for i, interval in intervals {
+    expect 0.0 <= interval.start <= interval.end <= now and interval.peak_volume > 0.0
+    if i > 0 { expect intervals[i - 1].end < interval.start }
+  }
+
+  if vapor_volume > 0.0 {
+    expect intervals.last() is some(last) and last.end == now and last.peak_volume >= vapor_volume
+  }
+}
+
+test "the rules hold for any damper on any road" (variation: Variation, road: Road) {
+  design = variation.design()
+  var damper = Damper.new(design, 0.08, linear(variation.temperature, -40.0, 150.0))
+  poured = 850.0 * 320e-6 * (1.0 + (design.gas.pressure - 101_325.0) / design.oil.bulk_modulus)
+
+  for move in road {
+    before = copy damper
+    (position, duration) = (linear(move.to, 0.0, 0.16), geometric(move.duration, 0.02, 100.0))
+    max_substeps = move.max_substeps.map(n => Int(n) + 1) else 100_000
+    reading = damper.step(position, duration, Limits { ..default_limits, max_substeps }) catch why {
+      expect why == :subdivision_limit and move.max_substeps is not none
+      expect damper == before
+      continue
+    }
+
+    expect reading == damper.reading() and 1 <= reading.substeps <= max_substeps
+    expect reading.position == position and reading.time == before.reading().time + duration
+    expect oil_in(design, reading).is_near(poured, 1e-12 * poured)
+    expect reading.temperature >= before.reading().temperature
+
+    (upper, lower) = (reading.rebound.pressure, reading.compression.pressure)
+    expect_valve_obeys(design.compression_valve, reading.compression_valve, lower, upper)
+    expect_valve_obeys(design.rebound_valve, reading.rebound_valve, upper, lower)
+
+    expect min(upper, lower) >= design.oil.at(reading.temperature).vapor_pressure
+    expect_reported(damper.rebound_bubbles(), reading.rebound.vapor_volume, reading.time)
+    expect_reported(damper.compression_bubbles(), reading.compression.vapor_volume, reading.time)
+  }
+}
+
+fn Reading.is_finite(self) -> Bool {
+  chambers = [@rebound, @compression]
+  valves = [@rebound_valve, @compression_valve]
+  [@time, @position, @force, @temperature, @gas_volume].all(x => x.is_finite())
+    and chambers.all(c => [c.pressure, c.volume, c.vapor_volume, c.reserve].all(x => x.is_finite()))
+    and valves.all(valve => valve.lift.is_finite() and valve.flow.is_finite())
+}
+
+test "absurd numbers are refused, or give finite results that keep the oil" {
+  x = each(5e-324, 1e-300, 1e-30, 1e30, 1e300, F64.max_value())
+  var design = example_design(), temperature = 20.0, duration = 0.01
+  match each(0..16) {
+    0 => design.rod_diameter = x
+    1 => design.rebound_volume = x
+    2 => design.compression_volume = x
+    3 => design.gas.volume = x
+    4 => design.gas.pressure = x
+    5 => design.gas.exponent = x
+    6 => design.oil.density = x
+    7 => design.oil.bulk_modulus = x
+    8 => design.oil.expansion = x
+    9 => design.oil.viscosity_at_40 = x
+    10 => design.oil.vapor_pressure_at_40 = x
+    11 => design.bleed.diameter = x
+    12 => design.rebound_valve.port_diameter = x
+    13 => design.cooling.conductance = x
+    14 => temperature = x
+    else => duration = x
+  }
+
+  var damper = Damper.new(design, 0.08, temperature) catch _ { return }
+  expect damper.reading().is_finite()
+  for position in [0.09, 0.07] {
+    before = copy damper
+    reading = damper.step(position, duration, default_limits) catch _ {
+      expect damper == before
+      continue
+    }
+
+    expect reading.is_finite()
+    held = reading.rebound.oil_mass + reading.compression.oil_mass
+    expect held.is_near(damper.oil_mass(), 1e-12 * damper.oil_mass())
+  }
+}
