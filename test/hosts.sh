@@ -9,3 +9,20 @@ compile() {
 
 compile checks
 dist/checks
+compile rough_road
+
+# With enough gas, each minute is hotter and softer than the last, and nothing bubbles.
+dist/rough_road 20 3 > dist/healthy.txt
+awk '$1 ~ /^[0-9]+$/ {
+  if ($7 != 0 || (rows++ && ($2 <= celsius || $6 >= watts))) bad = 1
+  celsius = $2; watts = $6
+} END { exit bad || rows != 3 }' dist/healthy.txt
+
+# With too little, it bubbles.
+dist/rough_road 5 1 > dist/worn.txt
+grep -q '^The rebound chamber bubbled 363 times' dist/worn.txt
+
+status=0
+dist/rough_road -1 2> dist/refused.txt || status=$?
+[ "$status" = 2 ]
+grep -qx 'gas.pressure must be positive' dist/refused.txt

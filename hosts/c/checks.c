@@ -86,10 +86,28 @@ static void bubbles_come_back_as_intervals(void) {
   damper_drop_Damper(&damper);
 }
 
+static void no_oil_is_lost_in_a_quarter_of_an_hour_of_bubbling(void) {
+  damper_Design design = damper_example_design();
+  design.gas.pressure = 2e5;
+  damper_Damper damper = make(&design);
+  double poured = damper_Damper_oil_mass(&damper);
+  for (int i = 1; i <= 90000; i++) {
+    double position = 0.08 + 0.03 * sin(0.2 * i);
+    damper_ReadingOrRefusal step = damper_Damper_step(&damper, position, 0.01, &damper_default_limits);
+    EXPECT(step.kind == damper_ReadingOrRefusal_ok);
+    double held = step.ok.rebound.oil_mass + step.ok.compression.oil_mass;
+    EXPECT(fabs(held - poured) <= damper_mass_tolerance * poured);
+  }
+
+  EXPECT(damper_Damper_rebound_bubbles(&damper).size > 2800);
+  damper_drop_Damper(&damper);
+}
+
 int main(void) {
   a_resting_damper_pushes_its_rod_out();
   a_bad_design_is_refused_by_name();
   a_refused_step_changes_no_byte_and_can_be_tried_again();
   bubbles_come_back_as_intervals();
+  no_oil_is_lost_in_a_quarter_of_an_hour_of_bubbling();
   puts("The C checks passed.");
 }

@@ -1,0 +1,95 @@
+// Drives a damper over a rough road, and prints how it warms, fades and bubbles.
+//
+//     rough_road [GAS_BAR [MINUTES]]
+//
+// The road repeats, so any change from one minute to the next is the damper's own.
+#include <math.h>
+#include <stdio.h>
+#include <stdlib.h>
+
+#include "damper.h"
+
+enum { STEPS_PER_SECOND = 1000, STEPS_PER_MINUTE = 60 * STEPS_PER_SECOND };
+
+// This stands in for the rest of the car: the body's float, the wheel's hop, and washboard.
+static double piston_position(double time) {
+  double turns = 2 * M_PI * time;
+  return 0.08 + 0.035 * sin(1.3 * turns) + 0.006 * sin(11 * turns) + 0.001 * sin(23 * turns);
+}
+
+typedef struct {
+  double most_push, most_pull;  // In N.
+  double work;                  // In J.
+} Minute;
+
+// Returns false if the library refuses a step.
+static bool drive_for_a_minute(damper_Damper *damper, Minute *minute) {
+  damper_Reading before = damper_Damper_reading(damper);
+  for (int i = 1; i <= STEPS_PER_MINUTE; i++) {
+    double position = piston_position((double)i / STEPS_PER_SECOND);
+    damper_ReadingOrRefusal step =
+        damper_Damper_step(damper, position, 1.0 / STEPS_PER_SECOND, &damper_default_limits);
+    if (step.kind == damper_ReadingOrRefusal_failed) {
+      damper_Str why = damper_Refusal_message(step.failed);
+      fprintf(stderr, "Refused at %.3f s: %.*s\n", before.time, (int)why.size, why.data);
+      return false;
+    }
+
+    minute->most_push = fmax(minute->most_push, step.ok.force);
+    minute->most_pull = fmax(minute->most_pull, -step.ok.force);
+    minute->work += (before.force + step.ok.force) / 2 * (position - before.position);
+    before = step.ok;
+  }
+  return true;
+}
+
+static void print_bubbles(const char *chamber, damper_IntervalSlice bubbles) {
+  printf("The %s chamber bubbled %zu times.\n", chamber, bubbles.size);
+  for (size_t i = 0; i < bubbles.size && i < 3; i++) {
+    damper_Interval interval = bubbles.data[i];
+    printf("  from %.4f s to %.4f s, with up to %.2f ml of vapor\n", interval.start, interval.end,
+           interval.peak_volume * 1e6);
+  }
+}
+
+static bool drive(damper_Damper *damper, long minutes) {
+  puts("minute  oil °C  gas bar  push N  pull N  absorbs W  bubbles");
+  for (long i = 1; i <= minutes; i++) {
+    size_t earlier = damper_Damper_rebound_bubbles(damper).size;
+    Minute minute = {0};
+    if (!drive_for_a_minute(damper, &minute)) return false;
+
+    damper_Reading now = damper_Damper_reading(damper);
+    printf("%6ld  %6.1f  %7.1f  %6.0f  %6.0f  %9.0f  %7zu\n", i, now.temperature,
+           now.compression.pressure / 1e5, minute.most_push, minute.most_pull, minute.work / 60,
+           damper_Damper_rebound_bubbles(damper).size - earlier);
+  }
+
+  print_bubbles("rebound", damper_Damper_rebound_bubbles(damper));
+  print_bubbles("compression", damper_Damper_compression_bubbles(damper));
+  return true;
+}
+
+int main(int argc, char **argv) {
+  char *after_bar = "", *after_minutes = "";
+  double gas_bar = argc > 1 ? strtod(argv[1], &after_bar) : 20;
+  long minutes = argc > 2 ? strtol(argv[2], &after_minutes, 10) : 10;
+  if (argc > 3 || *after_bar || *after_minutes || minutes < 1) {
+    fputs("usage: rough_road [GAS_BAR [MINUTES]]\n", stderr);
+    return 2;
+  }
+
+  damper_Design design = damper_example_design();
+  design.gas.pressure = gas_bar * 1e5;
+  damper_DamperOrBadInput made = damper_Damper_new(&design, piston_position(0), 20);
+  if (made.kind == damper_DamperOrBadInput_failed) {
+    damper_Text field = made.failed.field, must_be = made.failed.must_be;
+    fprintf(stderr, "%.*s must be %.*s\n", (int)field.size, field.data, (int)must_be.size, must_be.data);
+    damper_drop_BadInput(&made.failed);
+    return 2;
+  }
+
+  bool arrived = drive(&made.ok, minutes);
+  damper_drop_Damper(&made.ok);
+  return arrived ? 0 : 1;
+}
