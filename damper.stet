@@ -1,6 +1,8 @@
 // A monotube shock absorber, for a C program to step through time.
 // Units are SI, temperatures are in °C, and pressures are absolute.
 
+must not panic
+
 import ./model/bubbles { Bubbles, Interval }
 import ./model/chambers { Chamber, State }
 import ./model/design { BadInput, Design, check_temperature }
@@ -16,6 +18,12 @@ pub type Damper {
   substeps: Int = 0,
   bubbles: Bubbles,
 }
+  claim @time.is_finite()
+  claim @state.is_sound(@design, @fill)
+  claim @state.obeys_laws(@design)
+  claim every method {
+    identical(@design, old @design) and identical(@fill, old @fill)
+  }
 
 // What can be measured in a damper.
 pub data Reading {
@@ -61,6 +69,19 @@ export fn Damper.new(design: Design, position: F64, temperature: F64) -> Damper 
 // or with other limits.
 export fn Damper.step(edit self, position: F64, duration: F64, limits: Limits) -> Reading
     fails Refusal {
+  // A refused step leaves no trace.
+  claim if fails { identical(self, old self) }
+
+  // An accepted one goes all the way, within the subdivision limit.
+  claim if succeeds {
+    identical(result, @reading())
+      and result.position == position
+      and result.time == old @time + duration
+      and 1 <= result.substeps <= limits.max_substeps
+  }
+
+  claim terminates
+
   end_time = @time + duration
   if not (duration > 0.0 and end_time.is_finite()) { fail :bad_duration }
   if not limits.are_valid() { fail :bad_limits }
@@ -88,6 +109,25 @@ export fn Damper.oil_mass(self) -> F64 { @fill }
 
 // The damper as it is now.
 export fn Damper.reading(self) -> Reading {
+  // The chambers hold the oil that was poured in.
+  spec held = result.rebound.oil_mass + result.compression.oil_mass
+  claim (held - @oil_mass()).abs() <= 1e-12 * @oil_mass()
+
+  // Each valve is open only if the pressure behind it overcomes its spring.
+  spec upper = result.rebound.pressure
+  spec lower = result.compression.pressure
+  claim @design.compression_valve.permits(result.compression_valve, lower - upper)
+  claim @design.rebound_valve.permits(result.rebound_valve, upper - lower)
+
+  // They're never both open, whatever their springs.
+  claim result.compression_valve.lift == 0.0 or result.rebound_valve.lift == 0.0
+
+  // The oil bubbles rather than go below its vapor pressure.
+  spec vapor_pressure = @design.oil.at(result.temperature).vapor_pressure
+  claim upper >= vapor_pressure and lower >= vapor_pressure
+
+  claim result.force.is_finite() and result.temperature.is_finite()
+
   Reading {
     time: @time,
     position: @state.position,

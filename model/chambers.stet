@@ -50,6 +50,16 @@ pub data State {
   heating: F64,
 }
 
+// Neither valve is open without the pressure for it, and no oil is below its vapor pressure.
+pub spec fn State.obeys_laws(self, design: Design) -> Bool {
+  (upper, lower) = (@rebound.pressure, @compression.pressure)
+  vapor_pressure = design.oil.at(@temperature).vapor_pressure
+  design.compression_valve.permits(@compression_valve, lower - upper)
+    and design.rebound_valve.permits(@rebound_valve, upper - lower)
+    and upper >= vapor_pressure
+    and lower >= vapor_pressure
+}
+
 // All that doesn't depend on the cushion, worked out once for each search.
 type Conditions {
   position: F64,
@@ -155,7 +165,7 @@ fn solve(
 
 // A state is no solution if a chamber has run dry, or if absurdly large or small numbers have
 // overflowed, or rounded the oil away.
-fn State.is_sound(self, design: Design, fill: F64) -> Bool {
+pub fn State.is_sound(self, design: Design, fill: F64) -> Bool {
   @force(design).is_finite()
     and @temperature.is_finite()
     and @gas_volume.is_finite()
@@ -195,6 +205,12 @@ pub data Stage { position: F64, temperature: F64, known_mass: F64, seconds: F64 
 
 // `near` is a state from shortly before.
 pub fn after_flow(design: Design, fill: F64, near: State, stage: Stage) -> State? {
+  claim if result is some(state) {
+    state.is_sound(design, fill)
+      and state.obeys_laws(design)
+      and identical(state.position, stage.position)
+  }
+
   // Oil hardly compresses, so the cushion gives up about what the rod takes.
   guess = near.cushion - design.rod_area() * (stage.position - near.position)
   solve(design, fill, conditions(design, stage.position, stage.temperature), guess, state => {

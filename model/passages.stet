@@ -82,8 +82,17 @@ pub fn Leak.flow(self, bore: F64, drop: F64, fluid: Fluid) -> F64 {
 // The area of the plate that the pressure pushes on.
 pub fn Valve.port_area(self) -> F64 { F64(@ports) * circle_area(@port_diameter) }
 
+// The rule for a one-way valve: it's shut and passes nothing, unless the pressure is higher at its
+// inlet, and pushes on its ports harder than its spring does.
+pub spec fn Valve.permits(self, state: ValveState, drop: F64) -> Bool {
+  area = F64(@ports) * (pi / 4.0 * @port_diameter * @port_diameter)
+  (state.lift == 0.0 and state.flow == 0.0) or (drop > 0.0 and drop * area > @preload)
+}
+
 // `drop` is how much higher the pressure is at the valve's inlet than at its outlet.
 pub fn Valve.respond(self, drop: F64, fluid: Fluid) -> ValveState {
+  claim @permits(result, drop)
+
   push = drop * @port_area()
   if not (drop > 0.0 and push > @preload) { return ValveState { lift: 0.0, flow: 0.0 } }
 

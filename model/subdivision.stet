@@ -43,6 +43,15 @@ const most_shrinkage = 0.1
 const most_growth = 4.0
 
 pub fn solve(design: Design, fill: F64, start: State, motion: Motion, limits: Limits) -> Solution {
+  claim if succeeds {
+    result.state.is_sound(design, fill)
+      and result.state.obeys_laws(design)
+      and identical(result.state.position, motion.position)
+      and 1 <= result.substeps <= limits.max_substeps
+  }
+
+  claim terminates
+
   var state = start, elapsed = 0.0, length = motion.duration, bubbles = Bubbles {}
   for tried in 0..limits.max_substeps {
     until = min(elapsed + length, motion.duration)
