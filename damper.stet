@@ -21,6 +21,7 @@ pub type Damper {
   claim @time.is_finite()
   claim @state.is_sound(@design, @fill)
   claim @state.obeys_laws(@design)
+  claim @bubbles.shows(@state, @time)
   claim every method {
     identical(@design, old @design) and identical(@fill, old @fill)
   }
@@ -125,6 +126,15 @@ export fn Damper.reading(self) -> Reading {
   // The oil bubbles rather than go below its vapor pressure.
   spec vapor_pressure = @design.oil.at(result.temperature).vapor_pressure
   claim upper >= vapor_pressure and lower >= vapor_pressure
+
+  // Any vapor that a reading shows is in an interval that runs up to the present.
+  claim if result.rebound.vapor_volume > 0.0 {
+    @rebound_bubbles().last() is some(latest) and latest.end == result.time
+  }
+
+  claim if result.compression.vapor_volume > 0.0 {
+    @compression_bubbles().last() is some(latest) and latest.end == result.time
+  }
 
   claim result.force.is_finite() and result.temperature.is_finite()
 

@@ -15,13 +15,34 @@ pub data Interval {
 // One chamber's intervals, oldest first, with time between each and the next.
 pub type History { pub readonly intervals: List<Interval> = [] }
 
+// If the chamber has vapor, then the latest interval runs up to `now`.
+pub spec fn History.shows(self, chamber: Chamber, now: F64) -> Bool {
+  if chamber.vapor_volume > 0.0 { @ends_at(now) } else { true }
+}
+
+spec fn History.ends_at(self, time: F64) -> Bool {
+  @intervals.last() is some(latest) and identical(latest.end, time)
+}
+
 // Joins `interval` to the latest one if they touch.
 fn History.add(edit self, interval: Interval) {
+  claim @ends_at(interval.end)
+
   if edit @intervals.last() is some(latest) and interval.start <= latest.end {
     latest.end = interval.end
     latest.peak_volume = max(latest.peak_volume, interval.peak_volume)
   } else {
     @intervals.push(interval)
+  }
+}
+
+fn History.append(edit self, later: History) {
+  claim if later.intervals.last() is some(last) { @ends_at(last.end) }
+
+  for at, interval in later.intervals {
+    invariant if at > 0 { @ends_at(later.intervals[at - 1].end) }
+
+    @add(interval)
   }
 }
 
@@ -51,13 +72,19 @@ fn crossing(start: F64, before: F64, end: F64, after: F64) -> F64 {
 
 pub data Bubbles { rebound: History = History {}, compression: History = History {} }
 
+pub spec fn Bubbles.shows(self, state: State, now: F64) -> Bool {
+  @rebound.shows(state.rebound, now) and @compression.shows(state.compression, now)
+}
+
 // Records the span between two states that the solver found one after the other.
 pub fn Bubbles.observe(edit self, start: F64, before: State, end: F64, after: State) {
+  claim @shows(after, end)
+
   @rebound.observe(start, before.rebound, end, after.rebound)
   @compression.observe(start, before.compression, end, after.compression)
 }
 
 pub fn Bubbles.append(edit self, later: Bubbles) {
-  for interval in later.rebound.intervals { @rebound.add(interval) }
-  for interval in later.compression.intervals { @compression.add(interval) }
+  @rebound.append(later.rebound)
+  @compression.append(later.compression)
 }

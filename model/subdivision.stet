@@ -47,6 +47,7 @@ pub fn solve(design: Design, fill: F64, start: State, motion: Motion, limits: Li
     result.state.is_sound(design, fill)
       and result.state.obeys_laws(design)
       and identical(result.state.position, motion.position)
+      and result.bubbles.shows(result.state, motion.start_time + motion.duration)
       and 1 <= result.substeps <= limits.max_substeps
   }
 
