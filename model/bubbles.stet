@@ -39,11 +39,7 @@ fn History.add(edit self, interval: Interval) {
 fn History.append(edit self, later: History) {
   claim if later.intervals.last() is some(last) { @ends_at(last.end) }
 
-  for at, interval in later.intervals {
-    invariant if at > 0 { @ends_at(later.intervals[at - 1].end) }
-
-    @add(interval)
-  }
+  for interval in later.intervals { @add(interval) }
 }
 
 // If there's vapor at only one end of the span, the moment of the change is interpolated.
