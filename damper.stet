@@ -49,6 +49,9 @@ pub data Reading {
 
 // Makes a damper that's at rest, `position` m from full extension and at `temperature` °C.
 export fn Damper.new(design: Design, position: F64, temperature: F64) -> Damper fails BadInput {
+  // The other claims are about this design, and so about the caller's own valves and oil.
+  claim if succeeds { identical(result.design, design) }
+
   design.check()
   if not design.has_position(position) {
     fail BadInput { field: "position", must_be: "within the stroke" }

@@ -143,6 +143,11 @@ test "a step with a bad argument is refused" {
   expect damper == Damper.new(example, 0.08, 20.0)
 }
 
+test "each refusal has a message of its own" {
+  expect Set.of(Refusal.all.map(refusal => "{refusal.message()}")).size == Refusal.all.size
+  expect Refusal.subdivision_limit.message().contains("subdivision limit")
+}
+
 test "a step in which the piston would hit the floating piston has no solution" {
   start = Damper.new(Design { ..insulated, compression_volume: 242e-6 }, 0.08, -30.0)
   var damper = copy start
