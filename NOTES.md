@@ -19,3 +19,15 @@
 4. A step that's accepted goes all the way, and its results are finite numbers.
 5. Oil is never below its vapor pressure. It bubbles instead, and the bubbling is reported.
 6. The damper never drives the car: the work that it absorbs becomes heat in the oil.
+
+## Other rules
+- A design gives the gas's pressure and the volumes as filled, at 20 °C and full extension. A damper
+  that starts compressed or warm has a higher pressure.
+- Both ends of the stroke can be reached. A position beyond them is refused, since the bump stops
+  belong to the car.
+- A step is refused as `no_solution` if a chamber would run out of oil. Finding that out takes some
+  hundreds of substeps, so with a low limit it's refused as `subdivision_limit`.
+- There's no highest temperature or pressure, and no seal friction. The oil's laws are extrapolated,
+  so it's for the designer to judge whether a real damper would survive.
+- Bubbling that goes on from one step to the next is one interval. A damper that's made with its oil
+  already boiling has an interval that starts at 0.

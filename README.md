@@ -1,2 +1,119 @@
 # Inside a Shock Absorber
-A library, called from C, that steps the oil chambers, valves and gas cushion of a damper.
+A library, called from C, that steps the oil chambers, valves and gas cushion of a monotube damper.
+Your program supplies the design and the piston's motion. The library returns the force, the oil's
+temperature, and the intervals in which the oil bubbles.
+
+```
+          rebound chamber   piston   compression chamber      gas
+        +--------------------+--+-------------------------+---------+
+ rod ========================|  |                         |         |
+        +--------------------+--+-------------------------+---------+
+          position grows -->                       floating piston
+```
+
+## Try it
+```sh
+stet release damper.stet --lib c -o dist/c
+cc -O2 -iquote dist/c hosts/c/rough_road.c dist/c/libdamper.a -lm -o dist/rough_road
+dist/rough_road 5 6    # 5 bar of gas, for 6 minutes. A healthy damper has 20 bar.
+```
+```
+minute  oil °C  gas bar  push N  pull N  absorbs W  bubbles
+     1    40.1      6.9    1194    2920        448      363
+     2    56.4      7.5    1272    2852        444      281
+     3    69.4      8.0    1343    2795        438      188
+     4    79.9      8.4    1381    2744        431      108
+     5    88.3      8.8    1418    2701        426       49
+     6    94.9      9.2    1422    2665        421        2
+The rebound chamber bubbled 991 times.
+  from 0.0001 s to 0.0308 s, with up to 6.11 ml of vapor
+  from 0.0750 s to 0.1186 s, with up to 7.81 ml of vapor
+  from 0.1683 s to 0.1936 s, with up to 2.05 ml of vapor
+The compression chamber bubbled 0 times.
+```
+Hot oil is thinner, so the damper absorbs less on the same road. Heat also raises the gas's pressure,
+which is why this one bubbles less as it warms. A minute of road, in steps of 1 ms, takes under a second.
+
+## Call it
+Compile this as above. dist/c/damper.h describes each field.
+```c
+#include <stdio.h>
+#include "damper.h"
+
+int main(void) {
+  damper_Design design = damper_example_design();
+  design.bleed.diameter = 1.5e-3;
+  design.compression_valve.stiffness = 400e3;
+
+  // It starts at rest, 80 mm from full extension, at 20 °C.
+  damper_DamperOrBadInput made = damper_Damper_new(&design, 0.08, 20);
+  if (made.kind == damper_DamperOrBadInput_failed) {
+    printf("Bad %.*s\n", (int)made.failed.field.size, made.failed.field.data);
+    damper_drop_BadInput(&made.failed);
+    return 1;
+  }
+
+  // Compress it to 100 mm in 10 ms.
+  damper_ReadingOrRefusal step = damper_Damper_step(&made.ok, 0.1, 0.01, &damper_default_limits);
+  if (step.kind == damper_ReadingOrRefusal_ok) {
+    printf("%.0f N at %.2f °C\n", step.ok.force, step.ok.temperature);
+  } else {
+    damper_Str why = damper_Refusal_message(step.failed);
+    printf("Refused: %.*s\n", (int)why.size, why.data);
+  }
+
+  damper_IntervalSlice bubbles = damper_Damper_rebound_bubbles(&made.ok);
+  for (size_t i = 0; i < bubbles.size; i++) {
+    printf("Bubbles from %.5f s to %.5f s\n", bubbles.data[i].start, bubbles.data[i].end);
+  }
+
+  damper_drop_Damper(&made.ok);
+}
+```
+- Units are SI, temperatures are in °C, and pressures are absolute. A positive force pushes the ends
+  apart, and includes the gas's push on the rod.
+- The piston moves at a steady speed within a step, so use steps that are short beside your motion.
+- A step is split into substeps, until no pressure bends from a straight line by more than
+  `pressure_tolerance` (1,000 Pa) in any of them. `max_substeps` (1,000) is the subdivision limit. It
+  counts each substep that's tried, and so bounds a call's work. Pass your own `damper_Limits` to change them.
+- A damper keeps all its intervals, at 24 bytes each. The slice is good until its next step.
+- Don't use two copies of one `damper_Damper`, or one from two threads. Separate dampers share nothing.
+
+## The model
+| Part | Law |
+|-|-|
+| Oil | Its density rises with pressure and falls with heat. Viscosity and vapor pressure follow Arrhenius curves through their values at 40 and 100 °C. |
+| Passages | A bleed hole, the gap around the piston, and the valves each lose pressure to laminar friction and to a jet, with a discharge coefficient of 0.7. |
+| Valves | A plate without mass lifts by (pressure difference × port area − preload) / stiffness, up to its stop. |
+| Gas | p V^n is proportional to the oil's absolute temperature. |
+| Bubbles | A chamber that's too large for its oil stays at the vapor pressure, and vapor fills the rest. |
+| Heat | All that the passages lose warms the oil and the metal together, and the air cools them. |
+
+## What's proved
+These hold for any design and any steps, in floating point as it runs.
+- A refused step leaves the damper exactly as it was.
+- An accepted step ends at the position and the time that were asked for, and the count of substeps
+  that it reports is within the limit.
+- In each reading, a valve is shut and passes nothing unless the pressure is higher at its inlet, and
+  overcomes its spring's preload. The two valves are never both open.
+- In each reading, neither chamber is below the vapor pressure that the model gives for that temperature.
+- If a reading shows vapor in a chamber, that chamber's latest interval runs up to the present.
+- No call panics, and each step ends. Running out of memory still aborts the process.
+
+## What's checked on every call
+**The oil in the two chambers is within one part in 10^12 of what was poured in** (`damper_mass_tolerance`),
+however long the run, and the force and temperature are finite. The solver discards a substep that
+fails either check, and it's proved that no reading gets around them.
+
+## What's only tested
+- That steps get solved at all, and how accurately. On a harsh test stroke, the default limits agree with
+  a separate plain model to 2 N, 0.0002 K, and 5 µs in when bubbling begins and ends.
+- The laws in the table, against hand formulas: steady force, lag, the gas spring, cooling and fading,
+  and that the work that's absorbed becomes heat.
+- That a valve does open once its spring is overcome, and that its flow is then forward.
+- That each chamber's mass matches its pressure and volume, and that a reading's other numbers are finite.
+- That intervals are in order, and include bubbles that come and go inside a step. Bubbling that's
+  within the pressure tolerance of not happening can be missed.
+- The checks on a design, and the C side.
+
+Nothing has been compared with measurements of a real damper.
