@@ -180,6 +180,36 @@ test "the work that a damper absorbs becomes heat, whether or not it bubbles" {
   expect work > 100.0 and (heat / work).is_near(1.0, 0.003)
 }
 
+// In J, for an insulated damper that was made at 20 °C.
+fn Damper.heat_gained(self) -> F64 {
+  (@reading().temperature - 20.0) * (700.0 + 1900.0 * @oil_mass())
+}
+
+test "a long rest after a nudge makes no heat of its own" {
+  (diameter, position, pressure_tolerance) = each((2e-3, 0.0799, 1e5), (5e-3, 0.07995, 1000.0))
+  limits = Limits { ..default_limits, pressure_tolerance }
+  design = Design { ..insulated, bleed: Bleed { ..example.bleed, diameter } }
+  var damper = Damper.new(design, 0.08, 20.0)
+
+  // The pressure builds up early in the nudge, so the work is a little less than this.
+  most_work = damper.step(position, 0.01, limits).drop() * ring_area * (position - 0.08)
+  _ = damper.step(position, each(1.0, 3600.0, 1e12), limits)
+  expect 0.95 * most_work < damper.heat_gained() < 1.001 * most_work
+}
+
+test "a crawl whose pressure is within the tolerance makes as much heat as it takes work" {
+  limits = Limits { ..default_limits, pressure_tolerance: each(1000.0, 1e5) }
+  var damper = Damper.new(insulated, 0.08, 20.0)
+
+  // It starts from rest, or just after a nudge in either direction, which leaves the oil sprung.
+  start = damper.step(each(0.08, 0.0799, 0.0801), 0.01, limits)
+  sprung = start.drop().powi(2) * start.rebound.volume / (2.0 * 1.2e9)
+  before = damper.heat_gained()
+
+  work = damper.step(0.04, each(10.0, 200.0), limits).drop() * ring_area * (0.04 - start.position)
+  expect ((damper.heat_gained() - before) / (sprung + work)).is_near(1.0, 0.01)
+}
+
 test "a resting damper cools as Newton says, in one step or in many" {
   steps = each(1, 60)
   var damper = Damper.new(example, 0.08, 120.0)

@@ -44,11 +44,16 @@ pub data State {
   compression: Chamber,
   rebound_valve: ValveState,
   compression_valve: ValveState,
-  // From the compression chamber to the rebound chamber by all passages, in kg/s.
-  mass_flow: F64,
-  // The power that the passages turn into heat, in W.
-  heating: F64,
+  // From the compression chamber to the rebound chamber by all passages, in m³/s.
+  flow: F64,
+  // Of the oil in the passages, in kg/m³.
+  flow_density: F64,
 }
+
+// How much higher the pressure is in the compression chamber than in the rebound chamber.
+pub fn State.drop(self) -> F64 { @compression.pressure - @rebound.pressure }
+
+pub fn State.mass_flow(self) -> F64 { @flow * @flow_density }
 
 // Neither valve is open without the pressure for it, and no oil is below its vapor pressure.
 pub spec fn State.obeys_laws(self, design: Design) -> Bool {
@@ -136,8 +141,8 @@ fn state_for(design: Design, fill: F64, at: Conditions, cushion: F64) -> State {
     compression,
     rebound_valve,
     compression_valve,
-    mass_flow: flow * fluid.density((compression.pressure + rebound.pressure) / 2.0),
-    heating: drop * flow,
+    flow,
+    flow_density: fluid.density((compression.pressure + rebound.pressure) / 2.0),
   }
 }
 
@@ -195,8 +200,7 @@ pub fn at_rest(design: Design, fill: F64, position: F64, temperature: F64) -> St
 
 // How hard the damper pushes its ends apart, in N.
 pub fn State.force(self, design: Design) -> F64 {
-  (@compression.pressure - @rebound.pressure) * design.ring_area()
-    + (@compression.pressure - atmosphere) * design.rod_area()
+  @drop() * design.ring_area() + (@compression.pressure - atmosphere) * design.rod_area()
 }
 
 // The stage of an implicit method: the state in which the rebound chamber has `known_mass` of oil,
@@ -214,6 +218,6 @@ pub fn after_flow(design: Design, fill: F64, near: State, stage: Stage) -> State
   // Oil hardly compresses, so the cushion gives up about what the rod takes.
   guess = near.cushion - design.rod_area() * (stage.position - near.position)
   solve(design, fill, conditions(design, stage.position, stage.temperature), guess, state => {
-    state.rebound.oil_mass - stage.known_mass - stage.seconds * state.mass_flow
+    state.rebound.oil_mass - stage.known_mass - stage.seconds * state.mass_flow()
   })
 }

@@ -2,15 +2,15 @@
 
 import ./design { Design }
 
-// The temperature after `seconds` of steady `heating`, in W. This is the exact solution, so a
-// damper can be left to cool for an hour in one step.
-pub fn warmed(design: Design, fill: F64, temperature: F64, heating: F64, seconds: F64) -> F64 {
+// The temperature after `heat` J are added steadily over `seconds`. This is the exact solution, so
+// a damper can be left to cool for an hour in one step.
+pub fn warmed(design: Design, fill: F64, temperature: F64, heat: F64, seconds: F64) -> F64 {
   cooling = design.cooling
   capacity = cooling.heat_capacity + fill * design.oil.specific_heat
-  rate = (heating - cooling.conductance * (temperature - cooling.air_temperature)) / capacity
+  to_air = cooling.conductance * (temperature - cooling.air_temperature)
 
   // The rate falls off as the temperature nears the one at which the air takes all the heat.
   decay = cooling.conductance * seconds / capacity
   mean_share = if decay == 0.0 { 1.0 } else { -(-decay).expm1() / decay }
-  temperature + rate * seconds * mean_share
+  temperature + (heat * mean_share - to_air * (seconds * mean_share)) / capacity
 }

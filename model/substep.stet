@@ -6,29 +6,62 @@ import ./heat
 
 pub data Substep { middle: State, end: State }
 
+// A guess at a substep's heat is kept if it's within this share of what the oil turns out to lose.
+const heat_tolerance = 2e-3
+
 // Moves the piston steadily to `position`. Returns none if either half has no solution.
 //
 // Pressures settle in well under a millisecond, so an explicit method would need tiny steps even
 // on a smooth road. This is TR-BDF2, with the trapezoid rule up to the middle and a backward
 // difference from there. It's of second order, and stable for any duration. The temperature
-// changes slowly, so the midpoint rule does for that.
+// changes slowly, so each half is solved with a guess at the heat, which is checked at the end.
 pub fn attempt(design: Design, fill: F64, start: State, position: F64, duration: F64) -> Substep? {
+  swept = design.ring_area() * (position - start.position)
+  early_heat = guess_heat(start, swept / 2.0, duration / 2.0)
   first_half = Stage {
     position: (start.position + position) / 2.0,
-    temperature: heat.warmed(design, fill, start.temperature, start.heating, duration / 2.0),
-    known_mass: start.rebound.oil_mass + duration / 4.0 * start.mass_flow,
+    temperature: heat.warmed(design, fill, start.temperature, early_heat, duration / 2.0),
+    known_mass: start.rebound.oil_mass + duration / 4.0 * start.mass_flow(),
     seconds: duration / 4.0,
   }
 
   middle = try chambers.after_flow(design, fill, start, first_half)
+  guessed = guess_heat(middle, swept, duration)
   second_half = Stage {
     position,
-    temperature: heat.warmed(design, fill, start.temperature, middle.heating, duration),
+    temperature: heat.warmed(design, fill, start.temperature, guessed, duration),
     known_mass: (4.0 * middle.rebound.oil_mass - start.rebound.oil_mass) / 3.0,
     seconds: duration / 3.0,
   }
 
-  Substep { middle, end: try chambers.after_flow(design, fill, middle, second_half) }
+  draft = Substep { middle, end: try chambers.after_flow(design, fill, middle, second_half) }
+  lost = draft.loss(design, start)
+  if (guessed - lost).abs() <= heat_tolerance * lost { return draft }
+
+  temperature = heat.warmed(design, fill, start.temperature, lost, duration)
+  if temperature == second_half.temperature { return draft }
+
+  corrected = Stage { ..second_half, temperature }
+  Substep { middle, end: try chambers.after_flow(design, fill, draft.end, corrected) }
+}
+
+// The heat, in J, if the flow in `state` went on for `seconds`. A flow that's far more than the
+// piston sweeps soon dies away, so it mustn't be counted for the whole of a long rest.
+fn guess_heat(state: State, swept: F64, seconds: F64) -> F64 {
+  state.drop().abs() * min(state.flow.abs() * seconds, 2.0 * swept.abs())
+}
+
+// What the oil that really crossed the piston lost on the way, in J.
+fn Substep.loss(self, design: Design, start: State) -> F64 {
+  (first, last) = (start.drop(), @end.drop())
+  crossed = (@end.rebound.oil_mass - start.rebound.oil_mass) / @middle.flow_density
+
+  // If the pressure settles early in a long substep, the trapezoid rule overshoots at the middle.
+  typical = @middle.drop().clamp(min(first, last), max(first, last))
+
+  // Some of the oil sprang across while the pressure changed, however short a time that took.
+  sprung = (first - last) * start.rebound.volume / design.oil.bulk_modulus
+  max(typical * (crossed - sprung) + (first + last) / 2.0 * sprung, 0.0)
 }
 
 // How far, in Pa, a pressure in the middle is from the straight line between its two ends.
