@@ -53,6 +53,7 @@ pub fn solve(design: Design, fill: F64, start: State, motion: Motion, limits: Li
 
   claim terminates
 
+  tolerance = limits.pressure_tolerance
   var state = start, elapsed = 0.0, length = motion.duration, bubbles = Bubbles {}
   for tried in 0..limits.max_substeps {
     until = min(elapsed + length, motion.duration)
@@ -61,13 +62,13 @@ pub fn solve(design: Design, fill: F64, start: State, motion: Motion, limits: Li
     is_last = until == motion.duration
     position = if is_last { motion.position } else { motion.position_at(start.position, until) }
     length = min(length, motion.duration - elapsed)
-    piece = substep.attempt(design, fill, state, position, until - elapsed) else {
+    piece = substep.attempt(design, fill, state, position, until - elapsed, tolerance) else {
       length *= most_shrinkage
       continue
     }
 
     error = piece.error(state)
-    if error <= limits.pressure_tolerance {
+    if error <= tolerance {
       (began, ended) = (motion.start_time + elapsed, motion.start_time + until)
       halfway = began + (ended - began) / 2.0
       bubbles.observe(began, state, halfway, piece.middle)
@@ -82,7 +83,7 @@ pub fn solve(design: Design, fill: F64, start: State, motion: Motion, limits: Li
 
     // The error goes as the square of the length. Aiming low saves on substeps that are thrown
     // away.
-    length *= (0.8 * (limits.pressure_tolerance / error).sqrt()).clamp(most_shrinkage, most_growth)
+    length *= (0.8 * (tolerance / error).sqrt()).clamp(most_shrinkage, most_growth)
   }
 
   fail Refusal.subdivision_limit

@@ -7,7 +7,7 @@ import ./heat
 pub data Substep { middle: State, end: State }
 
 // A guess at a substep's heat is kept if it's within this share of what the oil turns out to lose.
-const heat_tolerance = 2e-3
+const heat_tolerance = 0.01
 
 // Moves the piston steadily to `position`. Returns none if either half has no solution.
 //
@@ -15,7 +15,14 @@ const heat_tolerance = 2e-3
 // on a smooth road. This is TR-BDF2, with the trapezoid rule up to the middle and a backward
 // difference from there. It's of second order, and stable for any duration. The temperature
 // changes slowly, so each half is solved with a guess at the heat, which is checked at the end.
-pub fn attempt(design: Design, fill: F64, start: State, position: F64, duration: F64) -> Substep? {
+pub fn attempt(
+  design: Design,
+  fill: F64,
+  start: State,
+  position: F64,
+  duration: F64,
+  pressure_tolerance: F64,
+) -> Substep? {
   swept = design.ring_area() * (position - start.position)
   early_heat = guess_heat(start, swept / 2.0, duration / 2.0)
   first_half = Stage {
@@ -35,6 +42,10 @@ pub fn attempt(design: Design, fill: F64, start: State, position: F64, duration:
   }
 
   draft = Substep { middle, end: try chambers.after_flow(design, fill, middle, second_half) }
+
+  // One that's too long will be thrown away, so its heat isn't worth correcting.
+  if draft.error(start) > pressure_tolerance { return draft }
+
   lost = draft.loss(design, start)
   if (guessed - lost).abs() <= heat_tolerance * lost { return draft }
 
