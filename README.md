@@ -19,13 +19,13 @@ dist/rough_road 5 6    # 5 bar of gas, for 6 minutes. A healthy damper has 20 ba
 ```
 ```
 minute  oil °C  gas bar  push N  pull N  absorbs W  bubbles
-     1    40.1      6.9    1194    2920        448      363
-     2    56.4      7.5    1272    2852        444      281
+     1    40.1      6.9    1194    2920        448      364
+     2    56.4      7.5    1272    2852        444      282
      3    69.4      8.0    1343    2795        438      188
      4    79.9      8.4    1381    2744        431      108
      5    88.3      8.8    1418    2701        426       49
      6    94.9      9.2    1422    2665        421        2
-The rebound chamber bubbled 991 times.
+The rebound chamber bubbled 993 times.
   from 0.0001 s to 0.0308 s, with up to 6.11 ml of vapor
   from 0.0750 s to 0.1186 s, with up to 7.81 ml of vapor
   from 0.1683 s to 0.1936 s, with up to 2.05 ml of vapor

@@ -298,6 +298,41 @@ test "oil that boils from the start is reported until it has cooled" {
   expect damper.compression_bubbles() is [only] and only.start == 0.0 and 60.0 < only.end < 200.0
 }
 
+test "vapor that collapses early in a long rest ends its interval then, and gives up its heat" {
+  flat = Design { ..insulated, gas: Gas { ..example.gas, pressure: 5e4 } }
+  var coarse = Damper.new(flat, 0.08, 20.0)
+  _ = coarse.step(0.1, 0.02, default_limits)
+  var fine = copy coarse
+  for _ in 0..2000 { _ = fine.step(0.1, 1e-3, default_limits) }
+
+  // The looser tolerance is more than the gas's pressure, so it can't time the last trace of vapor.
+  (pressure_tolerance, seconds_allowed) = each((1000.0, 1e-3), (1e5, 0.05))
+  _ = coarse.step(0.1, 3600.0, Limits { ..default_limits, pressure_tolerance })
+
+  [expected] = fine.rebound_bubbles() else panic("there should be one interval")
+  expect coarse.rebound_bubbles() is [found] and found.end.is_near(expected.end, seconds_allowed)
+  expect (coarse.heat_gained() / fine.heat_gained()).is_near(1.0, 0.01)
+}
+
+test "a long rest doesn't drain a full chamber, even if the other one is boiling" {
+  flat = Design { ..insulated, gas: Gas { ..example.gas, pressure: 1e4 } }
+  var damper = Damper.new(flat, 0.08, 100.0)
+  expect damper.step(0.079, 1.0, default_limits).rebound.vapor_volume == 0.0
+
+  // It settles on the brink of bubbling, where rounding may leave a trace of vapor.
+  rebound = damper.step(0.079, each(1.0, 60.0, 3600.0), default_limits).rebound
+  expect rebound.vapor_volume <= 1e-15
+}
+
+test "a stop after a rebound makes no bubbles, whatever the tolerance" {
+  flat = Design { ..example, gas: Gas { ..example.gas, pressure: each(5e3, 2e4, 1e5) } }
+  limits = Limits { ..default_limits, pressure_tolerance: each(1000.0, 1e5, 1e7) }
+  var damper = Damper.new(flat, 0.08, 20.0)
+  _ = damper.step(0.079, each(0.01, 0.1, 1.0), limits)
+  _ = damper.step(0.079, each(0.01, 1.0, 3600.0), limits)
+  expect damper.rebound_bubbles().is_empty()
+}
+
 test "a step that's refused after it has found bubbles records none" {
   start = Damper.new(worn, 0.08, 20.0)
   var solved = copy start, refused = copy start

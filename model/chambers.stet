@@ -35,6 +35,11 @@ pub data Chamber {
   oil_mass: F64,
 }
 
+pub fn Chamber.has_vapor(self) -> Bool { @vapor_volume > 0.0 }
+
+// It passes smoothly through zero as the oil begins to bubble.
+pub fn Chamber.slack(self) -> F64 { @vapor_volume - @reserve }
+
 pub data State {
   position: F64,
   temperature: F64,
@@ -207,7 +212,7 @@ pub fn State.force(self, design: Design) -> F64 {
 // plus what that same state's flow brings it in `seconds`.
 pub data Stage { position: F64, temperature: F64, known_mass: F64, seconds: F64 }
 
-// `near` is a state from shortly before.
+// `near` is the state from the stage before.
 pub fn after_flow(design: Design, fill: F64, near: State, stage: Stage) -> State? {
   claim if result is some(state) {
     state.is_sound(design, fill)
@@ -217,7 +222,14 @@ pub fn after_flow(design: Design, fill: F64, near: State, stage: Stage) -> State
 
   // Oil hardly compresses, so the cushion gives up about what the rod takes.
   guess = near.cushion - design.rod_area() * (stage.position - near.position)
-  solve(design, fill, conditions(design, stage.position, stage.temperature), guess, state => {
-    state.rebound.oil_mass - stage.known_mass - stage.seconds * state.mass_flow()
+  at = conditions(design, stage.position, stage.temperature)
+
+  // The known mass carries an earlier flow on, but no flow goes on once the pressures are level.
+  // A long substep would otherwise pump oil uphill, and make pressure or vapor from nothing.
+  earlier = near.rebound.oil_mass
+  level = at.fluid.density(near.compression.pressure) * at.rebound_volume
+  known_mass = stage.known_mass.clamp(min(earlier, level), max(earlier, level))
+  solve(design, fill, at, guess, state => {
+    state.rebound.oil_mass - known_mass - stage.seconds * state.mass_flow()
   })
 }

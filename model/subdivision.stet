@@ -67,7 +67,7 @@ pub fn solve(design: Design, fill: F64, start: State, motion: Motion, limits: Li
       continue
     }
 
-    error = piece.error(state)
+    error = piece.error(design, state)
     if error <= tolerance {
       (began, ended) = (motion.start_time + elapsed, motion.start_time + until)
       halfway = began + (ended - began) / 2.0

@@ -1,6 +1,6 @@
 // Moves the damper through one substep, and estimates the error of doing so.
 
-import ./chambers { Stage, State }
+import ./chambers { Chamber, Stage, State }
 import ./design { Design }
 import ./heat
 
@@ -44,7 +44,7 @@ pub fn attempt(
   draft = Substep { middle, end: try chambers.after_flow(design, fill, middle, second_half) }
 
   // One that's too long will be thrown away, so its heat isn't worth correcting.
-  if draft.error(start) > pressure_tolerance { return draft }
+  if draft.error(design, start) > pressure_tolerance { return draft }
 
   lost = draft.loss(design, start)
   if (guessed - lost).abs() <= heat_tolerance * lost { return draft }
@@ -53,7 +53,7 @@ pub fn attempt(
   if temperature == second_half.temperature { return draft }
 
   corrected = Stage { ..second_half, temperature }
-  Substep { middle, end: try chambers.after_flow(design, fill, draft.end, corrected) }
+  Substep { middle, end: try chambers.after_flow(design, fill, middle, corrected) }
 }
 
 // The heat, in J, if the flow in `state` went on for `seconds`. A flow that's far more than the
@@ -79,11 +79,22 @@ fn Substep.loss(self, design: Design, start: State) -> F64 {
 //
 // That asks more than a right answer at the end does. It makes the substeps follow each swing of
 // pressure, so that a brief dip to the vapor pressure isn't stepped over.
-pub fn Substep.error(self, start: State) -> F64 {
+pub fn Substep.error(self, design: Design, start: State) -> F64 {
   max(
-    bend(start.rebound.pressure, @middle.rebound.pressure, @end.rebound.pressure),
-    bend(start.compression.pressure, @middle.compression.pressure, @end.compression.pressure),
+    chamber_error(design, start.rebound, @middle.rebound, @end.rebound),
+    chamber_error(design, start.compression, @middle.compression, @end.compression),
   )
+}
+
+fn chamber_error(design: Design, start: Chamber, middle: Chamber, end: Chamber) -> F64 {
+  in_pressure = bend(start.pressure, middle.pressure, end.pressure)
+  is_steady = start.has_vapor() == middle.has_vapor() and middle.has_vapor() == end.has_vapor()
+  if is_steady { return in_pressure }
+
+  // The pressure is the same for any amount of vapor, so it can't show when the vapor came or went.
+  // The slack can, and it counts as the pressure that would squeeze the oil by as much.
+  in_slack = bend(start.slack(), middle.slack(), end.slack())
+  max(in_pressure, in_slack / middle.volume * design.oil.bulk_modulus)
 }
 
 fn bend(start: F64, middle: F64, end: F64) -> F64 { (middle - (start + end) / 2.0).abs() }

@@ -18,9 +18,10 @@ awk '$1 ~ /^[0-9]+$/ {
   celsius = $2; watts = $6
 } END { exit bad || rows != 3 }' dist/healthy.txt
 
-# With too little, it bubbles.
+# With too little, it bubbles. One of these only grazes the vapor pressure, at 26.726 s, and a
+# tighter tolerance finds 363.
 dist/rough_road 5 1 > dist/worn.txt
-grep -q '^The rebound chamber bubbled 363 times' dist/worn.txt
+grep -q '^The rebound chamber bubbled 364 times' dist/worn.txt
 
 status=0
 dist/rough_road -1 2> dist/refused.txt || status=$?
