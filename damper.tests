@@ -210,6 +210,16 @@ test "a crawl whose pressure is within the tolerance makes as much heat as it ta
   expect ((damper.heat_gained() - before) / (sprung + work)).is_near(1.0, 0.01)
 }
 
+test "a rest after a bump pumps no oil uphill, for the valves to trap" {
+  only_valves = Design { ..insulated, bleed: sealed.bleed, leak: sealed.leak }
+  limits = Limits { ..default_limits, pressure_tolerance: each(1000.0, 1e5, 1e6) }
+  var damper = Damper.new(only_valves, 0.08, 20.0)
+  bump = damper.step(0.081, 0.01, limits)
+
+  // The solver levels the oil with the gas's earlier pressure, which falls by 0.35% of the drop.
+  expect damper.step(0.081, each(0.01, 3600.0), limits).drop() >= -0.004 * bump.drop()
+}
+
 test "a resting damper cools as Newton says, in one step or in many" {
   steps = each(1, 60)
   var damper = Damper.new(example, 0.08, 120.0)

@@ -3,42 +3,13 @@
 import math { pi }
 import /damper { Damper, Reading }
 import /model/bubbles { Interval }
-import /model/design { Cooling, Design, Gas, example_design }
-import /model/oil { Oil }
-import /model/passages { Bleed, Leak, Valve, ValveState }
+import /model/design { Design, example_design }
+import /model/passages { Valve, ValveState }
 import /model/subdivision { Limits, default_limits }
-
-// Each number picks a size from a wide range.
-data Variation {
-  gas_pressure: u8,
-  bulk_modulus: u8,
-  bleed: u8,
-  clearance: u8,
-  preload: u8,
-  stiffness: u8,
-  temperature: u8,
-}
+import ./variations { Variation, geometric, linear }
 
 data Move { to: u8, duration: u8, max_substeps: u8? }
 type Road = List<Move> where it.size <= 12
-
-fn linear(pick: u8, low: F64, high: F64) -> F64 { low + (high - low) * (F64(pick) / 255.0) }
-fn geometric(pick: u8, low: F64, high: F64) -> F64 { linear(pick, low.ln(), high.ln()).exp() }
-
-fn Variation.design(self) -> Design {
-  example = example_design()
-  (preload, stiffness) = (linear(@preload, 0.0, 200.0), geometric(@stiffness, 1e3, 1e7))
-  Design {
-    ..example,
-    gas: Gas { ..example.gas, pressure: geometric(@gas_pressure, 5e3, 50e5) },
-    oil: Oil { ..example.oil, bulk_modulus: geometric(@bulk_modulus, 1e8, 2e9) },
-    bleed: Bleed { ..example.bleed, diameter: linear(@bleed, 0.0, 5e-3) },
-    leak: Leak { ..example.leak, clearance: linear(@clearance, 0.0, 1e-4) },
-    compression_valve: Valve { ..example.compression_valve, preload, stiffness },
-    rebound_valve: Valve { ..example.rebound_valve, preload: 2.0 * preload, stiffness },
-    cooling: Cooling { ..example.cooling, conductance: 0.0 },
-  }
-}
 
 // Works out the oil from the pressures, the temperature and the room that the gas and vapor leave.
 fn oil_in(design: Design, reading: Reading) -> F64 {
@@ -73,7 +44,7 @@ fn expect_reported(intervals: [Interval], vapor_volume: F64, now: F64) {
 
 test "the rules hold for any damper on any road" (variation: Variation, road: Road) {
   design = variation.design()
-  var damper = Damper.new(design, 0.08, linear(variation.temperature, -40.0, 150.0))
+  var damper = Damper.new(design, 0.08, variation.celsius())
   poured = 850.0 * 320e-6 * (1.0 + (design.gas.pressure - 101_325.0) / design.oil.bulk_modulus)
 
   for move in road {

@@ -1,0 +1,102 @@
+// Tries the rule that work becomes heat on generated dampers, roads and tolerances.
+
+import /damper { Damper, Reading }
+import /model/design { Design }
+import /model/subdivision { Limits }
+import ./variations { Variation, geometric }
+
+// A move of 1 µm to 2 cm, or else a rest, that takes from 10 ms to a day.
+data Move { is_bump: Bool, distance: u8?, duration: u8 }
+type Road = List<Move> where it.size <= 3
+
+fn Move.travel(self) -> F64 {
+  distance = @distance.map(pick => geometric(pick, 1e-6, 0.02)) else 0.0
+  if @is_bump { distance } else { -distance }
+}
+
+fn Move.seconds(self) -> F64 { geometric(@duration, 0.01, 86_400.0) }
+
+// The same damper with one pressure in both chambers.
+fn relaxed(design: Design, reading: Reading) -> Reading {
+  Damper.new(design, reading.position, reading.temperature).reading()
+}
+
+// The force without the gas's spring, whose work is given back and not absorbed.
+fn damping_force(design: Design, reading: Reading) -> F64 {
+  reading.force - relaxed(design, reading).force
+}
+
+const careful = Limits { pressure_tolerance: 10.0, max_substeps: 100_000 }
+
+// Adds up force times distance, in careful steps that each change the force by little.
+fn absorbed_work(design: Design, celsius: F64, road: Road) -> F64 {
+  var damper = Damper.new(design, 0.08, celsius), force = 0.0, work = 0.0
+  for move in road {
+    start = damper.reading().position
+
+    // These are shares of the move.
+    var done = 0.0, stride = 1e-4
+    while done < 1.0 {
+      until = min(done + stride, 1.0)
+      var trial = copy damper
+      reading = trial.step(start + move.travel() * until, move.seconds() * (until - done), careful)
+      next_force = damping_force(design, reading)
+      if not next_force.is_near(force, 0.1 * force.abs() + 0.01) {
+        stride /= 2.0
+        continue
+      }
+
+      work += (force + next_force) / 2.0 * move.travel() * (until - done)
+      (damper, force, done, stride) = (trial, next_force, until, min(1.2 * stride, 0.02))
+    }
+  }
+
+  work
+}
+
+// The work that the gas, the vapor and the squeezed oil would give back at this temperature.
+fn spring_energy(design: Design, reading: Reading) -> F64 {
+  modulus = design.oil.bulk_modulus
+  in_gas = reading.compression.pressure * reading.gas_volume / (design.gas.exponent - 1.0)
+  in_gas + [reading.rebound, reading.compression].sum(chamber => {
+    squeeze = 1.0 + (chamber.pressure - 101_325.0) / modulus
+    per_volume = modulus * squeeze * squeeze.ln() - (modulus - 101_325.0) * (squeeze - 1.0)
+    per_volume * (chamber.volume - chamber.vapor_volume) - chamber.pressure * chamber.vapor_volume
+  })
+}
+
+// With no bleed and no leak, the valves trap a difference of pressure, and so some energy.
+fn trapped_energy(design: Design, reading: Reading) -> F64 {
+  spring_energy(design, reading) - spring_energy(design, relaxed(design, reading))
+}
+
+// Takes each move in one step, and then a long rest. Returns the heat, and any trapped energy.
+fn energy_gained(design: Design, celsius: F64, road: Road, pressure_tolerance: F64) -> F64 {
+  limits = Limits { pressure_tolerance, max_substeps: 100_000 }
+  var damper = Damper.new(design, 0.08, celsius)
+  for move in road {
+    _ = damper.step(damper.reading().position + move.travel(), move.seconds(), limits)
+  }
+
+  rested = damper.step(damper.reading().position, 1e12, limits)
+  (rested.temperature - celsius) * (700.0 + 1900.0 * damper.oil_mass())
+    + trapped_energy(design, rested)
+}
+
+test "work becomes heat in any damper, for any length of step and any tolerance" (
+  variation: Variation,
+  road: Road,
+  tolerance: u8,
+) {
+  pressure_tolerance = geometric(tolerance, 10.0, 1e6)
+  (design, celsius) = (variation.design(), variation.celsius())
+  work = absorbed_work(design, celsius, road)
+  gained = energy_gained(design, celsius, road, pressure_tolerance)
+
+  // The last term is for the rounding of a temperature.
+  swept = design.ring_area() * road.sum(move => move.travel().abs())
+  expect gained.is_near(work, 0.02 * work.abs() + 3.0 * pressure_tolerance * swept + 1e-9)
+
+  // The damper never drives the car, by more than the careful steps' own error.
+  expect work >= -careful.pressure_tolerance * swept
+}

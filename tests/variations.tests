@@ -1,0 +1,36 @@
+// Insulated dampers of many kinds, for the other tests to draw from.
+
+import /model/design { Cooling, Design, Gas, example_design }
+import /model/oil { Oil }
+import /model/passages { Bleed, Leak, Valve }
+
+// Each number picks a size from a wide range.
+pub data Variation {
+  gas_pressure: u8,
+  bulk_modulus: u8,
+  bleed: u8,
+  clearance: u8,
+  preload: u8,
+  stiffness: u8,
+  temperature: u8,
+}
+
+pub fn linear(pick: u8, low: F64, high: F64) -> F64 { low + (high - low) * (F64(pick) / 255.0) }
+pub fn geometric(pick: u8, low: F64, high: F64) -> F64 { linear(pick, low.ln(), high.ln()).exp() }
+
+pub fn Variation.design(self) -> Design {
+  example = example_design()
+  (preload, stiffness) = (linear(@preload, 0.0, 200.0), geometric(@stiffness, 1e3, 1e7))
+  Design {
+    ..example,
+    gas: Gas { ..example.gas, pressure: geometric(@gas_pressure, 5e3, 50e5) },
+    oil: Oil { ..example.oil, bulk_modulus: geometric(@bulk_modulus, 1e8, 2e9) },
+    bleed: Bleed { ..example.bleed, diameter: linear(@bleed, 0.0, 5e-3) },
+    leak: Leak { ..example.leak, clearance: linear(@clearance, 0.0, 1e-4) },
+    compression_valve: Valve { ..example.compression_valve, preload, stiffness },
+    rebound_valve: Valve { ..example.rebound_valve, preload: 2.0 * preload, stiffness },
+    cooling: Cooling { ..example.cooling, conductance: 0.0 },
+  }
+}
+
+pub fn Variation.celsius(self) -> F64 { linear(@temperature, -40.0, 150.0) }
