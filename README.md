@@ -89,6 +89,22 @@ int main(void) {
 | Bubbles | A chamber that's too large for its oil stays at the vapor pressure, and vapor fills the rest. |
 | Heat | All that the passages lose warms the oil and the metal together, and the air cools them. |
 
+## How accurate it is
+The tolerance limits each substep's error, and not a run's, so these are measurements and not promises.
+They compare the library with a separate plain model, on drawn designs at up to 1.5 m/s.
+
+| `pressure_tolerance` | Designs | Force | Temperature | An interval's ends |
+|-|-|-|-|-|
+| 1,000 Pa, the default | 290 of the 300 in the tests | 2 N | 0.0002 K | 5 µs |
+| | All 300 | 5 N | 0.0002 K | 50 µs |
+| | The worst of 3,000, run once | 39 N | 0.0002 K | 57 µs |
+| 10 Pa | All 300 | 0.2 N | 0.000005 K | 2 µs |
+| | The worst of 3,000, run once | 1 N | 0.000004 K | 4 µs |
+
+While a chamber is within about the tolerance of its vapor pressure, an interval can be missed, added,
+joined to the next or drawn out. So keep the tolerance well below the gas's pressure, and if a result
+matters, run it again with a tighter tolerance and a higher `max_substeps`.
+
 ## What's proved
 These hold for any design and any steps, in floating point as it runs.
 - A refused step leaves the damper exactly as it was.
@@ -106,8 +122,7 @@ however long the run, and the force and temperature are finite. The solver disca
 fails either check, and it's proved that no reading gets around them.
 
 ## What's only tested
-- That steps get solved at all, and how accurately. On a harsh test stroke, the default limits agree with
-  a separate plain model to 2 N, 0.0002 K, and 5 µs in when bubbling begins and ends.
+- That steps get solved at all, and how accurately.
 - The laws in the table, against hand formulas: steady force, lag, the gas spring, cooling and fading,
   and that the work that's absorbed becomes heat.
 - That a valve does open once its spring is overcome, and that its flow is then forward.

@@ -8,13 +8,15 @@ import ./substep
 // How carefully to solve a step, and when to give up.
 pub data Limits {
   // A substep is tried again, shorter, if a pressure bends from a straight line by more than this,
-  // in Pa.
+  // in Pa. Where vapor comes or goes, its volume counts too, as the pressure that would squeeze
+  // the oil by as much.
   pressure_tolerance: F64,
   // The subdivision limit: how many substeps may be tried, counting those that are thrown away.
   max_substeps: Int,
 }
 
-// A tolerance of 0.01 bar, which is under 2 N in a car's damper.
+// A tolerance of 0.01 bar. A car damper's force is then usually within 2 N, though errors add up
+// over substeps, and can reach tens of newtons. They shrink with the tolerance.
 export const default_limits = Limits { pressure_tolerance: 1000.0, max_substeps: 1000 }
 
 // Why a step wasn't taken.

@@ -1,5 +1,6 @@
 // Insulated dampers of many kinds, for the other tests to draw from.
 
+import random { Rng }
 import /model/design { Cooling, Design, Gas, example_design }
 import /model/oil { Oil }
 import /model/passages { Bleed, Leak, Valve }
@@ -13,6 +14,12 @@ pub data Variation {
   preload: u8,
   stiffness: u8,
   temperature: u8,
+}
+
+pub fn Variation.draw(edit rng: Rng) -> Variation {
+  [gas_pressure, bulk_modulus, bleed, clearance, preload, stiffness, temperature] =
+    rng.bytes(7) else panic("seven bytes were asked for")
+  Variation { gas_pressure, bulk_modulus, bleed, clearance, preload, stiffness, temperature }
 }
 
 pub fn linear(pick: u8, low: F64, high: F64) -> F64 { low + (high - low) * (F64(pick) / 255.0) }
