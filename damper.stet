@@ -18,13 +18,12 @@ pub type Damper {
   substeps: Int = 0,
   bubbles: Bubbles,
 }
-  claim @time.is_finite()
+  // The oil is always measured against the design's own fill, so no error builds up in a long run.
+  claim identical(@fill, chambers.filled_mass(@design))
+  claim @time.is_finite() and @state.position.is_finite()
   claim @state.is_sound(@design, @fill)
   claim @state.obeys_laws(@design)
   claim @bubbles.shows(@state, @time)
-  claim every method {
-    identical(@design, old @design) and identical(@fill, old @fill)
-  }
 
 // What can be measured in a damper.
 pub data Reading {
@@ -45,6 +44,28 @@ pub data Reading {
   gas_volume: F64,
   // How many substeps the latest step tried, which is the lowest limit that it could have had.
   substeps: Int,
+}
+
+spec fn Reading.is_all_finite(self) -> Bool {
+  @time.is_finite()
+    and @position.is_finite()
+    and @force.is_finite()
+    and @temperature.is_finite()
+    and @gas_volume.is_finite()
+    and is_all_finite(@rebound)
+    and is_all_finite(@compression)
+    and @rebound_valve.lift.is_finite()
+    and @rebound_valve.flow.is_finite()
+    and @compression_valve.lift.is_finite()
+    and @compression_valve.flow.is_finite()
+}
+
+spec fn is_all_finite(chamber: Chamber) -> Bool {
+  chamber.pressure.is_finite()
+    and chamber.volume.is_finite()
+    and chamber.vapor_volume.is_finite()
+    and chamber.reserve.is_finite()
+    and chamber.oil_mass.is_finite()
 }
 
 // Makes a damper that's at rest, `position` m from full extension and at `temperature` °C.
@@ -76,7 +97,10 @@ export fn Damper.step(edit self, position: F64, duration: F64, limits: Limits) -
   // A refused step leaves no trace.
   claim if fails { identical(self, old self) }
 
-  // An accepted one goes all the way, within the subdivision limit.
+  // No step changes the design, or the oil that was poured in.
+  claim identical(@design, old @design) and identical(@fill, old @fill)
+
+  // An accepted step goes all the way, within the subdivision limit.
   claim if succeeds {
     identical(result, @reading())
       and result.position == position
@@ -109,7 +133,11 @@ export fn Damper.rebound_bubbles(self) -> [Interval] { @bubbles.rebound.interval
 export fn Damper.compression_bubbles(self) -> [Interval] { @bubbles.compression.intervals }
 
 // The oil that was poured in, in kg.
-export fn Damper.oil_mass(self) -> F64 { @fill }
+export fn Damper.oil_mass(self) -> F64 {
+  claim identical(result, chambers.filled_mass(@design))
+
+  @fill
+}
 
 // The damper as it is now.
 export fn Damper.reading(self) -> Reading {
@@ -139,7 +167,7 @@ export fn Damper.reading(self) -> Reading {
     @compression_bubbles().last() is some(latest) and latest.end == result.time
   }
 
-  claim result.force.is_finite() and result.temperature.is_finite()
+  claim result.is_all_finite()
 
   Reading {
     time: @time,
