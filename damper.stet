@@ -20,9 +20,11 @@ pub type Damper {
 }
   // The oil is always measured against the design's own fill, so no error builds up in a long run.
   claim identical(@fill, chambers.filled_mass(@design))
-  claim @time.is_finite() and @state.position.is_finite()
+  claim @time.is_finite()
+  claim @design.is_valid() and 0.0 <= @state.position <= @design.stroke
   claim @state.is_sound(@design, @fill)
   claim @state.obeys_laws(@design)
+  claim @state.has_working_valves(@design)
   claim @bubbles.shows(@state, @time)
 
 // What can be measured in a damper.
@@ -150,6 +152,15 @@ export fn Damper.reading(self) -> Reading {
   spec lower = result.compression.pressure
   claim @design.compression_valve.permits(result.compression_valve, lower - upper)
   claim @design.rebound_valve.permits(result.rebound_valve, upper - lower)
+
+  // Each does open then, by as much as its spring gives.
+  claim @design.compression_valve.yields(result.compression_valve, lower - upper)
+  claim @design.rebound_valve.yields(result.rebound_valve, upper - lower)
+
+  // Neither lifts past its stop, or lets oil through backward.
+  claim 0.0 <= result.compression_valve.lift <= @design.compression_valve.max_lift
+  claim 0.0 <= result.rebound_valve.lift <= @design.rebound_valve.max_lift
+  claim result.compression_valve.flow >= 0.0 and result.rebound_valve.flow >= 0.0
 
   // They're never both open, whatever their springs.
   claim result.compression_valve.lift == 0.0 or result.rebound_valve.lift == 0.0

@@ -70,6 +70,16 @@ pub spec fn State.obeys_laws(self, design: Design) -> Bool {
     and lower >= vapor_pressure
 }
 
+// Each valve opens when it has the pressure for it, but not past its stop, and oil goes through it
+// only forward.
+pub spec fn State.has_working_valves(self, design: Design) -> Bool {
+  (upper, lower) = (@rebound.pressure, @compression.pressure)
+  design.compression_valve.yields(@compression_valve, lower - upper)
+    and design.rebound_valve.yields(@rebound_valve, upper - lower)
+    and design.compression_valve.is_safe(@compression_valve)
+    and design.rebound_valve.is_safe(@rebound_valve)
+}
+
 // All that doesn't depend on the cushion, worked out once for each search.
 type Conditions {
   position: F64,
@@ -124,6 +134,10 @@ fn chamber(fluid: Fluid, contents: Contents, volume: F64) -> Chamber {
 }
 
 fn state_for(design: Design, fill: F64, at: Conditions, cushion: F64) -> State {
+  // The flow that the solver uses never runs from the lower pressure to the higher.
+  claim if result.flow > 0.0 { result.compression.pressure > result.rebound.pressure }
+  claim if result.flow < 0.0 { result.compression.pressure < result.rebound.pressure }
+
   fluid = at.fluid
   below = compression_contents(design, at, cushion)
   gas_volume = cushion - below.vapor_volume()
@@ -219,6 +233,8 @@ pub fn after_flow(design: Design, fill: F64, near: State, stage: Stage) -> State
       and state.obeys_laws(design)
       and identical(state.position, stage.position)
   }
+
+  claim if result is some(state) and design.is_valid() { state.has_working_valves(design) }
 
   // Oil hardly compresses, so the cushion gives up about what the rod takes.
   guess = near.cushion - design.rod_area() * (stage.position - near.position)

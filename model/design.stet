@@ -58,8 +58,15 @@ pub fn Design.ring_area(self) -> F64 { @piston_area() - @rod_area() }
 
 pub fn Design.has_position(self, position: F64) -> Bool { 0.0 <= position <= @stroke }
 
+// The part of `check` that the proofs rely on.
+pub spec fn Design.is_valid(self) -> Bool {
+  @stroke.is_finite() and @compression_valve.is_valid() and @rebound_valve.is_valid()
+}
+
 // Fails for the first field that's wrong.
 pub fn Design.check(self) {
+  claim if succeeds { @is_valid() }
+
   check_positive("bore", @bore)
   check_positive("rod_diameter", @rod_diameter)
   check_that("rod_diameter", @rod_diameter, @rod_diameter < @bore, "less than the bore")

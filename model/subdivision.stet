@@ -53,6 +53,7 @@ pub fn solve(design: Design, fill: F64, start: State, motion: Motion, limits: Li
       and 1 <= result.substeps <= limits.max_substeps
   }
 
+  claim if succeeds and design.is_valid() { result.state.has_working_valves(design) }
   claim terminates
 
   tolerance = limits.pressure_tolerance
