@@ -3,7 +3,7 @@
 
 must not panic
 
-import ./model/bubbles { Bubbles, Interval }
+import ./model/bubbles { Bubbles, Interval, are_in_order, covers, keeps, lie_within }
 import ./model/chambers { Chamber, State }
 import ./model/design { BadInput, Design, check_temperature }
 import ./model/passages { ValveState }
@@ -20,12 +20,12 @@ pub type Damper {
 }
   // The oil is always measured against the design's own fill, so no error builds up in a long run.
   claim identical(@fill, chambers.filled_mass(@design))
-  claim @time.is_finite()
+  claim @time.is_finite() and @time >= 0.0
   claim @design.is_valid() and 0.0 <= @state.position <= @design.stroke
   claim @state.is_sound(@design, @fill)
   claim @state.obeys_laws(@design)
   claim @state.has_working_valves(@design)
-  claim @bubbles.shows(@state, @time)
+  claim @bubbles.shows(@state, @time) and @bubbles.are_between(0.0, @time)
 
 // What can be measured in a damper.
 pub data Reading {
@@ -110,6 +110,18 @@ export fn Damper.step(edit self, position: F64, duration: F64, limits: Limits) -
       and 1 <= result.substeps <= limits.max_substeps
   }
 
+  // No earlier interval is lost, and one that had ended isn't touched.
+  claim keeps(@rebound_bubbles(), (old self).rebound_bubbles(), old @time)
+  claim keeps(@compression_bubbles(), (old self).compression_bubbles(), old @time)
+
+  // No step changes whether the oil bubbled at any earlier time.
+  claim every time: F64 {
+    if time < old @time {
+      covers(@rebound_bubbles(), time) == covers((old self).rebound_bubbles(), time)
+        and covers(@compression_bubbles(), time) == covers((old self).compression_bubbles(), time)
+    }
+  }
+
   claim terminates
 
   end_time = @time + duration
@@ -121,18 +133,27 @@ export fn Damper.step(edit self, position: F64, duration: F64, limits: Limits) -
   solution = subdivision.solve(@design, @fill, @state, motion, limits)
 
   // Nothing is changed until here, where nothing more can fail.
+  prove @time <= end_time
+  @bubbles.append(solution.bubbles, proof_only(@time), proof_only(end_time))
   (@time, @state, @substeps) = (end_time, solution.state, solution.substeps)
-  @bubbles.append(solution.bubbles)
   @reading()
 }
 
 // Each interval so far in which the rebound chamber's oil bubbled, oldest first, even if it began
 // and ended inside one step. That happens when the damper is compressed faster than the gas can
 // push oil through the piston. The result is good until the next step.
-export fn Damper.rebound_bubbles(self) -> [Interval] { @bubbles.rebound.intervals }
+export fn Damper.rebound_bubbles(self) -> [Interval] {
+  claim are_in_order(result) and lie_within(result, 0.0, @time)
+
+  @bubbles.rebound.intervals
+}
 
 // The same for the compression chamber, which bubbles only if the gas is below the vapor pressure.
-export fn Damper.compression_bubbles(self) -> [Interval] { @bubbles.compression.intervals }
+export fn Damper.compression_bubbles(self) -> [Interval] {
+  claim are_in_order(result) and lie_within(result, 0.0, @time)
+
+  @bubbles.compression.intervals
+}
 
 // The oil that was poured in, in kg.
 export fn Damper.oil_mass(self) -> F64 {

@@ -14,6 +14,37 @@ pub data Interval {
 
 // One chamber's intervals, oldest first, with time between each and the next.
 pub type History { pub readonly intervals: List<Interval> = [] }
+  claim are_in_order(@intervals)
+
+pub spec fn are_in_order(intervals: [Interval]) -> Bool {
+  (every interval in intervals {
+    interval.start <= interval.end and interval.peak_volume > 0.0
+  }) and (every i in 1..intervals.size { intervals[i - 1].end < intervals[i].start })
+}
+
+pub spec fn lie_within(intervals: [Interval], start: F64, end: F64) -> Bool {
+  every interval in intervals { start <= interval.start and interval.end <= end }
+}
+
+spec fn History.is_over_by(self, time: F64) -> Bool {
+  every interval in @intervals { interval.end <= time }
+}
+
+pub spec fn covers(intervals: [Interval], time: F64) -> Bool {
+  any interval in intervals { interval.start <= time <= interval.end }
+}
+
+// Each of the `earlier` intervals is still in its place. Only one that ran up to `then` may have
+// changed, and only by going on longer or peaking higher.
+pub spec fn keeps(intervals: [Interval], earlier: [Interval], then: F64) -> Bool {
+  earlier.size <= intervals.size and every i, was in earlier {
+    identical(intervals[i], was)
+      or (was.end >= then
+        and identical(intervals[i].start, was.start)
+        and intervals[i].end >= was.end
+        and intervals[i].peak_volume >= was.peak_volume)
+  }
+}
 
 // If the chamber has vapor, then the latest interval runs up to `now`.
 pub spec fn History.shows(self, chamber: Chamber, now: F64) -> Bool {
@@ -26,7 +57,14 @@ spec fn History.ends_at(self, time: F64) -> Bool {
 
 // Joins `interval` to the latest one if they touch.
 fn History.add(edit self, interval: Interval) {
-  claim @ends_at(interval.end)
+  proved require interval.start <= interval.end and interval.peak_volume > 0.0
+  proved require @is_over_by(interval.start)
+  claim @ends_at(interval.end) and @is_over_by(interval.end)
+  claim keeps(@intervals, old @intervals, interval.start)
+  claim every time: F64 {
+    covers(@intervals, time)
+      == (covers(old @intervals, time) or interval.start <= time <= interval.end)
+  }
 
   if edit @intervals.last() is some(latest) and interval.start <= latest.end {
     latest.end = interval.end
@@ -36,15 +74,55 @@ fn History.add(edit self, interval: Interval) {
   }
 }
 
-fn History.append(edit self, later: History) {
+fn History.append(edit self, later: History, then: ProofOnly<F64>, now: ProofOnly<F64>) {
+  proved require 0.0 <= then <= now
+  proved require lie_within(@intervals, 0.0, then) and lie_within(later.intervals, then, now)
   claim if later.intervals.last() is some(last) { @ends_at(last.end) }
+  claim lie_within(@intervals, 0.0, now)
+  claim keeps(@intervals, old @intervals, then)
+  claim every time: F64 {
+    covers(@intervals, time) == (covers(old @intervals, time) or covers(later.intervals, time))
+  }
 
-  for interval in later.intervals { @add(interval) }
+  for i, interval in later.intervals {
+    invariant if i == 0 {
+      identical(self, old self)
+    } else {
+      @ends_at(later.intervals[i - 1].end) and @is_over_by(later.intervals[i - 1].end)
+    }
+
+    invariant lie_within(@intervals, 0.0, now)
+    invariant keeps(@intervals, old @intervals, then)
+    invariant every time: F64 {
+      covers(@intervals, time)
+        == (covers(old @intervals, time) or covers(later.intervals[..i], time))
+    }
+
+    @add(interval)
+  }
 }
 
 // If there's vapor at only one end of the span, the moment of the change is interpolated.
 fn History.observe(edit self, start: F64, before: Chamber, end: F64, after: Chamber) {
-  match (before.vapor_volume > 0.0, after.vapor_volume > 0.0) {
+  proved require start <= end and @is_over_by(start)
+  claim @shows(after, end)
+  claim every since: F64 {
+    if since <= start and lie_within(old @intervals, since, start) {
+      lie_within(@intervals, since, end)
+    }
+  }
+
+  claim every time: F64 {
+    if covers(old @intervals, time) { covers(@intervals, time) }
+  }
+
+  claim every time: F64 {
+    if covers(@intervals, time) and not covers(old @intervals, time) {
+      start <= time <= end and (before.vapor_volume > 0.0 or after.vapor_volume > 0.0)
+    }
+  }
+
+  match (before.has_vapor(), after.has_vapor()) {
     (false, false) => {}
     (true, true) => {
       @add(Interval { start, end, peak_volume: max(before.vapor_volume, after.vapor_volume) })
@@ -61,9 +139,16 @@ fn History.observe(edit self, start: F64, before: Chamber, end: F64, after: Cham
 }
 
 // When a straight line is at zero, if it's `before` from zero at `start`, and `after` beyond it at
-// `end`. The clamp only undoes rounding.
+// `end`.
 fn crossing(start: F64, before: F64, end: F64, after: F64) -> F64 {
-  (start + (end - start) * (before / (before + after))).clamp(start, end)
+  partway(start, end, before / (before + after))
+}
+
+// The time that's `share` of the way from `start` to `end`. The limits only undo rounding.
+pub fn partway(start: F64, end: F64, share: F64) -> F64 {
+  claim if start <= end { start <= result <= end }
+
+  (start + (end - start) * share).max_ignoring_nan(start).min_ignoring_nan(end)
 }
 
 pub data Bubbles { rebound: History = History {}, compression: History = History {} }
@@ -72,15 +157,27 @@ pub spec fn Bubbles.shows(self, state: State, now: F64) -> Bool {
   @rebound.shows(state.rebound, now) and @compression.shows(state.compression, now)
 }
 
+pub spec fn Bubbles.are_between(self, start: F64, end: F64) -> Bool {
+  lie_within(@rebound.intervals, start, end) and lie_within(@compression.intervals, start, end)
+}
+
 // Records the span between two states that the solver found one after the other.
 pub fn Bubbles.observe(edit self, start: F64, before: State, end: F64, after: State) {
+  proved require start <= end and @rebound.is_over_by(start) and @compression.is_over_by(start)
   claim @shows(after, end)
+  claim every since: F64 {
+    if since <= start and (old self).are_between(since, start) { @are_between(since, end) }
+  }
 
   @rebound.observe(start, before.rebound, end, after.rebound)
   @compression.observe(start, before.compression, end, after.compression)
 }
 
-pub fn Bubbles.append(edit self, later: Bubbles) {
-  @rebound.append(later.rebound)
-  @compression.append(later.compression)
+// Adds what one step found, between `then` and `now`.
+pub fn Bubbles.append(edit self, later: Bubbles, then: ProofOnly<F64>, now: ProofOnly<F64>) {
+  proved require 0.0 <= then <= now and @are_between(0.0, then) and later.are_between(then, now)
+  claim @are_between(0.0, now)
+
+  @rebound.append(later.rebound, then, now)
+  @compression.append(later.compression, then, now)
 }

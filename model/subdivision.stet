@@ -1,6 +1,6 @@
 // Splits a caller's step into substeps that are short enough to be accurate.
 
-import ./bubbles { Bubbles }
+import ./bubbles { Bubbles, partway }
 import ./chambers { State }
 import ./design { Design }
 import ./substep
@@ -45,11 +45,15 @@ const most_shrinkage = 0.1
 const most_growth = 4.0
 
 pub fn solve(design: Design, fill: F64, start: State, motion: Motion, limits: Limits) -> Solution {
+  spec end_time = motion.start_time + motion.duration
+  proved require motion.start_time >= 0.0
+
   claim if succeeds {
     result.state.is_sound(design, fill)
       and result.state.obeys_laws(design)
       and identical(result.state.position, motion.position)
-      and result.bubbles.shows(result.state, motion.start_time + motion.duration)
+      and result.bubbles.shows(result.state, end_time)
+      and result.bubbles.are_between(motion.start_time, end_time)
       and 1 <= result.substeps <= limits.max_substeps
   }
 
@@ -59,6 +63,9 @@ pub fn solve(design: Design, fill: F64, start: State, motion: Motion, limits: Li
   tolerance = limits.pressure_tolerance
   var state = start, elapsed = 0.0, length = motion.duration, bubbles = Bubbles {}
   for tried in 0..limits.max_substeps {
+    invariant elapsed >= 0.0
+    invariant bubbles.are_between(motion.start_time, motion.start_time + elapsed)
+
     until = min(elapsed + length, motion.duration)
     if not until > elapsed { fail Refusal.no_solution }
 
@@ -72,10 +79,11 @@ pub fn solve(design: Design, fill: F64, start: State, motion: Motion, limits: Li
 
     error = piece.error(design, state)
     if error <= tolerance {
-      (began, ended) = (motion.start_time + elapsed, motion.start_time + until)
-      halfway = began + (ended - began) / 2.0
+      (began, halfway, ended) = motion.times(elapsed, until)
       bubbles.observe(began, state, halfway, piece.middle)
+      prove bubbles.are_between(motion.start_time, halfway)
       bubbles.observe(halfway, piece.middle, ended, piece.end)
+      prove bubbles.are_between(motion.start_time, ended)
 
       if is_last {
         return Solution { state: piece.end, substeps: tried + 1, bubbles }
@@ -90,6 +98,16 @@ pub fn solve(design: Design, fill: F64, start: State, motion: Motion, limits: Li
   }
 
   fail Refusal.subdivision_limit
+}
+
+// The damper's time at the start, middle and end of a substep.
+fn Motion.times(self, elapsed: F64, until: F64) -> (F64, F64, F64) {
+  proved require @start_time >= 0.0 and 0.0 <= elapsed <= until
+  claim @start_time <= result.0 <= result.1 <= result.2
+  claim identical(result.0, @start_time + elapsed) and identical(result.2, @start_time + until)
+
+  (began, ended) = (@start_time + elapsed, @start_time + until)
+  (began, partway(began, ended, 0.5), ended)
 }
 
 fn Motion.position_at(self, start: F64, elapsed: F64) -> F64 {

@@ -23,6 +23,14 @@ pub fn attempt(
   duration: F64,
   pressure_tolerance: F64,
 ) -> Substep? {
+  claim if result is some(piece) {
+    piece.end.is_sound(design, fill)
+      and piece.end.obeys_laws(design)
+      and identical(piece.end.position, position)
+  }
+
+  claim if result is some(piece) and design.is_valid() { piece.end.has_working_valves(design) }
+
   swept = design.ring_area() * (position - start.position)
   early_heat = guess_heat(start, swept / 2.0, duration / 2.0)
   first_half = Stage {
