@@ -8,6 +8,7 @@ import ./model/chambers { Chamber, State }
 import ./model/design { BadInput, Design, check_temperature }
 import ./model/passages { ValveState }
 import ./model/subdivision { Limits, Motion, Refusal }
+import ./model/trail { joins, reports }
 
 // A damper at one moment of its run.
 pub type Damper {
@@ -75,6 +76,13 @@ export fn Damper.new(design: Design, position: F64, temperature: F64) -> Damper 
   // The other claims are about this design, and so about the caller's own valves and oil.
   claim if succeeds { identical(result.design, design) }
 
+  // It starts with an interval only if it starts with vapor.
+  claim if succeeds {
+    (result.rebound_bubbles().is_empty() or result.reading().rebound.vapor_volume > 0.0)
+      and (result.compression_bubbles().is_empty()
+        or result.reading().compression.vapor_volume > 0.0)
+  }
+
   design.check()
   if not design.has_position(position) {
     fail BadInput { field: "position", must_be: "within the stroke" }
@@ -122,6 +130,20 @@ export fn Damper.step(edit self, position: F64, duration: F64, limits: Limits) -
     }
   }
 
+  // It reports bubbling wherever the states that it went through had vapor, and nowhere else.
+  spec asked = Motion { position, start_time: old @time, duration }
+  claim if succeeds {
+    subdivision.solve(@design, @fill, old @state, asked, limits) returns solved
+      and joins(solved.trail.spans, old @time, old @state, @time, @state)
+      and reports(@rebound_bubbles(), (old self).rebound_bubbles(), solved.trail.spans, :rebound)
+      and reports(
+        @compression_bubbles(),
+        (old self).compression_bubbles(),
+        solved.trail.spans,
+        :compression,
+      )
+  }
+
   claim terminates
 
   end_time = @time + duration
@@ -134,8 +156,20 @@ export fn Damper.step(edit self, position: F64, duration: F64, limits: Limits) -
 
   // Nothing is changed until here, where nothing more can fail.
   prove @time <= end_time
-  @bubbles.append(solution.bubbles, proof_only(@time), proof_only(end_time))
+  @bubbles.append(solution.trail.bubbles, proof_only(@time), proof_only(end_time))
   (@time, @state, @substeps) = (end_time, solution.state, solution.substeps)
+  prove reports(
+    @bubbles.rebound.intervals,
+    old @bubbles.rebound.intervals,
+    solution.trail.spans,
+    :rebound,
+  )
+  prove reports(
+    @bubbles.compression.intervals,
+    old @bubbles.compression.intervals,
+    solution.trail.spans,
+    :compression,
+  )
   @reading()
 }
 

@@ -74,15 +74,19 @@ fn History.add(edit self, interval: Interval) {
   }
 }
 
+spec fn History.unites(self, earlier: History, later: History) -> Bool {
+  every time: F64 {
+    covers(@intervals, time) == (covers(earlier.intervals, time) or covers(later.intervals, time))
+  }
+}
+
 fn History.append(edit self, later: History, then: ProofOnly<F64>, now: ProofOnly<F64>) {
   proved require 0.0 <= then <= now
   proved require lie_within(@intervals, 0.0, then) and lie_within(later.intervals, then, now)
   claim if later.intervals.last() is some(last) { @ends_at(last.end) }
   claim lie_within(@intervals, 0.0, now)
   claim keeps(@intervals, old @intervals, then)
-  claim every time: F64 {
-    covers(@intervals, time) == (covers(old @intervals, time) or covers(later.intervals, time))
-  }
+  claim @unites(old self, later)
 
   for i, interval in later.intervals {
     invariant if i == 0 {
@@ -119,6 +123,13 @@ fn History.observe(edit self, start: F64, before: Chamber, end: F64, after: Cham
   claim every time: F64 {
     if covers(@intervals, time) and not covers(old @intervals, time) {
       start <= time <= end and (before.vapor_volume > 0.0 or after.vapor_volume > 0.0)
+    }
+  }
+
+  claim every time: F64 {
+    if after.vapor_volume > 0.0
+        and (time == end or (before.vapor_volume > 0.0 and start <= time <= end)) {
+      covers(@intervals, time)
     }
   }
 
@@ -177,6 +188,8 @@ pub fn Bubbles.observe(edit self, start: F64, before: State, end: F64, after: St
 pub fn Bubbles.append(edit self, later: Bubbles, then: ProofOnly<F64>, now: ProofOnly<F64>) {
   proved require 0.0 <= then <= now and @are_between(0.0, then) and later.are_between(then, now)
   claim @are_between(0.0, now)
+  claim @rebound.unites(old @rebound, later.rebound)
+  claim @compression.unites(old @compression, later.compression)
 
   @rebound.append(later.rebound, then, now)
   @compression.append(later.compression, then, now)

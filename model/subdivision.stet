@@ -1,9 +1,10 @@
 // Splits a caller's step into substeps that are short enough to be accurate.
 
-import ./bubbles { Bubbles, partway }
+import ./bubbles { partway }
 import ./chambers { State }
 import ./design { Design }
 import ./substep
+import ./trail { Trail, joins }
 
 // How carefully to solve a step, and when to give up.
 pub data Limits {
@@ -38,7 +39,7 @@ pub fn Limits.are_valid(self) -> Bool {
 // The piston goes at a steady speed from where it is to `position`.
 pub data Motion { position: F64, start_time: F64, duration: F64 }
 
-pub data Solution { state: State, substeps: Int, bubbles: Bubbles }
+pub data Solution { state: State, substeps: Int, trail: Trail }
 
 // The most that one substep's length may differ from the one before, as a factor.
 const most_shrinkage = 0.1
@@ -52,8 +53,9 @@ pub fn solve(design: Design, fill: F64, start: State, motion: Motion, limits: Li
     result.state.is_sound(design, fill)
       and result.state.obeys_laws(design)
       and identical(result.state.position, motion.position)
-      and result.bubbles.shows(result.state, end_time)
-      and result.bubbles.are_between(motion.start_time, end_time)
+      and result.trail.bubbles.shows(result.state, end_time)
+      and result.trail.bubbles.are_between(motion.start_time, end_time)
+      and joins(result.trail.spans, motion.start_time, start, end_time, result.state)
       and 1 <= result.substeps <= limits.max_substeps
   }
 
@@ -61,10 +63,11 @@ pub fn solve(design: Design, fill: F64, start: State, motion: Motion, limits: Li
   claim terminates
 
   tolerance = limits.pressure_tolerance
-  var state = start, elapsed = 0.0, length = motion.duration, bubbles = Bubbles {}
+  var state = start, elapsed = 0.0, length = motion.duration, trail = Trail.new()
   for tried in 0..limits.max_substeps {
     invariant elapsed >= 0.0
-    invariant bubbles.are_between(motion.start_time, motion.start_time + elapsed)
+    invariant trail.bubbles.are_between(motion.start_time, motion.start_time + elapsed)
+    invariant joins(trail.spans, motion.start_time, start, motion.start_time + elapsed, state)
 
     until = min(elapsed + length, motion.duration)
     if not until > elapsed { fail Refusal.no_solution }
@@ -80,13 +83,15 @@ pub fn solve(design: Design, fill: F64, start: State, motion: Motion, limits: Li
     error = piece.error(design, state)
     if error <= tolerance {
       (began, halfway, ended) = motion.times(elapsed, until)
-      bubbles.observe(began, state, halfway, piece.middle)
-      prove bubbles.are_between(motion.start_time, halfway)
-      bubbles.observe(halfway, piece.middle, ended, piece.end)
-      prove bubbles.are_between(motion.start_time, ended)
+      trail.add(began, state, halfway, piece.middle)
+      prove joins(trail.spans, motion.start_time, start, halfway, piece.middle)
+      prove trail.bubbles.are_between(motion.start_time, halfway)
+      trail.add(halfway, piece.middle, ended, piece.end)
+      prove joins(trail.spans, motion.start_time, start, ended, piece.end)
+      prove trail.bubbles.are_between(motion.start_time, ended)
 
       if is_last {
-        return Solution { state: piece.end, substeps: tried + 1, bubbles }
+        return Solution { state: piece.end, substeps: tried + 1, trail }
       }
 
       (state, elapsed) = (piece.end, until)
