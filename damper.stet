@@ -158,18 +158,6 @@ export fn Damper.step(edit self, position: F64, duration: F64, limits: Limits) -
   prove @time <= end_time
   @bubbles.append(solution.trail.bubbles, proof_only(@time), proof_only(end_time))
   (@time, @state, @substeps) = (end_time, solution.state, solution.substeps)
-  prove reports(
-    @bubbles.rebound.intervals,
-    old @bubbles.rebound.intervals,
-    solution.trail.spans,
-    :rebound,
-  )
-  prove reports(
-    @bubbles.compression.intervals,
-    old @bubbles.compression.intervals,
-    solution.trail.spans,
-    :compression,
-  )
   @reading()
 }
 

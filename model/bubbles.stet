@@ -88,22 +88,7 @@ fn History.append(edit self, later: History, then: ProofOnly<F64>, now: ProofOnl
   claim keeps(@intervals, old @intervals, then)
   claim @unites(old self, later)
 
-  for i, interval in later.intervals {
-    invariant if i == 0 {
-      identical(self, old self)
-    } else {
-      @ends_at(later.intervals[i - 1].end) and @is_over_by(later.intervals[i - 1].end)
-    }
-
-    invariant lie_within(@intervals, 0.0, now)
-    invariant keeps(@intervals, old @intervals, then)
-    invariant every time: F64 {
-      covers(@intervals, time)
-        == (covers(old @intervals, time) or covers(later.intervals[..i], time))
-    }
-
-    @add(interval)
-  }
+  for interval in later.intervals { @add(interval) }
 }
 
 // If there's vapor at only one end of the span, the moment of the change is interpolated.

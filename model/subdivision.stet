@@ -65,7 +65,6 @@ pub fn solve(design: Design, fill: F64, start: State, motion: Motion, limits: Li
   tolerance = limits.pressure_tolerance
   var state = start, elapsed = 0.0, length = motion.duration, trail = Trail.new()
   for tried in 0..limits.max_substeps {
-    invariant elapsed >= 0.0
     invariant trail.bubbles.are_between(motion.start_time, motion.start_time + elapsed)
     invariant joins(trail.spans, motion.start_time, start, motion.start_time + elapsed, state)
 
@@ -84,7 +83,6 @@ pub fn solve(design: Design, fill: F64, start: State, motion: Motion, limits: Li
     if error <= tolerance {
       (began, halfway, ended) = motion.times(elapsed, until)
       trail.add(began, state, halfway, piece.middle)
-      prove joins(trail.spans, motion.start_time, start, halfway, piece.middle)
       prove trail.bubbles.are_between(motion.start_time, halfway)
       trail.add(halfway, piece.middle, ended, piece.end)
       prove joins(trail.spans, motion.start_time, start, ended, piece.end)

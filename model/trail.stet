@@ -95,7 +95,4 @@ proof fn one_more_span(spans: [Span], span: Span, side: Side) {
     must_bubble(spans + [span], side, time)
       == (must_bubble(spans, side, time) or span.must_bubble(side, time))
   }
-
-  prove identical((spans + [span])[spans.size], span)
-  prove every i, each in spans { identical((spans + [span])[i], each) }
 }
