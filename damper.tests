@@ -197,6 +197,15 @@ test "a long rest after a nudge makes no heat of its own" {
   expect 0.95 * most_work < damper.heat_gained() < 1.001 * most_work
 }
 
+test "a jolt that only squeezes the oil becomes heat in the rest that follows" {
+  limits = Limits { ..default_limits, pressure_tolerance: each(1000.0, 1e5) }
+  var damper = Damper.new(insulated, 0.08, 20.0)
+  travel = each(1e-6, -1e-6)
+  work = damper.step(0.08 + travel, 1e-8, limits).drop() / 2.0 * ring_area * travel
+  _ = damper.step(0.08 + travel, 3600.0, limits)
+  expect (damper.heat_gained() / work).is_near(1.0, 0.01)
+}
+
 test "a crawl whose pressure is within the tolerance makes as much heat as it takes work" {
   limits = Limits { ..default_limits, pressure_tolerance: each(1000.0, 1e5) }
   var damper = Damper.new(insulated, 0.08, 20.0)
@@ -306,6 +315,21 @@ test "oil that boils from the start is reported until it has cooled" {
   reading = damper.step(0.0, 600.0, Limits { ..default_limits, pressure_tolerance: 10.0 })
   expect reading.compression.vapor_volume == 0.0
   expect damper.compression_bubbles() is [only] and only.start == 0.0 and 60.0 < only.end < 200.0
+}
+
+test "the compression chamber stops boiling at the moment that it has cooled enough" {
+  // Oil that shrank would leave some of the vapor in the other chamber, unlike a damper at rest.
+  unswelling = Oil { ..example.oil, expansion: 0.0 }
+  flat = Design { ..example, gas: Gas { ..example.gas, pressure: 1e4 }, oil: unswelling }
+  var damper = Damper.new(flat, 0.0, 100.0)
+  _ = damper.step(0.0, each(600.0, 3600.0), default_limits)
+
+  [interval] = damper.compression_bubbles() else panic("there should be one interval")
+  capacity = 700.0 + 1900.0 * damper.oil_mass()
+  for offset in [-0.01, 0.01] {
+    celsius = 20.0 + 80.0 * (-4.0 * (interval.end + offset) / capacity).exp()
+    expect Damper.new(flat, 0.0, celsius).reading().compression.has_vapor() == (offset < 0.0)
+  }
 }
 
 test "vapor that collapses early in a long rest ends its interval then, and gives up its heat" {

@@ -1,0 +1,28 @@
+// The intervals of a chamber that has one of these slacks at each second. Above zero, it's vapor.
+fn intervals_for(slacks: [F64]) -> List<(F64, F64, F64)> {
+  states = slacks.map(slack => Chamber {
+    pressure: 1.0,
+    volume: 100.0,
+    vapor_volume: max(slack, 0.0),
+    reserve: max(-slack, 0.0),
+    oil_mass: 1.0,
+  })
+
+  var history = History {}
+  for i in 1..states.size {
+    history.observe(F64(i - 1), states[i - 1], F64(i), states[i])
+  }
+
+  history.intervals.map(interval => (interval.start, interval.end, interval.peak_volume))
+}
+
+test "an interval runs between the slack's crossings of zero, and has its largest vapor" {
+  expect intervals_for([-1.0, 3.0, -9.0]) == [(0.25, 1.25, 3.0)]
+  expect intervals_for([-1.0, 1.0, 5.0, 2.0]) == [(0.5, 3.0, 5.0)]
+  expect intervals_for([4.0, 1.0, -1.0, 3.0]) == [(0.0, 1.5, 4.0), (2.25, 3.0, 3.0)]
+}
+
+test "a slack that only touches zero neither makes an interval nor splits one" {
+  expect intervals_for([-1.0, 0.0, 0.0, -1.0]).is_empty()
+  expect intervals_for([1.0, 0.0, 2.0]) == [(0.0, 2.0, 2.0)]
+}
