@@ -13,12 +13,14 @@
 1. No oil appears or goes missing: the chambers hold what was poured in, to one part in 10^12,
    however long the run.
 2. A one-way valve is open only while the pressure overcomes its spring in the permitted direction,
-   and oil never goes through it backward.
+   and it does open then. It never lifts past its stop, and oil never goes through it backward.
 3. A step that can't be solved within the subdivision limit is refused, and a refused step leaves the
    damper exactly as it was.
 4. A step that's accepted goes all the way, and its results are finite numbers.
-5. Oil is never below its vapor pressure. It bubbles instead, and the bubbling is reported.
-6. The damper never drives the car: the work that it absorbs becomes heat in the oil.
+5. Oil is never below its vapor pressure. It bubbles instead, and the bubbling is reported. No
+   interval is reported where the solver found no vapor, and no step loses or rewrites an earlier one.
+6. The damper never drives the car: the work that it absorbs becomes heat in the oil, however
+   long the steps are.
 
 ## Other rules
 - A design gives the gas's pressure and the volumes as filled, at 20 °C and full extension. A damper
@@ -31,3 +33,5 @@
   so it's for the designer to judge whether a real damper would survive.
 - Bubbling that goes on from one step to the next is one interval. A damper that's made with its oil
   already boiling has an interval that starts at 0.
+- While the compression chamber boils, a resting rebound chamber is on the brink of bubbling, so
+  rounding can give it an interval with a trace of vapor.

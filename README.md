@@ -106,29 +106,39 @@ joined to the next or drawn out. So keep the tolerance well below the gas's pres
 matters, run it again with a tighter tolerance and a higher `max_substeps`.
 
 ## What's proved
-These hold for any design and any steps, in floating point as it runs.
+These hold for any design and any steps, in floating point as it runs. None of them says that a step
+will be accepted.
 - A refused step leaves the damper exactly as it was.
 - An accepted step ends at the position and the time that were asked for, and the count of substeps
   that it reports is within the limit.
+- No step changes the design, or the figure for the oil that was poured in.
 - In each reading, a valve is shut and passes nothing unless the pressure is higher at its inlet, and
   overcomes its spring's preload. The two valves are never both open.
+- Once its spring is overcome, a valve lifts by the law in the table, and never past its stop. Its flow
+  is never backward, and nor is the total flow through the piston in any state that the solver tries.
+- The valve's formula gives a flow above zero for a lift of at least 0.1 µm, over the wide ranges of
+  size, oil and pressure in model/passages.stet. That a reading shows this flow is only tested.
 - In each reading, neither chamber is below the vapor pressure that the model gives for that temperature.
-- If a reading shows vapor in a chamber, that chamber's latest interval runs up to the present.
+- A chamber's intervals are in order, don't touch, and lie between time 0 and the present. If a reading
+  shows vapor, the latest one runs up to the present.
+- No step loses an interval or changes one that had ended. One that's going on can only grow.
+- The solver finds a state at the middle and the end of each substep that it keeps. Each of those that
+  has vapor is in an interval, and no interval reaches into the time between two in a row that have
+  none. Where it begins or ends between two states, and the size of its peak, are only tested.
 - No call panics, and each step ends. Running out of memory still aborts the process.
 
 ## What's checked on every call
 **The oil in the two chambers is within one part in 10^12 of what was poured in** (`damper_mass_tolerance`),
-however long the run, and the force and temperature are finite. The solver discards a substep that
+however long the run, and every number in a reading is finite. The solver discards a substep that
 fails either check, and it's proved that no reading gets around them.
 
 ## What's only tested
-- That steps get solved at all, and how accurately.
-- The laws in the table, against hand formulas: steady force, lag, the gas spring, cooling and fading,
-  and that the work that's absorbed becomes heat.
-- That a valve does open once its spring is overcome, and that its flow is then forward.
-- That each chamber's mass matches its pressure and volume, and that a reading's other numbers are finite.
-- That intervals are in order, and include bubbles that come and go inside a step. Bubbling that's
-  within the pressure tolerance of not happening can be missed.
+- That steps get solved at all, and how accurately, as given above.
+- That the damper never drives the car, and that the work that it absorbs becomes heat. This is tried on
+  generated designs, steps of 10 ms to a day, and tolerances of 10 Pa to 10 bar. The heat is within 2% of
+  the work, plus three times the tolerance times the volume that the piston swept.
+- The other laws in the table, against hand formulas: steady force, lag, the gas spring, cooling and fading.
+- The formula for the oil that was poured in, and that each chamber's mass matches its pressure and volume.
 - The checks on a design, and the C side.
 
 Nothing has been compared with measurements of a real damper.
