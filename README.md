@@ -99,7 +99,7 @@ They compare the library with a separate plain model, on drawn designs at up to 
 | | All 300 | 5 N | 0.0002 K | 50 µs |
 | | The worst of 3,000, run once | 39 N | 0.0002 K | 57 µs |
 | 10 Pa | All 300 | 0.2 N | 0.000005 K | 2 µs |
-| | The worst of 3,000, run once | 1 N | 0.000004 K | 4 µs |
+| | The worst of 3,000, run once | 1 N | 0.000005 K | 4 µs |
 
 While a chamber is within about the tolerance of its vapor pressure, an interval can be missed, added,
 joined to the next or drawn out. So keep the tolerance well below the gas's pressure, and if a result
@@ -122,9 +122,8 @@ will be accepted.
 - A chamber's intervals are in order, don't touch, and lie between time 0 and the present. If a reading
   shows vapor, the latest one runs up to the present.
 - No step loses an interval or changes one that had ended. One that's going on can only grow.
-- The solver finds a state at the middle and the end of each substep that it keeps. Each of those that
-  has vapor is in an interval, and no interval reaches into the time between two in a row that have
-  none. Where it begins or ends between two states, and the size of its peak, are only tested.
+- A step notes an unbroken chain of states, from the reading before it to the one after. Each state that
+  has vapor is in an interval, and no interval reaches between two in a row that have none.
 - No call panics, and each step ends. Running out of memory still aborts the process.
 
 ## What's checked on every call
@@ -139,6 +138,8 @@ fails either check, and it's proved that no reading gets around them.
   the work, plus three times the tolerance times the volume that the piston swept.
 - The other laws in the table, against hand formulas: steady force, lag, the gas spring, cooling and fading.
 - The formula for the oil that was poured in, and that each chamber's mass matches its pressure and volume.
+- That the chain of states includes bubbles that come and go inside a step, where an interval begins or
+  ends between two states, and the size of its peak.
 - The checks on a design, and the C side.
 
 Nothing has been compared with measurements of a real damper.
