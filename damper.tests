@@ -307,6 +307,19 @@ test "after bubbling, there's no rebound damping until the vapor has collapsed" 
   expect damper.step(0.08, 0.03, default_limits).force < -3000.0
 }
 
+test "a hard bump on bubbling oil has the same force in one step as in many" {
+  var coarse =
+    Damper.new(Design { ..example, gas: Gas { ..example.gas, pressure: 10e5 } }, 0.0, 20.0)
+  expect coarse.step(0.04, 0.02, default_limits).rebound.has_vapor()
+
+  var fine = copy coarse
+  for i in 1..=1000 {
+    _ = fine.step(0.04 + 0.11 * F64(i) / 1000.0, 27.06e-6, default_limits)
+  }
+
+  expect coarse.step(0.15, 27.06e-3, default_limits).force.is_near(fine.reading().force, 2.0)
+}
+
 test "oil that boils from the start is reported until it has cooled" {
   var damper =
     Damper.new(Design { ..example, gas: Gas { ..example.gas, pressure: 1e4 } }, 0.0, 100.0)
