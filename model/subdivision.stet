@@ -9,7 +9,7 @@ import ./trail { Trail, joins }
 // How carefully to solve a step, and when to give up.
 pub data Limits {
   // A substep is tried again, shorter, if a pressure bends from a straight line by more than this,
-  // in Pa. Where vapor comes or goes, its volume counts too, as the pressure that would squeeze
+  // in Pa. The volumes of gas and vapor count too, as the pressure that would squeeze the gas or
   // the oil by as much.
   pressure_tolerance: F64,
   // The subdivision limit: how many substeps may be tried, counting those that are thrown away.

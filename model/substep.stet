@@ -4,7 +4,7 @@ import ./chambers { Chamber, Stage, State }
 import ./design { Design }
 import ./heat
 
-pub data Substep { middle: State, end: State }
+pub data Substep { duration: F64, middle: State, end: State }
 
 // A guess at a substep's heat is kept if it's within this share of what the oil turns out to lose.
 const heat_tolerance = 0.01
@@ -49,7 +49,11 @@ pub fn attempt(
     seconds: duration / 3.0,
   }
 
-  draft = Substep { middle, end: try chambers.after_flow(design, fill, middle, second_half) }
+  draft = Substep {
+    duration,
+    middle,
+    end: try chambers.after_flow(design, fill, middle, second_half),
+  }
 
   // One that's too long will be thrown away, so its heat isn't worth correcting.
   if draft.error(design, start) > pressure_tolerance { return draft }
@@ -61,7 +65,7 @@ pub fn attempt(
   if temperature == second_half.temperature { return draft }
 
   corrected = Stage { ..second_half, temperature }
-  Substep { middle, end: try chambers.after_flow(design, fill, middle, corrected) }
+  Substep { duration, middle, end: try chambers.after_flow(design, fill, middle, corrected) }
 }
 
 // The heat, in J, if the flow in `state` went on for `seconds`. A flow that's far more than the
@@ -88,10 +92,29 @@ fn Substep.loss(self, design: Design, start: State) -> F64 {
 // That asks more than a right answer at the end does. It makes the substeps follow each swing of
 // pressure, so that a brief dip to the vapor pressure isn't stepped over.
 pub fn Substep.error(self, design: Design, start: State) -> F64 {
-  max(
+  in_chambers = max(
     chamber_error(design, start.rebound, @middle.rebound, @end.rebound),
     chamber_error(design, start.compression, @middle.compression, @end.compression),
   )
+
+  max(in_chambers, max(@gas_error(design, start), @vapor_error(design, start)))
+}
+
+// The gas stiffens as it's squeezed, which can cancel a bend in its volume and leave its pressure
+// looking straight. So the volume's own bend counts, as the pressure that would squeeze it as much.
+fn Substep.gas_error(self, design: Design, start: State) -> F64 {
+  stiffness = design.gas.exponent * @middle.compression.pressure / @middle.gas_volume
+  stiffness * bend(start.gas_volume, @middle.gas_volume, @end.gas_volume)
+}
+
+// While the rebound chamber bubbles, its pressure hides any error in the oil that flowed in, until
+// the vapor collapses. So the bend in that flow counts now, as the pressure that it would make
+// then.
+fn Substep.vapor_error(self, design: Design, start: State) -> F64 {
+  if not (start.rebound.has_vapor() and @end.rebound.has_vapor()) { return 0.0 }
+
+  stray_volume = bend(start.flow, @middle.flow, @end.flow) * @duration / 3.0
+  stray_volume / @middle.rebound.volume * design.oil.bulk_modulus
 }
 
 fn chamber_error(design: Design, start: Chamber, middle: Chamber, end: Chamber) -> F64 {
