@@ -366,9 +366,18 @@ test "a long rest doesn't drain a full chamber, even if the other one is boiling
   var damper = Damper.new(flat, 0.08, 100.0)
   expect damper.step(0.079, 1.0, default_limits).rebound.vapor_volume == 0.0
 
-  // It settles on the brink of bubbling, where rounding may leave a trace of vapor.
-  rebound = damper.step(0.079, each(1.0, 60.0, 3600.0), default_limits).rebound
-  expect rebound.vapor_volume <= 1e-15
+  // It settles on the brink of bubbling, and rounding mustn't tip it over.
+  _ = damper.step(0.079, each(1.0, 10.0, 60.0, 3600.0), default_limits)
+  expect damper.rebound_bubbles() == []
+}
+
+test "a rebound chamber whose oil is warming and swelling doesn't bubble, though the other boils" {
+  cooling = Cooling { ..example.cooling, air_temperature: 110.0 }
+  flat = Design { ..example, gas: Gas { ..example.gas, pressure: 1e4 }, cooling }
+  var damper = Damper.new(flat, 0.08, 100.0)
+  _ = damper.step(0.079, 1.0, default_limits)
+  _ = damper.step(0.079, 10.0, default_limits)
+  expect damper.rebound_bubbles() == []
 }
 
 test "a stop after a rebound makes no bubbles, whatever the tolerance" {
