@@ -72,6 +72,33 @@ test "the rules hold for any damper on any road" (variation: Variation, road: Ro
   }
 }
 
+// A rest, or else an extension of 1 nm to 1 cm.
+data Pull { distance: u8?, duration: u8 }
+type Pulls = List<Pull> where it.size <= 6
+
+test "a rebound chamber never bubbles unless it grows or its oil cools" (
+  variation: Variation,
+  start: u8,
+  pulls: Pulls,
+  tolerance: u8,
+) {
+  // At 150 °C, the compression chamber boils in about a third of the variations.
+  celsius = each(variation.celsius(), 150.0)
+  var design = variation.design()
+  design.cooling.conductance = each(0.0, 4.0)
+  design.cooling.air_temperature = celsius + 10.0
+  limits = Limits { pressure_tolerance: geometric(tolerance, 10.0, 1e6), max_substeps: 100_000 }
+
+  var damper = Damper.new(design, linear(start, 0.07, 0.16), celsius)
+  for pull in pulls {
+    distance = pull.distance.map(pick => geometric(pick, 1e-9, 0.01)) else 0.0
+    duration = geometric(pull.duration, 0.01, 3600.0)
+    _ = damper.step(damper.reading().position - distance, duration, limits)
+  }
+
+  expect damper.rebound_bubbles() == []
+}
+
 fn Reading.is_finite(self) -> Bool {
   chambers = [@rebound, @compression]
   valves = [@rebound_valve, @compression_valve]
