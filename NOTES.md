@@ -33,5 +33,5 @@
   so it's for the designer to judge whether a real damper would survive.
 - Bubbling that goes on from one step to the next is one interval. A damper that's made with its oil
   already boiling has an interval that starts at 0.
-- While the compression chamber boils, a resting rebound chamber is on the brink of bubbling, so
-  rounding can give it an interval with a trace of vapor.
+- While the compression chamber boils, nothing pushes oil into the rebound chamber, which then bubbles
+  as soon as it grows or its oil cools.

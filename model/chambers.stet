@@ -183,7 +183,15 @@ fn solve(
   }
 
   cushion = try root.find_root(search, trial => surplus(state_for(design, fill, at, trial)))
-  state = state_for(design, fill, at, cushion)
+  var state = state_for(design, fill, at, cushion)
+
+  // While the compression chamber boils, a full rebound chamber rests on the brink of bubbling.
+  // The search's tolerance and rounding can tip it over, so that trace of vapor is filled with oil.
+  vapor = state.rebound.vapor_volume
+  if 0.0 < vapor <= 2.0 * search.tolerance {
+    state = state_for(design, fill, at, cushion + vapor + search.tolerance)
+  }
+
   if state.is_sound(design, fill) { state } else { none }
 }
 
@@ -243,7 +251,8 @@ pub fn after_flow(design: Design, fill: F64, near: State, stage: Stage) -> State
   // The known mass carries an earlier flow on, but no flow goes on once the pressures are level.
   // A long substep would otherwise pump oil uphill, and make pressure or vapor from nothing.
   earlier = near.rebound.oil_mass
-  level = at.fluid.density(near.compression.pressure) * at.rebound_volume
+  level_pressure = max(near.compression.pressure, at.fluid.vapor_pressure)
+  level = at.fluid.density(level_pressure) * at.rebound_volume
   known_mass = stage.known_mass.clamp(min(earlier, level), max(earlier, level))
   solve(design, fill, at, guess, state => {
     state.rebound.oil_mass - known_mass - stage.seconds * state.mass_flow()

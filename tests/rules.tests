@@ -84,9 +84,11 @@ test "a rebound chamber never bubbles unless it grows or its oil cools" (
 ) {
   // At 150 °C, the compression chamber boils in about a third of the variations.
   celsius = each(variation.celsius(), 150.0)
+
+  // The oil never catches up with the air, so it never cools.
   var design = variation.design()
-  design.cooling.conductance = each(0.0, 4.0)
-  design.cooling.air_temperature = celsius + 10.0
+  design.cooling.conductance = each(0.0, 0.1)
+  design.cooling.air_temperature = celsius + 100.0
   limits = Limits { pressure_tolerance: geometric(tolerance, 10.0, 1e6), max_substeps: 100_000 }
 
   var damper = Damper.new(design, linear(start, 0.07, 0.16), celsius)
