@@ -155,6 +155,13 @@ test "a step in which the piston would hit the floating piston has no solution" 
   expect damper == start
 }
 
+test "a rest in which the oil shrinks until the pistons meet has no solution" {
+  cooling = Cooling { ..example.cooling, air_temperature: -30.0 }
+  var damper = Damper.new(Design { ..example, compression_volume: 242e-6, cooling }, 0.16, 20.0)
+  limits = Limits { ..default_limits, max_substeps: each(1_000_000, 1000) }
+  expect damper.step(0.16, 3600.0, limits) fails :no_solution
+}
+
 // Shakes a damper about the middle of its stroke for one cycle, and returns the work done on it.
 fn Damper.cycle(edit self, amplitude: F64, hertz: F64, steps: Int) -> F64 {
   var before = @reading(), work = 0.0
