@@ -27,8 +27,8 @@
   that starts compressed or warm has a higher pressure.
 - Both ends of the stroke can be reached. A position beyond them is refused, since the bump stops
   belong to the car.
-- A step is refused as `no_solution` if a chamber would run out of oil. Finding that out takes some
-  hundreds of substeps, so with a low limit it's refused as `subdivision_limit`.
+- A step is refused as `no_solution` if a chamber would run out of oil, which is to have a millionth
+  of it or less. Finding that out takes substeps, so with a low limit it's refused as `subdivision_limit`.
 - There's no highest temperature or pressure, and no seal friction. The oil's laws are extrapolated,
   so it's for the designer to judge whether a real damper would survive.
 - Bubbling that goes on from one step to the next is one interval. A damper that's made with its oil

@@ -23,7 +23,7 @@ pub type Damper {
   claim identical(@fill, chambers.filled_mass(@design))
   claim @time.is_finite() and @time >= 0.0
   claim @design.is_valid() and 0.0 <= @state.position <= @design.stroke
-  claim @state.is_sound(@design, @fill)
+  claim @state.is_sound(@design, @fill) and not @state.has_run_dry(@fill)
   claim @state.obeys_laws(@design)
   claim @state.has_working_valves(@design)
   claim @bubbles.shows(@state, @time) and @bubbles.are_between(0.0, @time)

@@ -18,8 +18,9 @@ export const mass_tolerance = 1e-12
 const cushion_tolerance = 1e-12
 
 // A chamber with less than this share of the oil has run dry. It's well above the solver's
-// tolerance, within which a piston could otherwise creep on through an empty chamber.
-const least_oil = 1e-9
+// tolerance, so that a substep can end below it. Otherwise they'd shrink until rounding hid their
+// progress, and then go on forever.
+const least_oil = 1e-6
 
 // One of the two oil chambers.
 pub data Chamber {
@@ -195,34 +196,40 @@ fn solve(
   if state.is_sound(design, fill) { state } else { none }
 }
 
-// A state is no solution if a chamber has run dry, or if absurdly large or small numbers have
+// A state is no solution if a chamber has no oil, or if absurdly large or small numbers have
 // overflowed, or rounded the oil away.
 pub fn State.is_sound(self, design: Design, fill: F64) -> Bool {
   @force(design).is_finite()
     and @temperature.is_finite()
     and @gas_volume.is_finite()
-    and @rebound.is_sound(fill)
-    and @compression.is_sound(fill)
+    and @rebound.is_sound()
+    and @compression.is_sound()
     and @rebound_valve.is_finite()
     and @compression_valve.is_finite()
     and (@rebound.oil_mass + @compression.oil_mass - fill).abs() <= mass_tolerance * fill
 }
 
-fn Chamber.is_sound(self, fill: F64) -> Bool {
+fn Chamber.is_sound(self) -> Bool {
   @pressure.is_finite()
     and @volume.is_finite()
     and @vapor_volume.is_finite()
     and @reserve.is_finite()
     and @oil_mass.is_finite()
-    and @oil_mass > least_oil * fill
+    and @oil_mass > 0.0
+}
+
+pub fn State.has_run_dry(self, fill: F64) -> Bool {
+  @rebound.oil_mass <= least_oil * fill or @compression.oil_mass <= least_oil * fill
 }
 
 // The state in which the damper has been held still, so that both chambers have one pressure.
 pub fn at_rest(design: Design, fill: F64, position: F64, temperature: F64) -> State? {
   at = conditions(design, position, temperature)
-  solve(design, fill, at, design.gas.volume, state => {
+  resting = try solve(design, fill, at, design.gas.volume, state => {
     state.rebound.oil_mass - at.fluid.density(state.compression.pressure) * at.rebound_volume
   })
+
+  if resting.has_run_dry(fill) { none } else { resting }
 }
 
 // How hard the damper pushes its ends apart, in N.

@@ -51,6 +51,7 @@ pub fn solve(design: Design, fill: F64, start: State, motion: Motion, limits: Li
 
   claim if succeeds {
     result.state.is_sound(design, fill)
+      and not result.state.has_run_dry(fill)
       and result.state.obeys_laws(design)
       and identical(result.state.position, motion.position)
       and result.trail.bubbles.shows(result.state, end_time)
@@ -81,6 +82,8 @@ pub fn solve(design: Design, fill: F64, start: State, motion: Motion, limits: Li
 
     error = piece.error(design, state)
     if error <= tolerance {
+      if piece.end.has_run_dry(fill) { fail Refusal.no_solution }
+
       (began, halfway, ended) = motion.times(elapsed, until)
       trail.add(began, state, halfway, piece.middle)
       prove trail.bubbles.are_between(motion.start_time, halfway)
