@@ -83,6 +83,11 @@ test "at a steady speed, a plain hole resists as Bernoulli says" {
   expect (after_steady_move(holed, speed).drop() / expected).is_near(1.0, 0.003)
 }
 
+test "a vast gas volume, standing in for a constant pressure, is refused and not solved wrongly" {
+  vast = Design { ..example, gas: Gas { ..example.gas, volume: 1e6 } }
+  expect after_steady_move(vast, 0.01) fails BadInput { .. }
+}
+
 test "the pressure lags the piston by the time that it takes to squeeze the oil" {
   // A slow leak is a resistance, and the rebound chamber's oil is a spring.
   leaky = Design { ..sealed, leak: Leak { clearance: 20e-6, length: 0.01 } }
