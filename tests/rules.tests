@@ -172,3 +172,31 @@ test "absurd numbers are refused, or give finite results that keep the oil" {
     expect held.is_near(damper.oil_mass(), 1e-12 * damper.oil_mass())
   }
 }
+
+// The difference of pressure across the piston, after a crawl of 0.5 mm from full extension.
+fn drop_in_crawl(design: Design, steps: Int) -> F64 {
+  var damper = Damper.new(design, 0.0, 20.0)
+  for i in 1..=steps {
+    _ = damper.step(0.5e-3 * F64(i) / F64(steps), 0.05 / F64(steps), default_limits)
+  }
+
+  damper.reading().compression.pressure - damper.reading().rebound.pressure
+}
+
+test "a part that's made ever more ideal leaves the damping right, until it's refused" {
+  (power, steps) = (each(0..=15), each(1, 50, 5000))
+  var design = example_design()
+  match each(0..4) {
+    0 => design.gas.volume *= 10.0.powi(power)
+    1 => design.compression_volume *= 10.0.powi(power)
+    2 => design.oil.bulk_modulus *= 10.0.powi(power)
+    else => design.rebound_volume /= 10.0.powi(power)
+  }
+
+  drop = drop_in_crawl(design, steps) catch _ {
+    expect power > 2
+    return
+  }
+
+  expect drop.is_near(drop_in_crawl(example_design(), 50), default_limits.pressure_tolerance)
+}
