@@ -25,6 +25,8 @@
 ## Other rules
 - A design gives the gas's pressure and the volumes as filled, at 20 °C and full extension. A damper
   that starts compressed or warm has a higher pressure.
+- The gas and the compression chamber can each be at most 1,000 times the volume that the piston sweeps.
+  That much gas holds its pressure to 0.2% over a stroke.
 - Both ends of the stroke can be reached. A position beyond them is refused, since the bump stops
   belong to the car.
 - A step is refused as `no_solution` if a chamber would run out of oil, which is to have a millionth

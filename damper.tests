@@ -287,7 +287,7 @@ test "enough gas keeps the oil from bubbling, and too little gives an interval i
 
 test "a sealed chamber bubbles just while it's too large for its oil, however the steps fall" {
   steps = each(1, 2, 7, 100)
-  var damper = Damper.new(Design { ..sealed, gas: Gas { ..example.gas, volume: 1.0 } }, 0.08, 20.0)
+  var damper = Damper.new(Design { ..sealed, gas: Gas { ..example.gas, volume: 0.25 } }, 0.08, 20.0)
   for i in 1..=steps {
     _ = damper.step(0.08 + 1e-3 * F64(i) / F64(steps), 0.01 / F64(steps), default_limits)
   }

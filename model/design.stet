@@ -77,6 +77,8 @@ pub fn Design.check(self) {
   check_that("compression_volume", @compression_volume, has_enough_oil, "more than a stroke moves")
   has_enough_gas = @gas.volume > @rod_area() * @stroke
   check_that("gas.volume", @gas.volume, has_enough_gas, "more than the rod displaces")
+  check_solvable("compression_volume", @compression_volume, @piston_area() * @stroke)
+  check_solvable("gas.volume", @gas.volume, @piston_area() * @stroke)
   check_positive("gas.pressure", @gas.pressure)
   check_that("gas.exponent", @gas.exponent, @gas.exponent >= 1.0, "at least 1")
 
@@ -91,6 +93,12 @@ pub fn Design.check(self) {
   check_not_negative("cooling.heat_capacity", @cooling.heat_capacity)
   check_not_negative("cooling.conductance", @cooling.conductance)
   check_temperature("cooling.air_temperature", @cooling.air_temperature)
+}
+
+// The solver places the oil to within a share of the space below the piston. If that space were
+// vast, a step's whole flow could be lost in the error.
+fn check_solvable(field: Str, volume: F64, swept: F64) {
+  check_that(field, volume, volume <= 1000.0 * swept, "at most 1,000 times what the piston sweeps")
 }
 
 fn check_oil(oil: Oil) {

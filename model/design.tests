@@ -47,6 +47,13 @@ test "parts that don't fit together are refused" {
   expect refused_field((edit d) => d.gas.volume = 24e-6) == "gas.volume"
 }
 
+test "a volume can be up to 1,000 times the 266 ml that the piston sweeps" {
+  expect refused_field((edit d) => d.gas.volume = 0.265) is none
+  expect refused_field((edit d) => d.gas.volume = 0.266) == "gas.volume"
+  expect refused_field((edit d) => d.compression_volume = 0.265) is none
+  expect refused_field((edit d) => d.compression_volume = 0.266) == "compression_volume"
+}
+
 test "an oil whose two temperatures were swapped is refused" {
   expect refused_field((edit d) => d.oil.viscosity_at_100 = 17e-6) == "oil.viscosity_at_100"
   expect refused_field((edit d) => d.oil.vapor_pressure_at_100 = 1e3) == "oil.vapor_pressure_at_100"

@@ -116,7 +116,7 @@ test "running out of oil is refused as no solution, however slowly it comes" (
   // Fully compressed, this has enough oil at 20 °C, and too little once it has cooled.
   var design = variation.design()
   design.compression_volume = 243e-6
-  design.gas.volume = geometric(gas_volume, 1e-3, 1.0)
+  design.gas.volume = geometric(gas_volume, 1e-3, 0.25)
   design.cooling.conductance = 4.0
   design.cooling.air_temperature = -30.0
 
