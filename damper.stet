@@ -76,6 +76,13 @@ export fn Damper.new(design: Design, position: F64, temperature: F64) -> Damper 
   // The other claims are about this design, and so about the caller's own valves and oil.
   claim if succeeds { identical(result.design, design) }
 
+  // It starts as the caller asked.
+  claim if succeeds {
+    result.reading().time == 0.0
+      and result.reading().position == position
+      and result.reading().temperature == temperature
+  }
+
   // It starts with an interval only if it starts with vapor.
   claim if succeeds {
     (result.rebound_bubbles().is_empty() or result.reading().rebound.vapor_volume > 0.0)
@@ -211,6 +218,10 @@ export fn Damper.reading(self) -> Reading {
   // The oil bubbles rather than go below its vapor pressure.
   spec vapor_pressure = @design.oil.at(result.temperature).vapor_pressure
   claim upper >= vapor_pressure and lower >= vapor_pressure
+
+  // It never bubbles above that pressure.
+  claim if result.rebound.vapor_volume > 0.0 { upper == vapor_pressure }
+  claim if result.compression.vapor_volume > 0.0 { lower == vapor_pressure }
 
   // Any vapor that a reading shows is in an interval that runs up to the present.
   claim if result.rebound.vapor_volume > 0.0 {

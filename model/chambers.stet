@@ -61,7 +61,8 @@ pub fn State.drop(self) -> F64 { @compression.pressure - @rebound.pressure }
 
 pub fn State.mass_flow(self) -> F64 { @flow * @flow_density }
 
-// Neither valve is open without the pressure for it, and no oil is below its vapor pressure.
+// Neither valve is open without the pressure for it, and no oil is below its vapor pressure, or
+// bubbles above it.
 pub spec fn State.obeys_laws(self, design: Design) -> Bool {
   (upper, lower) = (@rebound.pressure, @compression.pressure)
   vapor_pressure = design.oil.at(@temperature).vapor_pressure
@@ -69,6 +70,8 @@ pub spec fn State.obeys_laws(self, design: Design) -> Bool {
     and design.rebound_valve.permits(@rebound_valve, upper - lower)
     and upper >= vapor_pressure
     and lower >= vapor_pressure
+    and (upper == vapor_pressure or not @rebound.has_vapor())
+    and (lower == vapor_pressure or not @compression.has_vapor())
 }
 
 // Each valve opens when it has the pressure for it, but not past its stop, and oil goes through it
