@@ -241,6 +241,19 @@ test "a rest after a bump pumps no oil uphill, for the valves to trap" {
   expect damper.step(0.081, each(0.01, 3600.0), limits).drop() >= -0.004 * bump.drop()
 }
 
+test "a valve that's open when the piston turns back still passes its last oil" {
+  only_valves = Design { ..insulated, bleed: sealed.bleed, leak: sealed.leak }
+  var coarse = Damper.new(only_valves, 0.08, 20.0)
+  expect coarse.step(0.081, 0.1, default_limits).compression_valve.flow > 0.0
+
+  var fine = copy coarse
+  for i in 1..=1000 {
+    _ = fine.step(0.081 - 65e-6 * F64(i) / 1000.0, 1e-5, default_limits)
+  }
+
+  expect coarse.step(0.081 - 65e-6, 0.01, default_limits).force.is_near(fine.reading().force, 2.0)
+}
+
 test "a resting damper cools as Newton says, in one step or in many" {
   steps = each(1, 60)
   var damper = Damper.new(example, 0.08, 120.0)
