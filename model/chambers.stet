@@ -257,14 +257,21 @@ pub fn after_flow(design: Design, fill: F64, near: State, stage: Stage) -> State
   // Oil hardly compresses, so the cushion gives up about what the rod takes.
   guess = near.cushion - design.rod_area() * (stage.position - near.position)
   at = conditions(design, stage.position, stage.temperature)
-
-  // The known mass carries an earlier flow on, but no flow goes on once the pressures are level.
-  // A long substep would otherwise pump oil uphill, and make pressure or vapor from nothing.
-  earlier = near.rebound.oil_mass
-  level_pressure = max(near.compression.pressure, at.fluid.vapor_pressure)
-  level = at.fluid.density(level_pressure) * at.rebound_volume
-  known_mass = stage.known_mass.clamp(min(earlier, level), max(earlier, level))
+  known_mass = stop_at_level(stage.known_mass, near, at)
   solve(design, fill, at, guess, state => {
     state.rebound.oil_mass - known_mass - stage.seconds * state.mass_flow()
   })
+}
+
+// The `known_mass` carries the flow in `near` on, but no flow goes on once the pressures are level.
+// A long substep would otherwise pump oil uphill, and make pressure or vapor from nothing.
+fn stop_at_level(known_mass: F64, near: State, at: Conditions) -> F64 {
+  // The piston and the heat move the level, and the flow may reach it at any time in the stage.
+  (below, above) = (near.compression, near.rebound)
+  first_level = below.oil_mass / (below.volume - below.vapor_volume) * above.volume
+  last_level = at.fluid.density(max(below.pressure, at.fluid.vapor_pressure)) * at.rebound_volume
+
+  least = min(above.oil_mass, min(first_level, last_level))
+  most = max(above.oil_mass, max(first_level, last_level))
+  known_mass.clamp(least, most)
 }
