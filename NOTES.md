@@ -8,6 +8,13 @@
   from the oil's springiness and from bubbles that have to collapse.
 - **Is it only vapor that bubbles?** Here it is. Air that comes out of solution, and foam that
   lingers, aren't modeled. A real damper may therefore bubble sooner, and recover later.
+- **Should the faintest bubbling be reported?** Here all of it is, and an interval that only grazes the
+  vapor pressure is unreliable. One with 0.0003 ml of vapor lasted 84 ms at the default tolerance, and
+  48 ms at 10 Pa. The alternatives are a least `peak_volume`, or a tighter and slower default.
+- **Should a damper that's too hot be refused?** Here it runs on. The example, insulated and shaken
+  hard, reports 477 °C and 790 bar after 20 minutes. A limit would need figures from the office.
+- **Should a passage that can't fit in the piston be refused?** Here it isn't, so a bleed of 2, meant
+  as 2 mm, gives no damping and no warning. Refusing would rule out oversized ports as a stand-in for shims.
 
 ## Rules that must always hold
 1. No oil appears or goes missing: the chambers hold what was poured in, to one part in 10^12,

@@ -74,8 +74,9 @@ int main(void) {
   apart, and includes the gas's push on the rod.
 - The piston moves at a steady speed within a step, so use steps that are short beside your motion.
 - A step is split into substeps, until no pressure bends from a straight line by more than
-  `pressure_tolerance` (1,000 Pa) in any of them. `max_substeps` (1,000) is the subdivision limit. It
-  counts each substep that's tried, and so bounds a call's work. Pass your own `damper_Limits` to change them.
+  `pressure_tolerance` (1,000 Pa) in any of them. An error in the volume of gas or vapor counts as the
+  pressure that it would make. `max_substeps` (1,000) is the subdivision limit. It counts each substep
+  that's tried, and so bounds a call's work. Pass your own `damper_Limits` to change them.
 - A damper keeps all its intervals, at 24 bytes each. The slice is good until its next step.
 - Don't use two copies of one `damper_Damper`, or one from two threads. Separate dampers share nothing.
 
@@ -97,9 +98,11 @@ They compare the library with a separate plain model, on drawn designs at up to 
 |-|-|-|-|-|
 | 1,000 Pa, the default | 290 of the 300 in the tests | 2 N | 0.0002 K | 5 µs |
 | | All 300 | 5 N | 0.0002 K | 50 µs |
-| | The worst of 3,000, run once | 39 N | 0.0002 K | 57 µs |
+| | The worst of 3,000, run once | 6 N | 0.0002 K | 41 µs |
 | 10 Pa | All 300 | 0.2 N | 0.000005 K | 2 µs |
-| | The worst of 3,000, run once | 1 N | 0.000005 K | 4 µs |
+| | The worst of 3,000, run once | 0.5 N | 0.000005 K | 2 µs |
+
+Just after vapor collapses, the force changes so fast that being 10 µs early can put it 50 N out.
 
 While a chamber is within about the tolerance of its vapor pressure, an interval can be missed, added,
 joined to the next or drawn out. So keep the tolerance well below the gas's pressure, and if a result
@@ -108,6 +111,7 @@ matters, run it again with a tighter tolerance and a higher `max_substeps`.
 ## What's proved
 These hold for any design and any steps, in floating point as it runs. None of them says that a step
 will be accepted.
+- A new damper starts at time 0, at the position and the temperature that were asked for.
 - A refused step leaves the damper exactly as it was.
 - An accepted step ends at the position and the time that were asked for, and the count of substeps
   that it reports is within the limit.
@@ -118,13 +122,15 @@ will be accepted.
   is never backward, and nor is the total flow through the piston in any state that the solver tries.
 - The valve's formula gives a flow above zero for a lift of at least 0.1 µm, over the wide ranges of
   size, oil and pressure in model/passages.stet. That a reading shows this flow is only tested.
-- In each reading, neither chamber is below the vapor pressure that the model gives for that temperature.
+- In each reading, neither chamber is below the vapor pressure that the model gives for that temperature,
+  and one that has vapor is exactly at it.
 - A chamber's intervals are in order, don't touch, and lie between time 0 and the present. If a reading
   shows vapor, the latest one runs up to the present.
 - No step loses an interval or changes one that had ended. One that's going on can only grow.
 - A step notes an unbroken chain of states, from the reading before it to the one after. Each state that
   has vapor is in an interval, and no interval reaches between two in a row that have none.
-- No call panics, and each step ends. Running out of memory still aborts the process.
+- No call panics, and each step ends. Running out of memory still aborts the process, and so does asking
+  for the message of a number that isn't a `damper_Refusal`.
 
 ## What's checked on every call
 **The oil in the two chambers is within one part in 10^12 of what was poured in** (`damper_mass_tolerance`),
@@ -133,6 +139,9 @@ fails either check, and it's proved that no reading gets around them.
 
 ## What's only tested
 - That steps get solved at all, and how accurately, as given above.
+- That a step which can't meet the tolerance within the limit is refused, and that a refusal gives the
+  right reason.
+- The formula for the force.
 - That the damper never drives the car, and that the work that it absorbs becomes heat. This is tried on
   generated designs, steps of 10 ms to a day, and tolerances of 10 Pa to 10 bar. The heat is within 2% of
   the work, plus three times the tolerance times the volume that the piston swept.
