@@ -90,6 +90,10 @@ int main(void) {
 | Bubbles | A chamber that's too large for its oil stays at the vapor pressure, and vapor fills the rest. |
 | Heat | All that the passages lose warms the oil and the metal together, and the air cools them. |
 
+Overheating isn't refused. The oil's laws are extrapolated, so it's for you to judge whether a real damper
+would survive. Nor is a passage that's too large for the piston: a bleed of 2, meant as 2 mm, gives no
+damping and no warning. Every interval that the solver finds is reported, however faint.
+
 ## How accurate it is
 The tolerance limits each substep's error, and not a run's, so these are measurements and not promises.
 They compare the library with a separate plain model, on drawn designs at up to 1.5 m/s.
