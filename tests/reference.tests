@@ -126,7 +126,7 @@ test "force, temperature and bubbles agree with the plain model" {
   set_time_limit(120s)
 
   (limits, newtons_allowed, kelvin_allowed) = each(
-    (default_limits, 2.1, 2e-4),
+    (default_limits, 2.0, 2e-4),
     (Limits { pressure_tolerance: 100.0, max_substeps: 10_000 }, 0.5, 1e-4),
   )
 
