@@ -1,11 +1,13 @@
 // Everything about a damper that stays the same as it moves, and the checks on those numbers.
 
+import ./air { Air }
 import ./oil { Oil, absolute_zero, atmosphere }
 import ./passages { Bleed, Leak, Valve, circle_area }
 
 // A monotube damper. Its piston divides the oil into the rebound chamber, around the rod, and the
 // compression chamber. Beyond that is the gas, behind a floating piston that has no mass.
-// Lengths are in m, and volumes in m³. It's filled at 20 °C, while it's fully extended.
+// Lengths are in m, and volumes in m³. It's filled at 20 °C, while it's fully extended, and
+// with all of the oil's air dissolved.
 pub data Design {
   // The tube's inside diameter.
   bore: F64,
@@ -25,6 +27,7 @@ pub data Design {
   // Lets oil out of the rebound chamber as the damper extends.
   rebound_valve: Valve,
   cooling: Cooling,
+  air: Air,
 }
 
 // The cushion of gas, as filled.
@@ -93,6 +96,7 @@ pub fn Design.check(self) {
   check_not_negative("cooling.heat_capacity", @cooling.heat_capacity)
   check_not_negative("cooling.conductance", @cooling.conductance)
   check_temperature("cooling.air_temperature", @cooling.air_temperature)
+  check_air(@air)
 }
 
 // The solver places the oil to within a share of the space below the piston. If that space were
@@ -117,6 +121,15 @@ fn check_oil(oil: Oil) {
   check_positive("oil.vapor_pressure_at_40", oil.vapor_pressure_at_40)
   rises = oil.vapor_pressure_at_100 >= oil.vapor_pressure_at_40
   check_that("oil.vapor_pressure_at_100", oil.vapor_pressure_at_100, rises, "at least as at 40")
+}
+
+fn check_air(air: Air) {
+  check_not_negative("air.content", air.content)
+  if air.content == 0.0 { return }
+
+  check_positive("air.saturation_pressure", air.saturation_pressure)
+  check_positive("air.release_time", air.release_time)
+  check_positive("air.dissolving_time", air.dissolving_time)
 }
 
 fn check_valve(name: Str, valve: Valve) {
@@ -175,5 +188,11 @@ export fn example_design() -> Design {
     compression_valve: valve,
     rebound_valve: Valve { ..valve, port_diameter: 5e-3, preload: 40.0, stiffness: 300e3 },
     cooling: Cooling { heat_capacity: 700.0, conductance: 4.0, air_temperature: 20.0 },
+    air: Air {
+      content: 0.0,
+      saturation_pressure: atmosphere,
+      release_time: 1.0,
+      dissolving_time: 30.0,
+    },
   }
 }

@@ -66,3 +66,30 @@ test "a part can be left out, but a valve needs its spring" {
   expect refused_field((edit d) => d.cooling.conductance = 0.0) is none
   expect refused_field((edit d) => d.rebound_valve.stiffness = 0.0) == "rebound_valve.stiffness"
 }
+
+test "the example has no air" {
+  expect example_design().air == Air {
+    content: 0.0,
+    saturation_pressure: 101_325.0,
+    release_time: 1.0,
+    dissolving_time: 30.0,
+  }
+}
+
+test "a bad content of air is refused by its name" {
+  x = each(-0.01, F64.infinity(), F64.nan())
+  expect refused_field((edit d) => d.air.content = x) == "air.content"
+}
+
+test "the air's other numbers have to be positive and finite, unless there's no air" {
+  (content, x) = (each(0.09, 0.0), each(0.0, -1.0, F64.nan(), F64.infinity()))
+  air = Air { ..example_design().air, content }
+  (field, bad_air) = each(
+    ("air.saturation_pressure", Air { ..air, saturation_pressure: x }),
+    ("air.release_time", Air { ..air, release_time: x }),
+    ("air.dissolving_time", Air { ..air, dissolving_time: x }),
+  )
+
+  refused = refused_field((edit d) => d.air = bad_air)
+  if content > 0.0 { expect refused == field } else { expect refused is none }
+}
