@@ -11,3 +11,39 @@ pub data Air {
   // The time constant with which it goes back, in s.
   dissolving_time: F64,
 }
+
+// The free share that the air would settle to at this pressure.
+pub fn Air.target(self, pressure: F64) -> F64 {
+  if pressure < @saturation_pressure { 1.0 - pressure / @saturation_pressure } else { 0.0 }
+}
+
+// How much of the way to its target a free share goes, from below it and from above it.
+pub data Pace { release: F64, dissolving: F64 }
+
+pub const at_once = Pace { release: 1.0, dissolving: 1.0 }
+
+pub fn Pace.toward(self, share: F64, target: F64) -> F64 {
+  share + (target - share) * (if share < target { @release } else { @dissolving })
+}
+
+// In a stage of `seconds`, a share goes toward the target at the stage's start by the first pace,
+// and then toward the one at its end by the second. That's exact for a target that moves steadily
+// on one side of the share, and it never overshoots, so foam can be left to clear in one step.
+pub fn Air.paces(self, seconds: F64) -> (Pace, Pace) {
+  (early_release, late_release) = portions(seconds / @release_time)
+  (early_dissolving, late_dissolving) = portions(seconds / @dissolving_time)
+  early = Pace { release: early_release, dissolving: early_dissolving }
+  (early, Pace { release: late_release, dissolving: late_dissolving })
+}
+
+// The two portions of the way, for a stage that lasts `decay` time constants.
+fn portions(decay: F64) -> (F64, F64) {
+  // The formulas lose their digits near zero, and have no value at infinity.
+  if decay < 1e-5 {
+    return (decay * (0.5 - decay / 12.0), decay * (0.5 - decay / 6.0))
+  }
+
+  if decay > 1e20 { return (1.0, 1.0) }
+
+  (1.0 - decay / decay.expm1(), 1.0 + (-decay).expm1() / decay)
+}

@@ -60,13 +60,16 @@ pub fn Fluid.density(self, pressure: F64) -> F64 {
   @resting_density * (1.0 + (pressure - atmosphere) / @bulk_modulus)
 }
 
-// What fills a chamber: liquid at some pressure, and perhaps vapor, whose mass is ignored.
+// What fills a chamber: liquid at some pressure, and perhaps foam and vapor, whose mass is ignored.
 pub data Contents {
   pressure: F64,
   // How much more room there is than the liquid and any gas would fill at the vapor pressure. It's
   // negative until the oil bubbles, and passes smoothly through zero, where the pressure has a
   // kink.
   slack: F64,
+  // The share of the oil's air that's foam, and the room that it takes.
+  free_share: F64 = 0.0,
+  foam_volume: F64 = 0.0,
 }
 
 pub fn Contents.vapor_volume(self) -> F64 { max(@slack, 0.0) }
@@ -88,5 +91,5 @@ pub fn Fluid.confine(self, mass: F64, volume: F64) -> Contents {
 
 // The mass of the oil in a chamber of this `volume`.
 pub fn Fluid.weigh(self, contents: Contents, volume: F64) -> F64 {
-  @density(contents.pressure) * (volume - contents.vapor_volume())
+  @density(contents.pressure) * (volume - contents.vapor_volume() - contents.foam_volume)
 }
