@@ -69,6 +69,8 @@ spec fn is_all_finite(chamber: Chamber) -> Bool {
     and chamber.vapor_volume.is_finite()
     and chamber.reserve.is_finite()
     and chamber.oil_mass.is_finite()
+    and chamber.free_share.is_finite()
+    and chamber.foam_volume.is_finite()
 }
 
 // Makes a damper that's at rest, `position` m from full extension and at `temperature` °C.

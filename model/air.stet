@@ -12,6 +12,11 @@ pub data Air {
   dissolving_time: F64,
 }
 
+// The pressure below which the oil foams. Oil with no air never does.
+pub fn Air.foaming_pressure(self) -> F64 {
+  if @content > 0.0 { @saturation_pressure } else { 0.0 }
+}
+
 // The free share that the air would settle to at this pressure.
 pub fn Air.target(self, pressure: F64) -> F64 {
   if pressure < @saturation_pressure { 1.0 - pressure / @saturation_pressure } else { 0.0 }

@@ -6,6 +6,8 @@ fn intervals_for(slacks: [F64]) -> List<(F64, F64, F64)> {
     vapor_volume: max(slack, 0.0),
     reserve: max(-slack, 0.0),
     oil_mass: 1.0,
+    free_share: 0.0,
+    foam_volume: 0.0,
   })
 
   var history = History {}

@@ -3,9 +3,12 @@
 // Once the piston's position and the temperature are known, one more number settles everything: the
 // volume of the *cushion*, which is the gas and any vapor in the compression chamber. It gives that
 // chamber's pressure and so its oil, and the rest of the oil is in the rebound chamber. So a solver
-// has one unknown, and no error of its can lose oil.
+// has one unknown, and no error of its can lose oil. That's so with foam too, since the free shares
+// follow from the state before, the oil that has crossed, and the pressures.
 
+import ./air { Pace, at_once }
 import ./design { Design }
+import ./foam { Mixture }
 import ./oil { Contents, Fluid, atmosphere, fill_temperature, kelvin }
 import ./passages { ValveState }
 import ./root
@@ -26,17 +29,23 @@ const least_oil = 1e-6
 pub data Chamber {
   // Absolute, in Pa.
   pressure: F64,
-  // Of liquid and vapor together, in m³.
+  // Of liquid, foam and vapor together, in m³.
   volume: F64,
   // In m³. It's above zero while the oil bubbles.
   vapor_volume: F64,
-  // How much more room it would take to make the oil bubble, in m³. It's zero while it does.
+  // How much more room it would take to make vapor, in m³. It's zero while there is some.
   reserve: F64,
   // The liquid's volume times its density, in kg.
   oil_mass: F64,
+  // The share of the oil's air that's foam, from 0 to 1. The rest is dissolved.
+  free_share: F64,
+  // In m³.
+  foam_volume: F64,
 }
 
 pub fn Chamber.has_vapor(self) -> Bool { @vapor_volume > 0.0 }
+
+fn Chamber.liquid_volume(self) -> F64 { @volume - @vapor_volume - @foam_volume }
 
 // It passes smoothly through zero as the oil begins to bubble.
 pub fn Chamber.slack(self) -> F64 { @vapor_volume - @reserve }
@@ -54,12 +63,21 @@ pub data State {
   flow: F64,
   // Of the oil in the passages, in kg/m³.
   flow_density: F64,
+  // A chamber is foaming while it's below this pressure.
+  foaming_pressure: F64,
 }
 
 // How much higher the pressure is in the compression chamber than in the rebound chamber.
 pub fn State.drop(self) -> F64 { @compression.pressure - @rebound.pressure }
 
 pub fn State.mass_flow(self) -> F64 { @flow * @flow_density }
+
+pub fn State.is_foaming(self, chamber: Chamber) -> Bool { chamber.pressure < @foaming_pressure }
+
+// Whether all the air is dissolved.
+pub fn State.is_clear(self) -> Bool {
+  @rebound.free_share == 0.0 and @compression.free_share == 0.0
+}
 
 // Neither valve is open without the pressure for it, and no oil is below its vapor pressure, or
 // bubbles above it.
@@ -96,7 +114,11 @@ type Conditions {
   warm_gas_pressure: F64,
   // The gas's volume if it were down to the vapor pressure.
   largest_gas_volume: F64,
+  // None if the search leaves all the air dissolved.
+  mixtures: Mixtures? = none,
 }
+
+type Mixtures { rebound: Mixture, compression: Mixture }
 
 // The oil that was poured in, in kg.
 pub fn filled_mass(design: Design) -> F64 {
@@ -119,12 +141,55 @@ fn conditions(design: Design, position: F64, temperature: F64) -> Conditions {
   }
 }
 
+// The same conditions, for oil in which air comes and goes. Each chamber begins with a mass of oil
+// and a free share, and the rebound chamber's are first.
+fn Conditions.with_air(
+  self,
+  design: Design,
+  masses: (F64, F64),
+  shares: (F64, F64),
+  late_pace: Pace,
+) -> Conditions {
+  warm_atmosphere = atmosphere * kelvin(@temperature) / kelvin(fill_temperature)
+  rebound = Mixture {
+    air: design.air,
+    fluid: @fluid,
+    air_energy: warm_atmosphere * design.air.content / design.oil.density,
+    oil_mass: masses.0,
+    own_share: shares.0,
+    other_share: shares.1,
+    late_pace,
+  }
+
+  compression = Mixture {
+    ..rebound,
+    oil_mass: masses.1,
+    own_share: shares.1,
+    other_share: shares.0,
+  }
+
+  Conditions { ..self, mixtures: Mixtures { rebound, compression } }
+}
+
+// The oil that would fill the rebound chamber at this pressure, in kg.
+fn Conditions.level(self, pressure: F64) -> F64 {
+  mixtures = @mixtures else return @fluid.density(pressure) * @rebound_volume
+  mixtures.rebound.mass_in(@rebound_volume, pressure)
+}
+
 // The gas sets the compression chamber's pressure, unless that would be below the vapor pressure.
 // Then the gas stops expanding, and the rest of the cushion is vapor.
 fn compression_contents(design: Design, at: Conditions, cushion: F64) -> Contents {
   gas = design.gas
   pressure = at.warm_gas_pressure * (gas.volume / cushion).pow(gas.exponent)
-  at.fluid.settle(pressure, cushion - at.largest_gas_volume)
+  contents = at.fluid.settle(pressure, cushion - at.largest_gas_volume)
+  mixtures = at.mixtures else return contents
+  mixtures.compression.behind(contents, at.space - cushion)
+}
+
+fn rebound_contents(at: Conditions, oil_mass: F64) -> Contents {
+  mixtures = at.mixtures else return at.fluid.confine(oil_mass, at.rebound_volume)
+  mixtures.rebound.confine(oil_mass, at.rebound_volume)
 }
 
 fn chamber(fluid: Fluid, contents: Contents, volume: F64) -> Chamber {
@@ -134,6 +199,8 @@ fn chamber(fluid: Fluid, contents: Contents, volume: F64) -> Chamber {
     vapor_volume: contents.vapor_volume(),
     reserve: max(-contents.slack, 0.0),
     oil_mass: fluid.weigh(contents, volume),
+    free_share: contents.free_share,
+    foam_volume: contents.foam_volume,
   }
 }
 
@@ -146,7 +213,7 @@ fn state_for(design: Design, fill: F64, at: Conditions, cushion: F64) -> State {
   below = compression_contents(design, at, cushion)
   gas_volume = cushion - below.vapor_volume()
   compression = chamber(fluid, below, at.space - gas_volume)
-  above = fluid.confine(fill - compression.oil_mass, at.rebound_volume)
+  above = rebound_contents(at, fill - compression.oil_mass)
   rebound = chamber(fluid, above, at.rebound_volume)
 
   drop = compression.pressure - rebound.pressure
@@ -166,6 +233,7 @@ fn state_for(design: Design, fill: F64, at: Conditions, cushion: F64) -> State {
     compression_valve,
     flow,
     flow_density: fluid.density((compression.pressure + rebound.pressure) / 2.0),
+    foaming_pressure: design.air.foaming_pressure(),
   }
 }
 
@@ -178,11 +246,13 @@ fn solve(
   guess: F64,
   surplus: fn(State) -> F64,
 ) -> State? {
+  // Foam takes up some of the room that the cushion leaves, so less oil moves.
+  most_foam = at.mixtures?.rebound.most_foam() else 0.0
   search = root.Search {
     low: 0.0,
     high: at.space,
     guess,
-    least_slope: at.fluid.resting_density,
+    least_slope: at.fluid.resting_density / (1.0 + most_foam),
     tolerance: cushion_tolerance * at.space,
   }
 
@@ -200,13 +270,15 @@ fn solve(
 }
 
 // A state is no solution if a chamber has no oil, or if absurdly large or small numbers have
-// overflowed, or rounded the oil away.
+// overflowed, or rounded the oil away. Nor is it if a chamber is foaming and has no foam.
 pub fn State.is_sound(self, design: Design, fill: F64) -> Bool {
   @force(design).is_finite()
     and @temperature.is_finite()
     and @gas_volume.is_finite()
     and @rebound.is_sound()
     and @compression.is_sound()
+    and (@rebound.foam_volume > 0.0 or not @is_foaming(@rebound))
+    and (@compression.foam_volume > 0.0 or not @is_foaming(@compression))
     and @rebound_valve.is_finite()
     and @compression_valve.is_finite()
     and (@rebound.oil_mass + @compression.oil_mass - fill).abs() <= mass_tolerance * fill
@@ -219,20 +291,32 @@ fn Chamber.is_sound(self) -> Bool {
     and @reserve.is_finite()
     and @oil_mass.is_finite()
     and @oil_mass > 0.0
+    and 0.0 <= @free_share <= 1.0
+    and @foam_volume.is_finite()
+    and @foam_volume >= 0.0
 }
 
 pub fn State.has_run_dry(self, fill: F64) -> Bool {
   @rebound.oil_mass <= least_oil * fill or @compression.oil_mass <= least_oil * fill
 }
 
-// The state in which the damper has been held still, so that both chambers have one pressure.
+// The state in which the damper has been held still, so that both chambers have one pressure, and
+// both free shares are at their target.
 pub fn at_rest(design: Design, fill: F64, position: F64, temperature: F64) -> State? {
   at = conditions(design, position, temperature)
-  resting = try solve(design, fill, at, design.gas.volume, state => {
-    state.rebound.oil_mass - at.fluid.density(state.compression.pressure) * at.rebound_volume
-  })
+  var found = solve_level(design, fill, at)
+  if found is none and design.air.content > 0.0 {
+    found = solve_level(design, fill, at.with_air(design, (fill, fill), (0.0, 0.0), at_once))
+  }
 
+  resting = try found
   if resting.has_run_dry(fill) { none } else { resting }
+}
+
+fn solve_level(design: Design, fill: F64, at: Conditions) -> State? {
+  solve(design, fill, at, design.gas.volume, state => {
+    state.rebound.oil_mass - at.level(state.compression.pressure)
+  })
 }
 
 // How hard the damper pushes its ends apart, in N.
@@ -241,8 +325,8 @@ pub fn State.force(self, design: Design) -> F64 {
 }
 
 // The stage of an implicit method: the state in which the rebound chamber has `known_mass` of oil,
-// plus what that same state's flow brings it in `seconds`.
-pub data Stage { position: F64, temperature: F64, known_mass: F64, seconds: F64 }
+// plus what that same state's flow brings it in `seconds`. It comes `duration` after the last one.
+pub data Stage { position: F64, temperature: F64, known_mass: F64, seconds: F64, duration: F64 }
 
 // `near` is the state from the stage before.
 pub fn after_flow(design: Design, fill: F64, near: State, stage: Stage) -> State? {
@@ -254,9 +338,27 @@ pub fn after_flow(design: Design, fill: F64, near: State, stage: Stage) -> State
 
   claim if result is some(state) and design.is_valid() { state.has_working_valves(design) }
 
+  // Clear oil is first solved as if it had no air, so that air changes nothing until it comes out.
+  at = conditions(design, stage.position, stage.temperature)
+  if design.air.content == 0.0 or near.is_clear() {
+    clear = solve_stage(design, fill, near, stage, at)
+    if design.air.content == 0.0 or clear is not none { return clear }
+  }
+
+  (above, below) = (near.rebound, near.compression)
+  (early_pace, late_pace) = design.air.paces(stage.duration)
+  shares = (
+    early_pace.toward(above.free_share, design.air.target(above.pressure)),
+    early_pace.toward(below.free_share, design.air.target(below.pressure)),
+  )
+
+  foamy = at.with_air(design, (above.oil_mass, below.oil_mass), shares, late_pace)
+  solve_stage(design, fill, near, stage, foamy)
+}
+
+fn solve_stage(design: Design, fill: F64, near: State, stage: Stage, at: Conditions) -> State? {
   // Oil hardly compresses, so the cushion gives up about what the rod takes.
   guess = near.cushion - design.rod_area() * (stage.position - near.position)
-  at = conditions(design, stage.position, stage.temperature)
   known_mass = stop_at_level(stage.known_mass, near, at)
   solve(design, fill, at, guess, state => {
     state.rebound.oil_mass - known_mass - stage.seconds * state.mass_flow()
@@ -268,8 +370,9 @@ pub fn after_flow(design: Design, fill: F64, near: State, stage: Stage) -> State
 fn stop_at_level(known_mass: F64, near: State, at: Conditions) -> F64 {
   // The piston and the heat move the level, and the flow may reach it at any time in the stage.
   (below, above) = (near.compression, near.rebound)
-  first_level = below.oil_mass / (below.volume - below.vapor_volume) * above.volume
-  last_level = at.fluid.density(max(below.pressure, at.fluid.vapor_pressure)) * at.rebound_volume
+  foam_to_liquid = above.foam_volume * above.pressure / (below.pressure * above.liquid_volume())
+  first_level = below.oil_mass / below.liquid_volume() * above.volume / (1.0 + foam_to_liquid)
+  last_level = at.level(max(below.pressure, at.fluid.vapor_pressure))
 
   least = min(above.oil_mass, min(first_level, last_level))
   most = max(above.oil_mass, max(first_level, last_level))

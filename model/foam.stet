@@ -41,6 +41,11 @@ fn Mixture.room(self, mass: F64, pressure: F64) -> F64 {
   mass * @bulk(@final_share(mass, pressure), pressure)
 }
 
+// The most foam that there can be for each volume of oil.
+pub fn Mixture.most_foam(self) -> F64 {
+  @air_energy * @fluid.resting_density / @fluid.vapor_pressure
+}
+
 // The oil that fills `volume` with its foam, if the stage ends at `pressure`.
 pub fn Mixture.mass_in(self, volume: F64, pressure: F64) -> F64 {
   own_bulk = @bulk(@final_share(@oil_mass, pressure), pressure)

@@ -38,6 +38,7 @@ pub fn attempt(
     temperature: heat.warmed(design, fill, start.temperature, early_heat, duration / 2.0),
     known_mass: start.rebound.oil_mass + duration / 4.0 * start.mass_flow(),
     seconds: duration / 4.0,
+    duration: duration / 2.0,
   }
 
   middle = try chambers.after_flow(design, fill, start, first_half)
@@ -47,6 +48,7 @@ pub fn attempt(
     temperature: heat.warmed(design, fill, start.temperature, guessed, duration),
     known_mass: (4.0 * middle.rebound.oil_mass - start.rebound.oil_mass) / 3.0,
     seconds: duration / 3.0,
+    duration: duration / 2.0,
   }
 
   draft = Substep {

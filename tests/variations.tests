@@ -1,6 +1,7 @@
 // Insulated dampers of many kinds, for the other tests to draw from.
 
 import random { Rng }
+import /model/air { Air }
 import /model/design { Cooling, Design, Gas, example_design }
 import /model/oil { Oil }
 import /model/passages { Bleed, Leak, Valve }
@@ -41,3 +42,20 @@ pub fn Variation.design(self) -> Design {
 }
 
 pub fn Variation.celsius(self) -> F64 { linear(@temperature, -40.0, 150.0) }
+
+// The example with this much gas and air. The pressures are in bar.
+pub fn aerated(gas_bar: F64, content: F64, saturation_bar: F64) -> Design {
+  example = example_design()
+  Design {
+    ..example,
+    gas: Gas { ..example.gas, pressure: gas_bar * 1e5 },
+    air: Air { ..example.air, content, saturation_pressure: saturation_bar * 1e5 },
+  }
+}
+
+// Most of its gas has leaked away, and its oil is saturated at what's left.
+pub const worn = aerated(5.0, 0.45, 5.0)
+
+pub fn is_within_a_percent(found: F64, expected: F64) -> Bool {
+  found.is_near(expected, 0.01 * expected.abs())
+}

@@ -1,0 +1,77 @@
+// Air in the oil, in cases whose answers are known.
+
+import /damper { Damper, Reading }
+import /model/air { Air }
+import /model/design { Design }
+import /model/subdivision { Limits, default_limits }
+import ./variations { aerated, is_within_a_percent, worn }
+
+test "a damper starts settled, and stays so through an hour's rest" {
+  var damper = Damper.new(aerated(5.0, 0.9, 10.0), 0.0, 20.0)
+  for reading in [damper.reading(), damper.step(0.0, 3600.0, default_limits)] {
+    for chamber in [reading.rebound, reading.compression] {
+      expect chamber.pressure.is_near(616_808.0, 10.0)
+      expect is_within_a_percent(chamber.free_share, 0.3832)
+    }
+
+    expect is_within_a_percent(reading.rebound.foam_volume, 1.609e-6)
+    expect is_within_a_percent(reading.compression.foam_volume, 16.53e-6)
+  }
+}
+
+// A bump of 4 cm from 0.06 m, and the way back in two steps.
+fn bump(edit damper: Damper) -> [Reading; 3] {
+  [
+    damper.step(0.10, 0.04, default_limits),
+    damper.step(0.09, 0.01, default_limits),
+    damper.step(0.06, 0.03, default_limits),
+  ]
+}
+
+test "one bump makes foam, which costs damping and then spreads to the other chamber" {
+  var damper = Damper.new(worn, 0.06, 20.0)
+  expect damper.reading().rebound.foam_volume == 0.0
+  expect damper.reading().compression.foam_volume == 0.0
+
+  [top, turned, back] = bump(edit damper)
+  expect top.force.is_near(1416.0, 5.0)
+  expect is_within_a_percent(top.rebound.free_share, 0.0339)
+  expect is_within_a_percent(top.rebound.foam_volume, 27.0e-6)
+  expect top.compression.free_share == 0.0 and top.compression.foam_volume == 0.0
+  expect turned.force.is_near(884.0, 5.0) and back.force.is_near(-3292.0, 5.0)
+  expect is_within_a_percent(back.rebound.free_share, 0.0420)
+  expect is_within_a_percent(back.compression.free_share, 0.00880)
+
+  var airless = Damper.new(aerated(5.0, 0.0, 5.0), 0.06, 20.0)
+  expect bump(edit airless)[1].force.is_near(994.0, 5.0)
+}
+
+test "with little air, a bump makes foam and vapor together" {
+  var damper = Damper.new(aerated(5.0, 0.001, 1.01325), 0.06, 20.0)
+  [top, turned, back] = bump(edit damper)
+  expect top.force.is_near(1420.0, 5.0) and top.rebound.foam_volume > 0.0
+  expect turned.force.is_near(994.0, 5.0) and back.force.is_near(-3294.0, 5.0)
+
+  [vapor] = damper.rebound_bubbles() else panic("there should be one interval")
+  expect vapor.start.is_near(0.0, 1e-4) and vapor.end.is_near(0.0509, 1e-4)
+  expect is_within_a_percent(vapor.peak_volume, 25.8e-6)
+}
+
+test "with a content of 0, the air's other numbers change nothing" {
+  x = each(0.0, -1.0, 1e7, F64.nan(), F64.infinity())
+  air = Air { content: 0.0, saturation_pressure: x, release_time: x, dissolving_time: x }
+  var usual = Damper.new(aerated(5.0, 0.0, 1.01325), 0.06, 20.0)
+  var odd = Damper.new(Design { ..worn, air }, 0.06, 20.0)
+  readings = bump(edit odd)
+  expect readings == bump(edit usual) and odd.rebound_bubbles() == usual.rebound_bubbles()
+  expect readings.all(r => r.rebound.foam_volume == 0.0 and r.rebound.free_share == 0.0)
+}
+
+test "a refused step leaves no foam, and can be tried again" {
+  start = Damper.new(worn, 0.06, 20.0)
+  var damper = copy start
+  limits = Limits { ..default_limits, max_substeps: each(1, 10) }
+  expect damper.step(0.10, 0.04, limits) fails :subdivision_limit
+  expect damper == start and damper.reading().rebound.foam_volume == 0.0
+  expect damper.step(0.10, 0.04, default_limits).force.is_near(1416.0, 5.0)
+}
