@@ -60,10 +60,12 @@ pub fn attempt(
   // One that's too long will be thrown away, so its heat isn't worth correcting.
   if draft.error(design, start) > pressure_tolerance { return draft }
 
+  // Work on foam is never left out, since it can add up to far more than the passages lose.
   lost = draft.loss(design, start)
-  if (guessed - lost).abs() <= heat_tolerance * lost { return draft }
+  on_foam = work_on_foam(start, middle) + work_on_foam(middle, draft.end)
+  if on_foam == 0.0 and (guessed - lost).abs() <= heat_tolerance * lost { return draft }
 
-  temperature = heat.warmed(design, fill, start.temperature, lost, duration)
+  temperature = heat.warmed(design, fill, start.temperature, lost + on_foam, duration)
   if temperature == second_half.temperature { return draft }
 
   corrected = Stage { ..second_half, temperature }
@@ -87,6 +89,16 @@ fn Substep.loss(self, design: Design, start: State) -> F64 {
   // Some of the oil sprang across while the pressure changed, however short a time that took.
   sprung = (first - last) * start.rebound.volume / design.oil.bulk_modulus
   max(typical * (crossed - sprung) + (first + last) / 2.0 * sprung, 0.0)
+}
+
+// Pressure times the volume that the foam lost, in J. Crossing the piston doesn't count, but
+// needn't be taken out: the foam has the same pressure times volume on both sides, so it cancels.
+fn work_on_foam(before: State, after: State) -> F64 {
+  work_in(before.rebound, after.rebound) + work_in(before.compression, after.compression)
+}
+
+fn work_in(before: Chamber, after: Chamber) -> F64 {
+  (before.pressure + after.pressure) / 2.0 * (before.foam_volume - after.foam_volume)
 }
 
 // How far, in Pa, a pressure in the middle is from the straight line between its two ends.

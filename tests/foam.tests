@@ -75,3 +75,24 @@ test "a refused step leaves no foam, and can be tried again" {
   expect damper == start and damper.reading().rebound.foam_volume == 0.0
   expect damper.step(0.10, 0.04, default_limits).force.is_near(1416.0, 5.0)
 }
+
+test "foam that's squeezed warms the oil, and takes that heat back as it grows" {
+  // The air has no time to dissolve, and the bleed loses almost nothing in a crawl.
+  var design = aerated(5.0, 0.9, 10.0)
+  design.air.release_time = 1e30
+  design.air.dissolving_time = 1e30
+  design.cooling.conductance = 0.0
+
+  var damper = Damper.new(design, 0.0, 20.0)
+  start = damper.reading()
+  squeezed = damper.step(0.16, 1e6, default_limits)
+
+  // The work on an ideal gas at one temperature.
+  foam_volume = start.rebound.foam_volume + start.compression.foam_volume
+  (first, last) = (start.compression.pressure, squeezed.compression.pressure)
+  work = first * foam_volume * (last / first).ln()
+
+  capacity = 700.0 + 1900.0 * damper.oil_mass()
+  expect is_within_a_percent((squeezed.temperature - 20.0) * capacity, work)
+  expect (damper.step(0.0, 1e6, default_limits).temperature - 20.0).abs() * capacity < 0.01 * work
+}

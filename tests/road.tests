@@ -2,11 +2,10 @@
 
 import math { tau }
 import /damper { Damper }
-import /model/design { Design, Gas, example_design }
 import /model/subdivision { Limits, default_limits }
+import ./variations { aerated, is_within_a_percent, worn }
 
-const example = example_design()
-const low_on_gas = Design { ..example, gas: Gas { ..example.gas, pressure: 5e5 } }
+const low_on_gas = aerated(5.0, 0.0, 1.01325)
 
 fn road_at(millis: Int) -> F64 {
   turns = tau * (F64(millis) / 1000.0)
@@ -31,4 +30,59 @@ test "at 5 bar, the first minute has 363 vapor intervals at a tolerance of 10 Pa
   var damper = Damper.new(low_on_gas, 0.08, 20.0)
   _ = drive(edit damper, 60, Limits { ..default_limits, pressure_tolerance: 10.0 })
   expect damper.rebound_bubbles().size == 363 and damper.compression_bubbles().is_empty()
+}
+
+test "a healthy damper never foams, and its air changes nothing" {
+  set_time_limit(120s)
+
+  var damper = Damper.new(aerated(20.0, 0.09, 1.01325), 0.08, 20.0)
+  var airless = Damper.new(aerated(20.0, 0.0, 1.01325), 0.08, 20.0)
+  for millis in 1..=60_000 {
+    reading = damper.step(road_at(millis), 1e-3, default_limits)
+    expect reading.force.is_near(airless.step(road_at(millis), 1e-3, default_limits).force, 0.01)
+    expect reading.rebound.free_share == 0.0 and reading.rebound.foam_volume == 0.0
+    expect reading.compression.free_share == 0.0 and reading.compression.foam_volume == 0.0
+  }
+
+  expect damper.rebound_bubbles().is_empty() and damper.compression_bubbles().is_empty()
+}
+
+test "a worn damper goes soft in a minute, and clears as it rests" {
+  set_time_limit(120s)
+
+  var damper = Damper.new(worn, 0.08, 20.0), airless = Damper.new(low_on_gas, 0.08, 20.0)
+  expect is_within_a_percent(drive(edit damper, 60) / 60.0, 349.0)
+  expect is_within_a_percent(drive(edit airless, 60) / 60.0, 448.0)
+
+  soft = damper.reading()
+  expect soft.temperature.is_near(35.6, 0.2)
+  expect is_within_a_percent(soft.rebound.free_share, 0.433)
+  expect is_within_a_percent(soft.compression.free_share, 0.416)
+
+  for (seconds, share) in [(1.0, 0.403), (30.0, 0.148)] {
+    reading = damper.step(soft.position, seconds, default_limits)
+    expect is_within_a_percent(reading.compression.free_share, share)
+  }
+
+  clear = damper.step(soft.position, 600.0, default_limits)
+  expect 0.0 <= clear.rebound.free_share < 1e-6 and 0.0 <= clear.compression.free_share < 1e-6
+  expect damper.rebound_bubbles().is_empty() and damper.compression_bubbles().is_empty()
+}
+
+test "the work that a foaming damper absorbs becomes heat, whether its air is slow or quick" {
+  set_time_limit(120s)
+
+  (release_time, dissolving_time, joules, kelvin) =
+    each((1.0, 30.0, 3545.0, 2.913), (0.01, 0.01, 3333.0, 2.739))
+
+  var design = worn
+  design.cooling.conductance = 0.0
+  design.air.release_time = release_time
+  design.air.dissolving_time = dissolving_time
+
+  var damper = Damper.new(design, 0.08, 20.0)
+  work = drive(edit damper, 10)
+  warming = damper.step(damper.reading().position, 300.0, default_limits).temperature - 20.0
+  expect is_within_a_percent(work, joules) and is_within_a_percent(warming, kelvin)
+  expect (warming * (700.0 + 1900.0 * damper.oil_mass()) / work).is_near(1.0, 0.002)
 }
