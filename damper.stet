@@ -26,7 +26,8 @@ pub type Damper {
   claim @state.is_sound(@design, @fill) and not @state.has_run_dry(@fill)
   claim @state.obeys_laws(@design)
   claim @state.has_working_valves(@design)
-  claim @bubbles.shows(@state, @time) and @bubbles.are_between(0.0, @time)
+  claim @bubbles.shows(@state, @design.air.foaming_pressure(), @time)
+  claim @bubbles.are_between(0.0, @time)
 
 // What can be measured in a damper.
 pub data Reading {
@@ -102,9 +103,9 @@ export fn Damper.new(design: Design, position: F64, temperature: F64) -> Damper 
   state = chambers.at_rest(design, fill, position, temperature)
     else fail BadInput { field: "design", must_be: "able to rest at this position and temperature" }
 
-  // Hot oil with too little gas behind it boils from the start.
+  // Hot oil with too little gas behind it boils from the start, and saturated oil foams.
   var bubbles = Bubbles {}
-  bubbles.observe(0.0, state, 0.0, state)
+  bubbles.observe(design.air.foaming_pressure(), 0.0, state, 0.0, state)
   Damper { design, fill, time: 0.0, state, bubbles }
 }
 
@@ -144,12 +145,17 @@ export fn Damper.step(edit self, position: F64, duration: F64, limits: Limits) -
   claim if succeeds {
     subdivision.solve(@design, @fill, old @state, asked, limits) returns solved
       and joins(solved.trail.spans, old @time, old @state, @time, @state)
-      and reports(@rebound_bubbles(), (old self).rebound_bubbles(), solved.trail.spans, :rebound)
+      and reports(
+        @rebound_bubbles(),
+        (old self).rebound_bubbles(),
+        solved.trail.spans,
+        :rebound_vapor,
+      )
       and reports(
         @compression_bubbles(),
         (old self).compression_bubbles(),
         solved.trail.spans,
-        :compression,
+        :compression_vapor,
       )
   }
 
@@ -184,6 +190,22 @@ export fn Damper.compression_bubbles(self) -> [Interval] {
   claim are_in_order(result) and lie_within(result, 0.0, @time)
 
   @bubbles.compression.intervals
+}
+
+// Each interval so far in which the rebound chamber was below the saturation pressure, so that air
+// could come out, with the most foam that it held. The foam lingers after the interval ends.
+// They're kept like the vapor intervals, and there are none if the oil has no air.
+export fn Damper.rebound_foaming(self) -> [Interval] {
+  claim are_in_order(result) and lie_within(result, 0.0, @time)
+
+  @bubbles.rebound_foaming.intervals
+}
+
+// The same for the compression chamber, which foams only if the gas is below that pressure.
+export fn Damper.compression_foaming(self) -> [Interval] {
+  claim are_in_order(result) and lie_within(result, 0.0, @time)
+
+  @bubbles.compression_foaming.intervals
 }
 
 // The oil that was poured in, in kg.

@@ -1,14 +1,15 @@
-// The record of when the oil bubbled.
+// The record of when the oil bubbled, and when it foamed.
 
 import ./chambers { Chamber, State }
 
-// A stretch of time during which there was vapor in one chamber.
+// A stretch of time during which one chamber had vapor, or else during which it was foaming, which
+// is to be below the saturation pressure.
 pub data Interval {
-  // When the oil began to bubble, in s since the damper was made.
+  // When it began, in s since the damper was made.
   start: F64,
-  // When the last bubble collapsed. While there's still vapor, it's the damper's present time.
+  // When it ended. While it's still going on, that's the damper's present time.
   end: F64,
-  // The most vapor that there was, in m³.
+  // The most vapor, or the most foam, that there was in that time, in m³.
   peak_volume: F64,
 }
 
@@ -46,9 +47,33 @@ pub spec fn keeps(intervals: [Interval], earlier: [Interval], then: F64) -> Bool
   }
 }
 
-// If the chamber has vapor, then the latest interval runs up to `now`.
-pub spec fn History.shows(self, chamber: Chamber, now: F64) -> Bool {
-  if chamber.vapor_volume > 0.0 { @ends_at(now) } else { true }
+// What a chamber shows of vapor, or of foaming, at one instant.
+type Sign {
+  is_present: Bool,
+  // How far the chamber is from a change, by a measure that passes smoothly through it.
+  margin: F64,
+  volume: F64,
+}
+
+fn Sign.of_vapor(chamber: Chamber) -> Sign {
+  Sign {
+    is_present: chamber.has_vapor(),
+    margin: chamber.slack().abs(),
+    volume: chamber.vapor_volume,
+  }
+}
+
+fn Sign.of_foaming(chamber: Chamber, foaming_pressure: F64) -> Sign {
+  Sign {
+    is_present: chamber.pressure < foaming_pressure,
+    margin: (chamber.pressure - foaming_pressure).abs(),
+    volume: chamber.foam_volume,
+  }
+}
+
+// If what it records is present, then the latest interval runs up to `now`.
+spec fn History.shows(self, is_present: Bool, now: F64) -> Bool {
+  if is_present { @ends_at(now) } else { true }
 }
 
 spec fn History.ends_at(self, time: F64) -> Bool {
@@ -91,10 +116,12 @@ fn History.append(edit self, later: History, then: ProofOnly<F64>, now: ProofOnl
   for interval in later.intervals { @add(interval) }
 }
 
-// If there's vapor at only one end of the span, the moment of the change is interpolated.
-fn History.observe(edit self, start: F64, before: Chamber, end: F64, after: Chamber) {
+// If the sign is present at only one end of the span, the moment of the change is interpolated.
+fn History.observe(edit self, start: F64, before: Sign, end: F64, after: Sign) {
   proved require start <= end and @is_over_by(start)
-  claim @shows(after, end)
+  proved require if before.is_present { before.volume > 0.0 }
+  proved require if after.is_present { after.volume > 0.0 }
+  claim @shows(after.is_present, end)
   claim every since: F64 {
     if since <= start and lie_within(old @intervals, since, start) {
       lie_within(@intervals, since, end)
@@ -107,37 +134,35 @@ fn History.observe(edit self, start: F64, before: Chamber, end: F64, after: Cham
 
   claim every time: F64 {
     if covers(@intervals, time) and not covers(old @intervals, time) {
-      start <= time <= end and (before.vapor_volume > 0.0 or after.vapor_volume > 0.0)
+      start <= time <= end and (before.is_present or after.is_present)
     }
   }
 
   claim every time: F64 {
-    if after.vapor_volume > 0.0
-        and (time == end or (before.vapor_volume > 0.0 and start <= time <= end)) {
+    if after.is_present and (time == end or (before.is_present and start <= time <= end)) {
       covers(@intervals, time)
     }
   }
 
-  match (before.has_vapor(), after.has_vapor()) {
+  match (before.is_present, after.is_present) {
     (false, false) => {}
-    (true, true) => {
-      @add(Interval { start, end, peak_volume: max(before.vapor_volume, after.vapor_volume) })
-    }
+    (true, true) => @add(Interval { start, end, peak_volume: max(before.volume, after.volume) })
     (false, true) => {
-      onset = crossing(start, before.reserve, end, after.vapor_volume)
-      @add(Interval { start: onset, end, peak_volume: after.vapor_volume })
+      (onset, volume) = crossing(start, before, end, after)
+      @add(Interval { start: onset, end, peak_volume: after.volume.max_ignoring_nan(volume) })
     }
     (true, false) => {
-      collapse = crossing(start, before.vapor_volume, end, after.reserve)
-      @add(Interval { start, end: collapse, peak_volume: before.vapor_volume })
+      (finish, volume) = crossing(start, before, end, after)
+      @add(Interval { start, end: finish, peak_volume: before.volume.max_ignoring_nan(volume) })
     }
   }
 }
 
-// When a straight line is at zero, if it's `before` from zero at `start`, and `after` beyond it at
-// `end`.
-fn crossing(start: F64, before: F64, end: F64, after: F64) -> F64 {
-  partway(start, end, before / (before + after))
+// The time at which the margin is zero, and the volume then, if both follow straight lines. The
+// volume matters for foam, which outlasts its interval, and can be largest at either end of it.
+fn crossing(start: F64, before: Sign, end: F64, after: Sign) -> (F64, F64) {
+  share = before.margin / (before.margin + after.margin)
+  (partway(start, end, share), before.volume + (after.volume - before.volume) * share)
 }
 
 // The time that's `share` of the way from `start` to `end`. The limits only undo rounding.
@@ -147,26 +172,65 @@ pub fn partway(start: F64, end: F64, share: F64) -> F64 {
   (start + (end - start) * share).max_ignoring_nan(start).min_ignoring_nan(end)
 }
 
-pub data Bubbles { rebound: History = History {}, compression: History = History {} }
+// The vapor intervals of each chamber, and its foaming intervals.
+pub data Bubbles {
+  rebound: History = History {},
+  compression: History = History {},
+  rebound_foaming: History = History {},
+  compression_foaming: History = History {},
+}
 
-pub spec fn Bubbles.shows(self, state: State, now: F64) -> Bool {
-  @rebound.shows(state.rebound, now) and @compression.shows(state.compression, now)
+pub spec fn Bubbles.shows(self, state: State, foaming_pressure: F64, now: F64) -> Bool {
+  @rebound.shows(state.rebound.vapor_volume > 0.0, now)
+    and @compression.shows(state.compression.vapor_volume > 0.0, now)
+    and @rebound_foaming.shows(state.rebound.pressure < foaming_pressure, now)
+    and @compression_foaming.shows(state.compression.pressure < foaming_pressure, now)
 }
 
 pub spec fn Bubbles.are_between(self, start: F64, end: F64) -> Bool {
-  lie_within(@rebound.intervals, start, end) and lie_within(@compression.intervals, start, end)
+  lie_within(@rebound.intervals, start, end)
+    and lie_within(@compression.intervals, start, end)
+    and lie_within(@rebound_foaming.intervals, start, end)
+    and lie_within(@compression_foaming.intervals, start, end)
 }
 
 // Records the span between two states that the solver found one after the other.
-pub fn Bubbles.observe(edit self, start: F64, before: State, end: F64, after: State) {
-  proved require start <= end and @rebound.is_over_by(start) and @compression.is_over_by(start)
-  claim @shows(after, end)
+pub fn Bubbles.observe(
+  edit self,
+  foaming_pressure: F64,
+  start: F64,
+  before: State,
+  end: F64,
+  after: State,
+) {
+  proved require start <= end and @are_between(0.0, start)
+  proved require before.has_foam_below(foaming_pressure) and after.has_foam_below(foaming_pressure)
+  claim @shows(after, foaming_pressure, end)
   claim every since: F64 {
     if since <= start and (old self).are_between(since, start) { @are_between(since, end) }
   }
 
-  @rebound.observe(start, before.rebound, end, after.rebound)
-  @compression.observe(start, before.compression, end, after.compression)
+  @rebound.observe(start, Sign.of_vapor(before.rebound), end, Sign.of_vapor(after.rebound))
+  @compression.observe(
+    start,
+    Sign.of_vapor(before.compression),
+    end,
+    Sign.of_vapor(after.compression),
+  )
+
+  @rebound_foaming.observe(
+    start,
+    Sign.of_foaming(before.rebound, foaming_pressure),
+    end,
+    Sign.of_foaming(after.rebound, foaming_pressure),
+  )
+
+  @compression_foaming.observe(
+    start,
+    Sign.of_foaming(before.compression, foaming_pressure),
+    end,
+    Sign.of_foaming(after.compression, foaming_pressure),
+  )
 }
 
 // Adds what one step found, between `then` and `now`.
@@ -175,7 +239,11 @@ pub fn Bubbles.append(edit self, later: Bubbles, then: ProofOnly<F64>, now: Proo
   claim @are_between(0.0, now)
   claim @rebound.unites(old @rebound, later.rebound)
   claim @compression.unites(old @compression, later.compression)
+  claim @rebound_foaming.unites(old @rebound_foaming, later.rebound_foaming)
+  claim @compression_foaming.unites(old @compression_foaming, later.compression_foaming)
 
   @rebound.append(later.rebound, then, now)
   @compression.append(later.compression, then, now)
+  @rebound_foaming.append(later.rebound_foaming, then, now)
+  @compression_foaming.append(later.compression_foaming, then, now)
 }

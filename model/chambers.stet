@@ -63,8 +63,6 @@ pub data State {
   flow: F64,
   // Of the oil in the passages, in kg/m³.
   flow_density: F64,
-  // A chamber is foaming while it's below this pressure.
-  foaming_pressure: F64,
 }
 
 // How much higher the pressure is in the compression chamber than in the rebound chamber.
@@ -72,7 +70,11 @@ pub fn State.drop(self) -> F64 { @compression.pressure - @rebound.pressure }
 
 pub fn State.mass_flow(self) -> F64 { @flow * @flow_density }
 
-pub fn State.is_foaming(self, chamber: Chamber) -> Bool { chamber.pressure < @foaming_pressure }
+// Whether each chamber that's below this pressure has some foam.
+pub fn State.has_foam_below(self, pressure: F64) -> Bool {
+  (@rebound.foam_volume > 0.0 or not @rebound.pressure < pressure)
+    and (@compression.foam_volume > 0.0 or not @compression.pressure < pressure)
+}
 
 // Whether all the air is dissolved.
 pub fn State.is_clear(self) -> Bool {
@@ -233,7 +235,6 @@ fn state_for(design: Design, fill: F64, at: Conditions, cushion: F64) -> State {
     compression_valve,
     flow,
     flow_density: fluid.density((compression.pressure + rebound.pressure) / 2.0),
-    foaming_pressure: design.air.foaming_pressure(),
   }
 }
 
@@ -277,8 +278,7 @@ pub fn State.is_sound(self, design: Design, fill: F64) -> Bool {
     and @gas_volume.is_finite()
     and @rebound.is_sound()
     and @compression.is_sound()
-    and (@rebound.foam_volume > 0.0 or not @is_foaming(@rebound))
-    and (@compression.foam_volume > 0.0 or not @is_foaming(@compression))
+    and @has_foam_below(design.air.foaming_pressure())
     and @rebound_valve.is_finite()
     and @compression_valve.is_finite()
     and (@rebound.oil_mass + @compression.oil_mass - fill).abs() <= mass_tolerance * fill

@@ -47,14 +47,16 @@ const most_growth = 4.0
 
 pub fn solve(design: Design, fill: F64, start: State, motion: Motion, limits: Limits) -> Solution {
   spec end_time = motion.start_time + motion.duration
-  proved require motion.start_time >= 0.0
+  spec foaming_pressure = design.air.foaming_pressure()
+  proved require motion.start_time >= 0.0 and start.has_foam_below(foaming_pressure)
 
   claim if succeeds {
     result.state.is_sound(design, fill)
       and not result.state.has_run_dry(fill)
       and result.state.obeys_laws(design)
       and identical(result.state.position, motion.position)
-      and result.trail.bubbles.shows(result.state, end_time)
+      and identical(result.trail.foaming_pressure, foaming_pressure)
+      and result.trail.bubbles.shows(result.state, foaming_pressure, end_time)
       and result.trail.bubbles.are_between(motion.start_time, end_time)
       and joins(result.trail.spans, motion.start_time, start, end_time, result.state)
       and 1 <= result.substeps <= limits.max_substeps
@@ -64,10 +66,13 @@ pub fn solve(design: Design, fill: F64, start: State, motion: Motion, limits: Li
   claim terminates
 
   tolerance = limits.pressure_tolerance
-  var state = start, elapsed = 0.0, length = motion.duration, trail = Trail.new()
+  var state = start, elapsed = 0.0, length = motion.duration
+  var trail = Trail.new(design.air.foaming_pressure())
   for tried in 0..limits.max_substeps {
     invariant trail.bubbles.are_between(motion.start_time, motion.start_time + elapsed)
     invariant joins(trail.spans, motion.start_time, start, motion.start_time + elapsed, state)
+    invariant identical(trail.foaming_pressure, foaming_pressure)
+    invariant state.has_foam_below(foaming_pressure)
 
     until = min(elapsed + length, motion.duration)
     if not until > elapsed { fail Refusal.no_solution }

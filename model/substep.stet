@@ -24,7 +24,8 @@ pub fn attempt(
   pressure_tolerance: F64,
 ) -> Substep? {
   claim if result is some(piece) {
-    piece.end.is_sound(design, fill)
+    piece.middle.is_sound(design, fill)
+      and piece.end.is_sound(design, fill)
       and piece.end.obeys_laws(design)
       and identical(piece.end.position, position)
   }

@@ -8,28 +8,40 @@ import ./chambers { State }
 pub data Span { start: F64, before: State, end: F64, after: State }
 
 pub type Trail {
+  pub readonly foaming_pressure: F64,
   pub readonly bubbles: Bubbles = Bubbles {},
   pub readonly spans: ProofOnly<List<Span>> = proof_only([]),
 }
-  claim reports(@bubbles.rebound.intervals, [], @spans, :rebound)
-  claim reports(@bubbles.compression.intervals, [], @spans, :compression)
+  claim reports(@bubbles.rebound.intervals, [], @spans, :rebound_vapor)
+  claim reports(@bubbles.compression.intervals, [], @spans, :compression_vapor)
+  claim reports(@bubbles.rebound_foaming.intervals, [], @spans, :rebound_below(@foaming_pressure))
+  claim reports(
+    @bubbles.compression_foaming.intervals,
+    [],
+    @spans,
+    :compression_below(@foaming_pressure),
+  )
 
-pub fn Trail.new() -> Trail { Trail {} }
+pub fn Trail.new(foaming_pressure: F64) -> Trail { Trail { foaming_pressure } }
 
 pub fn Trail.add(edit self, start: F64, before: State, end: F64, after: State) {
   spec span = Span { start, before, end, after }
   proved require start <= end and @bubbles.are_between(0.0, start)
+  proved require before.has_foam_below(@foaming_pressure)
+    and after.has_foam_below(@foaming_pressure)
   claim identical(@spans, old @spans + [span])
-  claim @bubbles.shows(after, end)
+  claim @bubbles.shows(after, @foaming_pressure, end)
   claim every since: F64 {
     if since <= start and (old @bubbles).are_between(since, start) {
       @bubbles.are_between(since, end)
     }
   }
 
-  proof one_more_span(@spans, span, :rebound)
-  proof one_more_span(@spans, span, :compression)
-  @bubbles.observe(start, before, end, after)
+  proof one_more_span(@spans, span, :rebound_vapor)
+  proof one_more_span(@spans, span, :compression_vapor)
+  proof one_more_span(@spans, span, :rebound_below(@foaming_pressure))
+  proof one_more_span(@spans, span, :compression_below(@foaming_pressure))
+  @bubbles.observe(@foaming_pressure, start, before, end, after)
   @spans = proof_only(@spans + [span])
 }
 
@@ -46,53 +58,62 @@ pub spec fn joins(spans: [Span], start: F64, first: State, end: F64, last: State
     }
 }
 
-pub type Side = rebound | compression
+// What one list of intervals records: vapor in a chamber, or its being below some pressure. Either
+// is called bubbling here.
+pub type Watch = rebound_vapor | compression_vapor | rebound_below(F64) | compression_below(F64)
 
-spec fn has_vapor(state: State, side: Side) -> Bool {
-  match side {
-    :rebound => state.rebound.vapor_volume > 0.0
-    :compression => state.compression.vapor_volume > 0.0
+spec fn is_bubbling(state: State, watch: Watch) -> Bool {
+  match watch {
+    :rebound_vapor => state.rebound.vapor_volume > 0.0
+    :compression_vapor => state.compression.vapor_volume > 0.0
+    :rebound_below(pressure) => state.rebound.pressure < pressure
+    :compression_below(pressure) => state.compression.pressure < pressure
   }
 }
 
-// There was vapor in the state just before `time`, or in the one just after it.
-spec fn Span.may_bubble(self, side: Side, time: F64) -> Bool {
-  @start <= time <= @end and (has_vapor(@before, side) or has_vapor(@after, side))
+// There was bubbling in the state just before `time`, or in the one just after it.
+spec fn Span.may_bubble(self, watch: Watch, time: F64) -> Bool {
+  @start <= time <= @end and (is_bubbling(@before, watch) or is_bubbling(@after, watch))
 }
 
-// There was vapor in a state at `time`, or in those on both sides of it.
-spec fn Span.must_bubble(self, side: Side, time: F64) -> Bool {
-  has_vapor(@after, side)
-    and (time == @end or (has_vapor(@before, side) and @start <= time <= @end))
+// There was bubbling in a state at `time`, or in those on both sides of it.
+spec fn Span.must_bubble(self, watch: Watch, time: F64) -> Bool {
+  is_bubbling(@after, watch)
+    and (time == @end or (is_bubbling(@before, watch) and @start <= time <= @end))
 }
 
-spec fn may_bubble(spans: [Span], side: Side, time: F64) -> Bool {
-  any span in spans { span.may_bubble(side, time) }
+spec fn may_bubble(spans: [Span], watch: Watch, time: F64) -> Bool {
+  any span in spans { span.may_bubble(watch, time) }
 }
 
-spec fn must_bubble(spans: [Span], side: Side, time: F64) -> Bool {
-  any span in spans { span.must_bubble(side, time) }
+spec fn must_bubble(spans: [Span], watch: Watch, time: F64) -> Bool {
+  any span in spans { span.must_bubble(watch, time) }
 }
 
-// Beyond the `earlier` intervals, bubbling is reported wherever the spans have vapor, and nowhere
+// Beyond the `earlier` intervals, bubbling is reported wherever the spans have it, and nowhere
 // else.
-pub spec fn reports(intervals: [Interval], earlier: [Interval], spans: [Span], side: Side) -> Bool {
+pub spec fn reports(
+  intervals: [Interval],
+  earlier: [Interval],
+  spans: [Span],
+  watch: Watch,
+) -> Bool {
   (every time: F64 {
-    if must_bubble(spans, side, time) { covers(intervals, time) }
+    if must_bubble(spans, watch, time) { covers(intervals, time) }
   })
     and (every time: F64 {
-      if covers(intervals, time) { covers(earlier, time) or may_bubble(spans, side, time) }
+      if covers(intervals, time) { covers(earlier, time) or may_bubble(spans, watch, time) }
     })
 }
 
-proof fn one_more_span(spans: [Span], span: Span, side: Side) {
+proof fn one_more_span(spans: [Span], span: Span, watch: Watch) {
   claim every time: F64 {
-    may_bubble(spans + [span], side, time)
-      == (may_bubble(spans, side, time) or span.may_bubble(side, time))
+    may_bubble(spans + [span], watch, time)
+      == (may_bubble(spans, watch, time) or span.may_bubble(watch, time))
   }
 
   claim every time: F64 {
-    must_bubble(spans + [span], side, time)
-      == (must_bubble(spans, side, time) or span.must_bubble(side, time))
+    must_bubble(spans + [span], watch, time)
+      == (must_bubble(spans, watch, time) or span.must_bubble(watch, time))
   }
 }

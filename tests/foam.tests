@@ -17,6 +17,9 @@ test "a damper starts settled, and stays so through an hour's rest" {
     expect is_within_a_percent(reading.rebound.foam_volume, 1.609e-6)
     expect is_within_a_percent(reading.compression.foam_volume, 16.53e-6)
   }
+
+  expect damper.rebound_foaming() is [upper] and upper.start == 0.0 and upper.end == 3600.0
+  expect damper.compression_foaming() is [lower] and lower.start == 0.0 and lower.end == 3600.0
 }
 
 // A bump of 4 cm from 0.06 m, and the way back in two steps.
@@ -42,6 +45,12 @@ test "one bump makes foam, which costs damping and then spreads to the other cha
   expect is_within_a_percent(back.rebound.free_share, 0.0420)
   expect is_within_a_percent(back.compression.free_share, 0.00880)
 
+  [foaming] = damper.rebound_foaming() else panic("there should be one interval")
+  expect foaming.start.is_near(0.0, 1e-4) and foaming.end.is_near(0.0518, 1e-4)
+  expect is_within_a_percent(foaming.peak_volume, 27.0e-6)
+  expect damper.compression_foaming().is_empty()
+  expect damper.rebound_bubbles().is_empty() and damper.compression_bubbles().is_empty()
+
   var airless = Damper.new(aerated(5.0, 0.0, 5.0), 0.06, 20.0)
   expect bump(edit airless)[1].force.is_near(994.0, 5.0)
 }
@@ -55,6 +64,9 @@ test "with little air, a bump makes foam and vapor together" {
   [vapor] = damper.rebound_bubbles() else panic("there should be one interval")
   expect vapor.start.is_near(0.0, 1e-4) and vapor.end.is_near(0.0509, 1e-4)
   expect is_within_a_percent(vapor.peak_volume, 25.8e-6)
+
+  [foaming] = damper.rebound_foaming() else panic("there should be one interval")
+  expect foaming.start.is_near(0.0, 1e-4) and foaming.end.is_near(0.0514, 1e-4)
 }
 
 test "with a content of 0, the air's other numbers change nothing" {
@@ -65,14 +77,16 @@ test "with a content of 0, the air's other numbers change nothing" {
   readings = bump(edit odd)
   expect readings == bump(edit usual) and odd.rebound_bubbles() == usual.rebound_bubbles()
   expect readings.all(r => r.rebound.foam_volume == 0.0 and r.rebound.free_share == 0.0)
+  expect odd.rebound_foaming().is_empty() and odd.compression_foaming().is_empty()
 }
 
-test "a refused step leaves no foam, and can be tried again" {
+test "a refused step leaves no foam and no interval, and can be tried again" {
   start = Damper.new(worn, 0.06, 20.0)
   var damper = copy start
   limits = Limits { ..default_limits, max_substeps: each(1, 10) }
   expect damper.step(0.10, 0.04, limits) fails :subdivision_limit
   expect damper == start and damper.reading().rebound.foam_volume == 0.0
+  expect damper.rebound_foaming().is_empty()
   expect damper.step(0.10, 0.04, default_limits).force.is_near(1416.0, 5.0)
 }
 

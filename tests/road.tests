@@ -45,6 +45,7 @@ test "a healthy damper never foams, and its air changes nothing" {
   }
 
   expect damper.rebound_bubbles().is_empty() and damper.compression_bubbles().is_empty()
+  expect damper.rebound_foaming().is_empty() and damper.compression_foaming().is_empty()
 }
 
 test "a worn damper goes soft in a minute, and clears as it rests" {
@@ -58,6 +59,8 @@ test "a worn damper goes soft in a minute, and clears as it rests" {
   expect soft.temperature.is_near(35.6, 0.2)
   expect is_within_a_percent(soft.rebound.free_share, 0.433)
   expect is_within_a_percent(soft.compression.free_share, 0.416)
+  foamings = damper.rebound_foaming().size
+  expect (foamings - 587).abs() <= 5
 
   for (seconds, share) in [(1.0, 0.403), (30.0, 0.148)] {
     reading = damper.step(soft.position, seconds, default_limits)
@@ -67,6 +70,7 @@ test "a worn damper goes soft in a minute, and clears as it rests" {
   clear = damper.step(soft.position, 600.0, default_limits)
   expect 0.0 <= clear.rebound.free_share < 1e-6 and 0.0 <= clear.compression.free_share < 1e-6
   expect damper.rebound_bubbles().is_empty() and damper.compression_bubbles().is_empty()
+  expect damper.rebound_foaming().size == foamings and damper.compression_foaming().is_empty()
 }
 
 test "the work that a foaming damper absorbs becomes heat, whether its air is slow or quick" {
