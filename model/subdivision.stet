@@ -9,8 +9,8 @@ import ./trail { Trail, joins }
 // How carefully to solve a step, and when to give up.
 pub data Limits {
   // A substep is tried again, shorter, if a pressure bends from a straight line by more than this,
-  // in Pa. The volumes of gas and vapor count too, as the pressure that would squeeze the gas or
-  // the oil by as much.
+  // in Pa. The volumes of gas, vapor and foam count too, as the pressure that would squeeze them
+  // or the oil by as much, and so does a free share, as the pressure that would move its target.
   pressure_tolerance: F64,
   // The subdivision limit: how many substeps may be tried, counting those that are thrown away.
   max_substeps: Int,

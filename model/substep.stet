@@ -9,6 +9,10 @@ pub data Substep { duration: F64, middle: State, end: State }
 // A guess at a substep's heat is kept if it's within this share of what the oil turns out to lose.
 const heat_tolerance = 0.01
 
+// Foam is squeezed gradually, so an error under it is less harmful than one under vapor. On drawn
+// dampers, this weight made forces about as accurate as with no air, in about as many substeps.
+const hidden_oil_weight = 0.1
+
 // Moves the piston steadily to `position`. Returns none if either half has no solution.
 //
 // Pressures settle in well under a millisecond, so an explicit method would need tiny steps even
@@ -112,7 +116,15 @@ pub fn Substep.error(self, design: Design, start: State) -> F64 {
     chamber_error(design, start.compression, @middle.compression, @end.compression),
   )
 
-  max(in_chambers, max(@gas_error(design, start), @vapor_error(design, start)))
+  without_foam = max(in_chambers, max(@gas_error(design, start), @vapor_error(design, start)))
+  if design.air.content == 0.0 { return without_foam }
+
+  in_foam = max(
+    release_error(design, start.rebound, @middle.rebound, @end.rebound),
+    release_error(design, start.compression, @middle.compression, @end.compression),
+  )
+
+  max(without_foam, max(in_foam, @hidden_oil_error(design, start)))
 }
 
 // The gas stiffens as it's squeezed, which can cancel a bend in its volume and leave its pressure
@@ -128,8 +140,34 @@ fn Substep.gas_error(self, design: Design, start: State) -> F64 {
 fn Substep.vapor_error(self, design: Design, start: State) -> F64 {
   if not (start.rebound.has_vapor() and @end.rebound.has_vapor()) { return 0.0 }
 
-  stray_volume = bend(start.flow, @middle.flow, @end.flow) * @duration / 3.0
-  stray_volume / @middle.rebound.volume * design.oil.bulk_modulus
+  @stray_flow(start) / @middle.rebound.volume * design.oil.bulk_modulus
+}
+
+// Foam softens the rebound chamber, and so hides an error in its oil as vapor does. The bend in the
+// flow overstates that error in a long substep, where the bend in the oil itself is the smaller.
+fn Substep.hidden_oil_error(self, design: Design, start: State) -> F64 {
+  if start.rebound.foam_volume == 0.0 { return 0.0 }
+
+  in_mass = bend(start.rebound.oil_mass, @middle.rebound.oil_mass, @end.rebound.oil_mass)
+  stray_volume = min(@stray_flow(start), in_mass / @middle.flow_density)
+  hidden_oil_weight * stray_volume / @middle.rebound.volume * design.oil.bulk_modulus
+}
+
+// The oil that the bend in the flow could have misplaced, in m³.
+fn Substep.stray_flow(self, start: State) -> F64 {
+  bend(start.flow, @middle.flow, @end.flow) * @duration / 3.0
+}
+
+// While a chamber is foaming, a bend in its foam counts as the pressure that would squeeze the
+// chamber by as much, and a bend in its share as the pressure that would move the target as much.
+// At other times the air only dissolves, which is solved exactly.
+fn release_error(design: Design, start: Chamber, middle: Chamber, end: Chamber) -> F64 {
+  saturation = design.air.saturation_pressure
+  if min(start.pressure, min(middle.pressure, end.pressure)) >= saturation { return 0.0 }
+
+  softness = middle.volume / design.oil.bulk_modulus + middle.foam_volume / middle.pressure
+  in_volume = bend(start.foam_volume, middle.foam_volume, end.foam_volume) / softness
+  max(in_volume, bend(start.free_share, middle.free_share, end.free_share) * saturation)
 }
 
 fn chamber_error(design: Design, start: Chamber, middle: Chamber, end: Chamber) -> F64 {

@@ -1,10 +1,10 @@
 // Tries to fool the solver's estimate of its own error. An estimate can be zero by chance in a
 // narrow band of durations, which a random step would miss, so this sweeps through them.
 
-import random
+import random { Rng }
 import /damper { Damper }
-import /model/subdivision { Limits }
-import ./variations { Variation, geometric }
+import /model/subdivision { Limits, default_limits }
+import ./variations { AirVariation, Variation, geometric }
 
 const careful = Limits { pressure_tolerance: 10.0, max_substeps: 100_000 }
 
@@ -69,4 +69,52 @@ test "a slight move or a rest ends near the right pressures, when only valves le
   }
 
   expect accepted > 1000
+}
+
+// The most that a run in long steps differed from one in short, careful steps.
+data Gap { newtons: F64 = 0.0, share: F64 = 0.0, milliliters: F64 = 0.0 }
+
+fn Gap.is_within(self, newtons: F64, share: F64, milliliters: F64) -> Bool {
+  @newtons <= newtons and @share <= share and @milliliters <= milliliters
+}
+
+// Makes four moves of up to 10 cm, or rests, that each take from 30 ms to 1,000 s.
+fn gap_on_drawn_road(take coarse: Damper, edit rng: Rng) -> Gap {
+  var fine = copy coarse, gap = Gap {}
+  for _ in 0..4 {
+    start = coarse.reading().position
+    travel = F64(rng.below(3) - 1) * geometric(u8(rng.below(256)), 1e-4, 0.1)
+    (end, duration) = ((start + travel).clamp(0.0, 0.16), geometric(u8(rng.below(256)), 0.03, 1e3))
+    for i in 1..100 {
+      _ = fine.step(start + (end - start) * F64(i) / 100.0, duration / 100.0, careful)
+    }
+
+    expected = fine.step(end, duration / 100.0, careful)
+    found = coarse.step(end, duration, default_limits)
+    gap.newtons = max(gap.newtons, (found.force - expected.force).abs())
+    for (a, b) in [(found.rebound, expected.rebound), (found.compression, expected.compression)] {
+      gap.share = max(gap.share, (a.free_share - b.free_share).abs())
+      gap.milliliters = max(gap.milliliters, 1e6 * (a.foam_volume - b.foam_volume).abs())
+    }
+  }
+
+  gap
+}
+
+// README.md quotes these figures.
+test "with foam, long steps at the default limits agree with short ones" {
+  set_time_limit(300s)
+
+  var rng = random.new(3), gaps = List<Gap>()
+  for _ in 0..1000 {
+    variation = Variation.draw(edit rng)
+    var design = variation.design_with(AirVariation.draw(edit rng))
+    design.cooling.conductance = 4.0 * F64(rng.below(2))
+    gaps.push(gap_on_drawn_road(Damper.new(design, 0.08, variation.celsius()), edit rng))
+  }
+
+  expect gaps.count(gap => gap.is_within(1.0, 0.001, 0.02)) >= 990
+
+  // At a saturation pressure of 1 bar, a dip that's within the tolerance moves the target by 0.01.
+  for gap in gaps { expect gap.is_within(4.0, 0.005, 0.05) }
 }

@@ -43,6 +43,30 @@ pub fn Variation.design(self) -> Design {
 
 pub fn Variation.celsius(self) -> F64 { linear(@temperature, -40.0, 150.0) }
 
+// Air of many kinds, from a trace to twice what a real oil holds, and from quick to very slow.
+pub data AirVariation { content: u8, saturation: u8, release: u8, dissolving: u8 }
+
+pub fn AirVariation.draw(edit rng: Rng) -> AirVariation {
+  [content, saturation, release, dissolving] = rng.bytes(4) else panic("four bytes were asked for")
+  AirVariation { content, saturation, release, dissolving }
+}
+
+pub fn AirVariation.air(self) -> Air {
+  bar = geometric(@saturation, 0.5, 50.0)
+  Air {
+    content: bar * geometric(@content, 1e-3, 0.2),
+    saturation_pressure: bar * 1e5,
+    release_time: geometric(@release, 3e-3, 10.0),
+    dissolving_time: geometric(@dissolving, 3e-3, 300.0),
+  }
+}
+
+// With no `air`, it's the usual design.
+pub fn Variation.design_with(self, air: AirVariation?) -> Design {
+  design = @design()
+  Design { ..design, air: air.map(drawn => drawn.air()) else design.air }
+}
+
 // The example with this much gas and air. The pressures are in bar.
 pub fn aerated(gas_bar: F64, content: F64, saturation_bar: F64) -> Design {
   example = example_design()
