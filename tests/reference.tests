@@ -1,24 +1,30 @@
 // Compares the library with a plain model that shares only the design's numbers with it. The model
-// keeps each chamber's oil, and takes explicit midpoint steps of half a microsecond.
+// keeps each chamber's oil and free air, and takes explicit midpoint steps of half a microsecond.
 
+import arrays
 import math { pi }
-import random
+import random { Rng }
 import /damper { Damper, Reading }
+import /model/bubbles { Interval }
 import /model/design { Cooling, Design, Gas, example_design }
 import /model/passages { Valve }
 import /model/subdivision { Limits, default_limits }
-import ./variations { Variation }
+import ./variations { AirVariation, Variation }
 
-data Model { design: Design, upper_oil: F64, lower_oil: F64, position: F64, celsius: F64 }
+// One side of the piston. Its free air is in m³ at 20 °C and one atmosphere.
+data Side { oil: F64, free_air: F64, pressure: F64 }
+
+// The upper side is the rod's, and the lower side is the gas's.
+data Model { design: Design, upper: Side, lower: Side, position: F64, celsius: F64 }
 
 fn Model.new(design: Design, start: Reading) -> Model {
-  Model {
-    design,
-    upper_oil: start.rebound.oil_mass,
-    lower_oil: start.compression.oil_mass,
-    position: start.position,
-    celsius: start.temperature,
-  }
+  [upper, lower] = arrays.map([start.rebound, start.compression], chamber => Side {
+    oil: chamber.oil_mass,
+    free_air: chamber.free_share * design.air.content * chamber.oil_mass / design.oil.density,
+    pressure: chamber.pressure,
+  })
+
+  Model { design, upper, lower, position: start.position, celsius: start.temperature }.settled()
 }
 
 fn disc(diameter: F64) -> F64 { pi * diameter * diameter / 4.0 }
@@ -40,23 +46,45 @@ fn Model.boiling_pressure(self) -> F64 {
 
 fn Model.ring(self) -> F64 { disc(@design.bore) - disc(@design.rod_diameter) }
 
-// The pressure on the rod's side.
-fn Model.upper(self) -> F64 {
-  density = @upper_oil / (@design.rebound_volume + @ring() * @position)
-  max(101_325.0 + @design.oil.bulk_modulus * (density / @density() - 1.0), @boiling_pressure())
+fn Model.warmth(self) -> F64 { (@celsius + 273.15) / 293.15 }
+fn Model.all_air(self, side: Side) -> F64 { @design.air.content * side.oil / @design.oil.density }
+
+fn Model.share(self, side: Side) -> F64 {
+  if @design.air.content == 0.0 { 0.0 } else { side.free_air / @all_air(side) }
 }
 
-// The pressure on the gas's side. The oil is so much stiffer than the gas that repeating converges.
-fn Model.lower(self) -> F64 {
-  gas = @design.gas
-  var pressure = gas.pressure
-  for _ in 0..8 {
-    oil_growth = @lower_oil / @density(pressure) - @design.compression_volume
-    volume = gas.volume - oil_growth - disc(@design.bore) * @position
-    pressure = gas.pressure * (@celsius + 273.15) / 293.15 * (gas.volume / volume).pow(gas.exponent)
+fn Model.foam(self, side: Side) -> F64 { side.free_air * @warmth() * 101_325.0 / side.pressure }
+
+// The pressure at which a side's oil and foam, and `gas_volume` of gas as it was filled, take up
+// `space`. This is Newton's method, from the pressure that the side had last.
+fn Model.pressure_of(self, take side: Side, gas_volume: F64, space: F64) -> F64 {
+  (gas, boiling) = (@design.gas, @boiling_pressure())
+  for _ in 0..100 {
+    (last, oil, foam) = (side.pressure, side.oil / @density(side.pressure), @foam(side))
+    cushion = gas_volume * (gas.pressure * @warmth() / last).pow(1.0 / gas.exponent)
+    softness =
+      oil / (@design.oil.bulk_modulus + last - 101_325.0) + (foam + cushion / gas.exponent) / last
+    side.pressure = max(last + (oil + foam + cushion - space) / softness, boiling)
+    if side.pressure.is_near(last, 1e-6 * last) { return side.pressure }
   }
 
-  max(pressure, @boiling_pressure())
+  panic("the plain model's pressure should converge")
+}
+
+fn Model.settled(take self) -> Model {
+  d = @design
+  space = d.compression_volume + d.gas.volume - disc(d.bore) * @position
+  @upper.pressure = @pressure_of(@upper, 0.0, d.rebound_volume + @ring() * @position)
+  @lower.pressure = @pressure_of(@lower, d.gas.volume, space)
+  self
+}
+
+// The air that comes out of a side's oil each second, less what dissolves.
+fn Model.release(self, side: Side) -> F64 {
+  air = @design.air
+  (share, target) = (@share(side), max(1.0 - side.pressure / air.saturation_pressure, 0.0))
+  @all_air(side) * (target - share)
+    / (if share < target { air.release_time } else { air.dissolving_time })
 }
 
 // Solves drop = friction × viscosity × Q + the sum of density / 2 × (Q / 0.7 area)².
@@ -80,7 +108,7 @@ fn Model.valve_flow(self, valve: Valve, drop: F64) -> F64 {
 // Where `start` gets to in `seconds`, if it changes at this model's rates.
 fn Model.carry(self, start: Model, speed: F64, seconds: F64) -> Model {
   d = @design
-  (upper, lower) = (@upper(), @lower())
+  (upper, lower) = (@upper.pressure, @lower.pressure)
   drop = lower - upper
   edge = pi * d.bore
   bleed_friction = 128.0 * d.bleed.length / (pi * d.bleed.diameter.powi(4))
@@ -91,31 +119,70 @@ fn Model.carry(self, start: Model, speed: F64, seconds: F64) -> Model {
     - @valve_flow(d.rebound_valve, -drop)
 
   moved = upward * seconds * @density((upper + lower) / 2.0)
+  source = if moved > 0.0 { @lower } else { @upper }
+  carried = moved / source.oil * source.free_air
   watts = upward * drop - d.cooling.conductance * (@celsius - d.cooling.air_temperature)
-  capacity = d.cooling.heat_capacity + d.oil.specific_heat * (@upper_oil + @lower_oil)
-  Model {
+  capacity = d.cooling.heat_capacity + d.oil.specific_heat * (@upper.oil + @lower.oil)
+  var next = Model {
     design: d,
-    upper_oil: start.upper_oil + moved,
-    lower_oil: start.lower_oil - moved,
+    upper: Side {
+      oil: start.upper.oil + moved,
+      free_air: start.upper.free_air + carried + @release(@upper) * seconds,
+      pressure: upper,
+    },
+    lower: Side {
+      oil: start.lower.oil - moved,
+      free_air: start.lower.free_air - carried + @release(@lower) * seconds,
+      pressure: lower,
+    },
     position: start.position + speed * seconds,
     celsius: start.celsius + watts * seconds / capacity,
-  }
+  }.settled()
+
+  if d.air.content == 0.0 { return next }
+
+  // The foam's loss of volume on each side, apart from what crossed the piston.
+  upper_loss =
+    start.foam(start.upper) + @foam(Side { ..@upper, free_air: carried }) - next.foam(next.upper)
+  lower_loss =
+    start.foam(start.lower) - @foam(Side { ..@lower, free_air: carried }) - next.foam(next.lower)
+  next.celsius += (upper * upper_loss + lower * lower_loss) / capacity
+  next.settled()
 }
 
-// Goes at one speed for 4 ms, and notes after each microsecond whether the rod's side bubbles.
-fn Model.advance(edit self, speed: F64, edit bubbling: List<Bool>) {
+// What the plain model did in a run: its state after each 4 ms, and after each 1 µs, whether the
+// rod's side was bubbling, whether each side was foaming, and the most foam so far while it was.
+data Run {
+  states: List<Model> = [],
+  bubbling: List<Bool> = [],
+  upper_foaming: List<Bool> = [],
+  lower_foaming: List<Bool> = [],
+  upper_peak: F64 = 0.0,
+}
+
+// Goes at one speed for 4 ms.
+fn Model.advance(edit self, speed: F64, edit run: Run) {
+  saturation = if @design.air.content > 0.0 { @design.air.saturation_pressure } else { 0.0 }
   for _ in 0..4000 {
+    if @upper.pressure < saturation { run.upper_peak = max(run.upper_peak, @foam(@upper)) }
+
     // A whole microsecond is unstable for thin oil and a soft valve.
     for _ in 0..2 {
       self = @carry(self, speed, 0.25e-6).carry(self, speed, 0.5e-6)
     }
 
-    bubbling.push(@upper() == @boiling_pressure())
+    if @upper.pressure < saturation { run.upper_peak = max(run.upper_peak, @foam(@upper)) }
+    run.bubbling.push(@upper.pressure == @boiling_pressure())
+    run.upper_foaming.push(@upper.pressure < saturation)
+    run.lower_foaming.push(@lower.pressure < saturation)
   }
+
+  run.states.push(self)
 }
 
 fn Model.force(self) -> F64 {
-  @lower() * disc(@design.bore) - @upper() * @ring() - 101_325.0 * disc(@design.rod_diameter)
+  on_piston = @lower.pressure * disc(@design.bore) - @upper.pressure * @ring()
+  on_piston - 101_325.0 * disc(@design.rod_diameter)
 }
 
 // The piston's speed in m/s for 4 ms each. It crawls, reverses, stops and runs both valves to their
@@ -140,9 +207,9 @@ test "force, temperature and bubbles agree with the plain model" {
   }
 
   var damper = Damper.new(design, 0.08, each(-10.0, 110.0))
-  var model = Model.new(design, damper.reading()), bubbling: List<Bool> = [false]
+  var model = Model.new(design, damper.reading()), run = Run { bubbling: [false] }
   for speed in speeds {
-    model.advance(speed, edit bubbling)
+    model.advance(speed, edit run)
     reading = damper.step(model.position, 4e-3, limits)
     expect reading.force.is_near(model.force(), newtons_allowed)
     expect reading.temperature.is_near(model.celsius, kelvin_allowed)
@@ -150,8 +217,8 @@ test "force, temperature and bubbles agree with the plain model" {
 
   // The times at which bubbling began and ended, in turn.
   var changes = List<F64>()
-  for i in 1..bubbling.size {
-    if bubbling[i] != bubbling[i - 1] { changes.push(F64(i) * 1e-6) }
+  for i in 1..run.bubbling.size {
+    if run.bubbling[i] != run.bubbling[i - 1] { changes.push(F64(i) * 1e-6) }
   }
 
   found = damper.rebound_bubbles().flat_map(interval => [interval.start, interval.end])
@@ -159,33 +226,72 @@ test "force, temperature and bubbles agree with the plain model" {
   for i, time in changes { expect found[i].is_near(time, 5e-6) }
 }
 
-// What the plain model did in a run: its state after each 4 ms, and its bubbling after each 1 µs.
-data Run { states: List<Model> = [], bubbling: List<Bool> = [] }
-
 // The most that the library differed from a run. `micros` is the longest stretch for which only one
 // of them had bubbles, so it covers an interval that's missed or invented, as well as a late one.
-data Errors { newtons: F64 = 0.0, kelvin: F64 = 0.0, micros: Int = 0 }
+data Errors {
+  newtons: F64 = 0.0,
+  kelvin: F64 = 0.0,
+  micros: Int = 0,
+  foaming_micros: Int = 0,
+  share: F64 = 0.0,
+  // Of foam, in a reading or at the highest peak of the rebound chamber's intervals.
+  milliliters: F64 = 0.0,
+}
 
 fn Errors.are_within(self, newtons: F64, kelvin: F64, micros: Int) -> Bool {
   @newtons <= newtons and @kelvin <= kelvin and @micros <= micros
 }
 
+fn Errors.foam_is_within(self, share: F64, milliliters: F64, micros: Int) -> Bool {
+  @share <= share and @milliliters <= milliliters and @foaming_micros <= micros
+}
+
 fn Run.compare(self, take damper: Damper, limits: Limits) -> Errors {
-  var errors = Errors {}, stretch = 0
+  var errors = Errors {}
   for model in @states {
     reading = damper.step(model.position, 4e-3, limits)
     errors.newtons = max(errors.newtons, (reading.force - model.force()).abs())
     errors.kelvin = max(errors.kelvin, (reading.temperature - model.celsius).abs())
+    for (chamber, side) in [(reading.rebound, model.upper), (reading.compression, model.lower)] {
+      errors.share = max(errors.share, (chamber.free_share - model.share(side)).abs())
+      stray_foam = (chamber.foam_volume - model.foam(side)).abs()
+      errors.milliliters = max(errors.milliliters, 1e6 * stray_foam)
+    }
   }
 
-  for i, is_bubbling in @bubbling {
-    time = min(F64(i + 1) * 1e-6, damper.reading().time)
-    is_reported = damper.rebound_bubbles().any(interval => interval.start <= time <= interval.end)
-    stretch = if is_reported == is_bubbling { 0 } else { stretch + 1 }
-    errors.micros = max(errors.micros, stretch)
-  }
+  peak = damper.rebound_foaming().map(interval => interval.peak_volume).max() else 0.0
+  errors.milliliters = max(errors.milliliters, 1e6 * (peak - @upper_peak).abs())
+
+  now = damper.reading().time
+  errors.micros = longest_mismatch(@bubbling, damper.rebound_bubbles(), now)
+  errors.foaming_micros = max(
+    longest_mismatch(@upper_foaming, damper.rebound_foaming(), now),
+    longest_mismatch(@lower_foaming, damper.compression_foaming(), now),
+  )
 
   errors
+}
+
+fn longest_mismatch(expected: [Bool], intervals: [Interval], now: F64) -> Int {
+  var longest = 0, stretch = 0
+  for i, is_expected in expected {
+    time = min(F64(i + 1) * 1e-6, now)
+    is_reported = intervals.any(interval => interval.start <= time <= interval.end)
+    stretch = if is_reported == is_expected { 0 } else { stretch + 1 }
+    longest = max(longest, stretch)
+  }
+
+  longest
+}
+
+const tight_limits = Limits { pressure_tolerance: 10.0, max_substeps: 10_000 }
+
+// Makes four moves at up to 1.5 m/s, and returns the errors at the default and the tight limits.
+fn errors_on_drawn_road(design: Design, celsius: F64, edit rng: Rng) -> (Errors, Errors) {
+  damper = Damper.new(design, 0.08, celsius)
+  var model = Model.new(design, damper.reading()), run = Run {}
+  for _ in 0..4 { model.advance(3.0 * rng.float() - 1.5, edit run) }
+  (run.compare(damper, default_limits), run.compare(damper, tight_limits))
 }
 
 // The tolerance bounds each substep's error, and not a run's. So this tests how the errors are
@@ -193,22 +299,37 @@ fn Run.compare(self, take damper: Damper, limits: Limits) -> Errors {
 test "300 drawn dampers agree with the plain model, and more closely with a tighter tolerance" {
   set_time_limit(300s)
 
-  tight_limits = Limits { pressure_tolerance: 10.0, max_substeps: 10_000 }
   var rng = random.new(1), usual = List<Errors>(), tight = List<Errors>()
   for _ in 0..300 {
     variation = Variation.draw(edit rng)
-    damper = Damper.new(variation.design(), 0.08, variation.celsius())
-    var model = Model.new(variation.design(), damper.reading()), run = Run {}
-    for _ in 0..4 {
-      model.advance(3.0 * rng.float() - 1.5, edit run.bubbling)
-      run.states.push(model)
-    }
-
-    usual.push(run.compare(damper, default_limits))
-    tight.push(run.compare(damper, tight_limits))
+    errors = errors_on_drawn_road(variation.design(), variation.celsius(), edit rng)
+    usual.push(errors.0)
+    tight.push(errors.1)
   }
 
   expect usual.count(errors => errors.are_within(2.0, 2e-4, 5)) >= 290
   for errors in usual { expect errors.are_within(5.0, 2e-4, 50) }
   for errors in tight { expect errors.are_within(0.2, 5e-6, 2) }
+}
+
+test "300 drawn dampers with air in their oil agree with the plain model" {
+  set_time_limit(300s)
+
+  var rng = random.new(3), usual = List<Errors>(), tight = List<Errors>()
+  for _ in 0..300 {
+    variation = Variation.draw(edit rng)
+    design = variation.design_with(AirVariation.draw(edit rng))
+    errors = errors_on_drawn_road(design, variation.celsius(), edit rng)
+    usual.push(errors.0)
+    tight.push(errors.1)
+  }
+
+  expect usual.count(e => e.are_within(2.0, 2e-5, 5) and e.foam_is_within(5e-4, 0.02, 5)) >= 280
+  for e in usual {
+    expect e.are_within(5.0, 2e-5, 25) and e.foam_is_within(1e-3, 0.12, 25)
+  }
+
+  for e in tight {
+    expect e.are_within(0.2, 5e-7, 2) and e.foam_is_within(1e-5, 0.004, 2)
+  }
 }
