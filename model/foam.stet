@@ -6,6 +6,10 @@
 import ./air { Air, Pace }
 import ./oil { Contents, Fluid, atmosphere }
 
+// Oil that was saturated as filled rests on the brink of foaming at full extension, and rounding
+// mustn't tip it over. So a pressure or a volume that's within this share of the brink is on it.
+const brink = 1e-13
+
 // A chamber's oil during a stage, before its final mass and pressure are known.
 pub data Mixture {
   air: Air,
@@ -76,12 +80,15 @@ pub fn Mixture.confine(self, mass: F64, volume: F64) -> Contents {
 
 // Fills `volume` with oil and foam at the pressure of `cushion`, which is a gas and any vapor.
 pub fn Mixture.behind(self, cushion: Contents, volume: F64) -> Contents {
-  mass = @mass_in(volume, cushion.pressure)
-  foam_volume = @with_foam(cushion, mass).foam_volume
+  saturation = @air.saturation_pressure
+  is_on_brink = cushion.pressure.is_near(saturation, brink * saturation)
+  pressure = if is_on_brink { saturation } else { cushion.pressure }
+  mass = @mass_in(volume, pressure)
 
   // The foam would have to swell too, before there was room for vapor.
-  swelling = foam_volume * (cushion.pressure / @fluid.vapor_pressure - 1.0)
-  @with_foam(@fluid.settle(cushion.pressure, cushion.slack - swelling), mass)
+  share = @final_share(mass, pressure)
+  swelling = mass * @air_energy * share * (1.0 / @fluid.vapor_pressure - 1.0 / pressure)
+  @with_foam(@fluid.settle(pressure, cushion.slack - swelling), mass)
 }
 
 fn Mixture.with_foam(self, contents: Contents, mass: F64) -> Contents {
@@ -94,7 +101,9 @@ fn Mixture.with_foam(self, contents: Contents, mass: F64) -> Contents {
 // straight line in the pressure on each of three stretches, and the room shows which one it's on.
 fn Mixture.pressure_in(self, mass: F64, volume: F64) -> F64 {
   (share, saturation) = (@mixed_share(mass), @air.saturation_pressure)
-  if @room(mass, saturation) >= volume {
+  saturated_room = @room(mass, saturation)
+  if saturated_room.is_near(volume, brink * volume) { return saturation }
+  if saturated_room > volume {
     return @pressure_on_line(mass, volume, share * (1.0 - @late_pace.dissolving), 0.0)
   }
 

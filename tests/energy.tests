@@ -3,7 +3,7 @@
 import /damper { Damper, Reading }
 import /model/design { Design }
 import /model/subdivision { Limits }
-import ./variations { Variation, geometric }
+import ./variations { AirVariation, Variation, geometric }
 
 // A move of 1 µm to 2 cm, or else a rest, that takes from 10 ms to a day.
 data Move { is_bump: Bool, distance: u8?, duration: u8 }
@@ -98,5 +98,59 @@ test "work becomes heat in any damper, for any length of step and any tolerance"
   expect gained.is_near(work, 0.02 * work.abs() + 3.0 * pressure_tolerance * swept + 1e-9)
 
   // The damper never drives the car, by more than the careful steps' own error.
+  expect work >= -careful.pressure_tolerance * swept
+}
+
+// Adds up the whole force times distance, in careful steps that each change the force by little.
+fn work_to_move(edit damper: Damper, position: F64, seconds: F64) -> F64 {
+  start = damper.reading().position
+  var done = 0.0, stride = 1e-4, work = 0.0
+  while done < 1.0 {
+    (until, before) = (min(done + stride, 1.0), damper.reading())
+    var trial = copy damper
+    after = trial.step(start + (position - start) * until, seconds * (until - done), careful)
+    if not after.force.is_near(before.force, 0.02 * before.force.abs() + 0.1) {
+      stride /= 2.0
+      continue
+    }
+
+    work += (before.force + after.force) / 2.0 * (after.position - before.position)
+    (damper, done, stride) = (trial, until, min(1.2 * stride, 0.01))
+  }
+
+  work
+}
+
+// Foam has no one relaxed state to compare with, so this goes out and back to where it started.
+test "with foam, the work of a round trip becomes heat, for any length of step and any tolerance" (
+  variation: Variation,
+  air: AirVariation,
+  road: Road,
+  tolerance: u8,
+) {
+  limits = Limits { pressure_tolerance: geometric(tolerance, 10.0, 1e6), max_substeps: 100_000 }
+  var design = variation.design_with(air)
+
+  // The bleed lets it settle again, and the metal keeps the warmth from changing how it settles.
+  design.bleed.diameter += 0.5e-3
+  design.cooling.heat_capacity = 1e6
+
+  var coarse = Damper.new(design, 0.08, variation.celsius()), fine = copy coarse
+  var work = 0.0, travel = 0.0
+  for move in road {
+    position = coarse.reading().position + move.travel()
+    work += work_to_move(edit fine, position, move.seconds())
+    _ = coarse.step(position, move.seconds(), limits)
+    travel += 2.0 * move.travel().abs()
+  }
+
+  work += work_to_move(edit fine, 0.08, 0.1)
+  _ = coarse.step(0.08, 0.1, limits)
+  warming = coarse.step(0.08, 1e12, limits).temperature - variation.celsius()
+  heat = warming * (1e6 + 1900.0 * coarse.oil_mass())
+
+  // The last term is for the rounding of a temperature.
+  swept = design.ring_area() * travel
+  expect heat.is_near(work, 0.02 * work.abs() + 3.0 * limits.pressure_tolerance * swept + 1e-5)
   expect work >= -careful.pressure_tolerance * swept
 }

@@ -110,3 +110,23 @@ test "foam that's squeezed warms the oil, and takes that heat back as it grows" 
   expect is_within_a_percent((squeezed.temperature - 20.0) * capacity, work)
   expect (damper.step(0.0, 1e6, default_limits).temperature - 20.0).abs() * capacity < 0.01 * work
 }
+
+test "oil that was saturated as filled doesn't foam while it rests at full extension" {
+  bar = F64(each(1..=500)) / 10.0
+  var damper = Damper.new(aerated(bar, 0.09 * bar, bar), 0.0, 20.0)
+  for seconds in [1e-3, 1.0, 3600.0] {
+    expect damper.step(0.0, seconds, default_limits).rebound.foam_volume == 0.0
+  }
+
+  expect damper.rebound_foaming() == [] and damper.compression_foaming() == []
+}
+
+test "a chamber's reserve is the room that its oil, foam and gas would take at the vapor pressure" {
+  design = aerated(5.0, 0.9, 10.0)
+  reading = Damper.new(design, 0.04, 20.0).reading()
+  (above, below) = (reading.rebound, reading.compression)
+  growth = above.pressure / design.oil.at(20.0).vapor_pressure
+  in_gas = reading.gas_volume * (growth.pow(1.0 / 1.4) - 1.0)
+  expect (above.reserve / (above.foam_volume * (growth - 1.0))).is_near(1.0, 1e-4)
+  expect (below.reserve / (below.foam_volume * (growth - 1.0) + in_gas)).is_near(1.0, 1e-4)
+}

@@ -3,15 +3,17 @@
 import math { pi }
 import /damper { Damper, Reading }
 import /model/bubbles { Interval }
+import /model/air { Air }
 import /model/design { Design, example_design }
 import /model/passages { Valve, ValveState }
 import /model/subdivision { Limits, default_limits }
-import ./variations { Variation, geometric, linear }
+import ./variations { AirVariation, Variation, geometric, linear, worn }
 
 data Move { to: u8, duration: u8, max_substeps: u8? }
 type Road = List<Move> where it.size <= 12
 
-// Works out the oil from the pressures, the temperature and the room that the gas and vapor leave.
+// Works out the oil from the pressures, the temperature and the room that the gas, vapor and foam
+// leave.
 fn oil_in(design: Design, reading: Reading) -> F64 {
   (piston, rod) = (pi / 4.0 * design.bore.powi(2), pi / 4.0 * design.rod_diameter.powi(2))
   upper = design.rebound_volume + (piston - rod) * reading.position
@@ -20,8 +22,43 @@ fn oil_in(design: Design, reading: Reading) -> F64 {
   warm_density = design.oil.density / (design.oil.expansion * (reading.temperature - 20.0)).exp()
   [(upper, reading.rebound), (lower, reading.compression)].sum(((volume, chamber)) => {
     squeeze = 1.0 + (chamber.pressure - 101_325.0) / design.oil.bulk_modulus
-    warm_density * squeeze * (volume - chamber.vapor_volume)
+    warm_density * squeeze * (volume - chamber.vapor_volume - chamber.foam_volume)
   })
+}
+
+// The air that's foam, in m³ at 20 °C and one atmosphere.
+fn free_air_in(reading: Reading) -> F64 {
+  [reading.rebound, reading.compression].sum(chamber => {
+    chamber.foam_volume * chamber.pressure / 101_325.0 * 293.15 / (reading.temperature + 273.15)
+  })
+}
+
+// The free air is worked out from the foam's volume, and the dissolved air from the share.
+fn expect_air_kept(design: Design, poured_oil: F64, reading: Reading) {
+  chambers = [reading.rebound, reading.compression]
+  expect chambers.all(chamber => 0.0 <= chamber.free_share <= 1.0 and chamber.foam_volume >= 0.0)
+
+  per_kilogram = design.air.content / 850.0
+  dissolved = chambers.sum(chamber => (1.0 - chamber.free_share) * chamber.oil_mass * per_kilogram)
+  filled = poured_oil * per_kilogram
+  expect (free_air_in(reading) + dissolved).is_near(filled, 1e-12 * filled)
+}
+
+fn has_foamed_since(damper: Damper, time: F64) -> Bool {
+  damper.rebound_foaming().any(interval => interval.end >= time)
+    or damper.compression_foaming().any(interval => interval.end >= time)
+}
+
+fn expect_foaming_reported(design: Design, damper: Damper) {
+  reading = damper.reading()
+  for (intervals, chamber) in [
+    (damper.rebound_foaming(), reading.rebound),
+    (damper.compression_foaming(), reading.compression),
+  ] {
+    is_foaming = design.air.content > 0.0 and chamber.pressure < design.air.saturation_pressure
+    if is_foaming { expect chamber.foam_volume > 0.0 }
+    expect_reported(intervals, if is_foaming { chamber.foam_volume } else { 0.0 }, reading.time)
+  }
 }
 
 fn expect_valve_obeys(valve: Valve, state: ValveState, inlet: F64, outlet: F64) {
@@ -31,19 +68,23 @@ fn expect_valve_obeys(valve: Valve, state: ValveState, inlet: F64, outlet: F64) 
   if push > valve.preload + 1e-9 { expect state.lift > 0.0 and state.flow > 0.0 }
 }
 
-fn expect_reported(intervals: [Interval], vapor_volume: F64, now: F64) {
+fn expect_reported(intervals: [Interval], volume: F64, now: F64) {
   for i, interval in intervals {
     expect 0.0 <= interval.start <= interval.end <= now and interval.peak_volume > 0.0
     if i > 0 { expect intervals[i - 1].end < interval.start }
   }
 
-  if vapor_volume > 0.0 {
-    expect intervals.last() is some(last) and last.end == now and last.peak_volume >= vapor_volume
+  if volume > 0.0 {
+    expect intervals.last() is some(last) and last.end == now and last.peak_volume >= volume
   }
 }
 
-test "the rules hold for any damper on any road" (variation: Variation, road: Road) {
-  design = variation.design()
+test "the rules hold for any damper on any road" (
+  variation: Variation,
+  air: AirVariation,
+  road: Road,
+) {
+  design = each(variation.design(), variation.design_with(air))
   var damper = Damper.new(design, 0.08, variation.celsius())
   poured = 850.0 * 320e-6 * (1.0 + (design.gas.pressure - 101_325.0) / design.oil.bulk_modulus)
 
@@ -60,7 +101,17 @@ test "the rules hold for any damper on any road" (variation: Variation, road: Ro
     expect reading == damper.reading() and 1 <= reading.substeps <= max_substeps
     expect reading.position == position and reading.time == before.reading().time + duration
     expect oil_in(design, reading).is_near(poured, 1e-12 * poured)
-    expect reading.temperature >= before.reading().temperature
+
+    // Only foam can take heat back.
+    has_foamed = has_foamed_since(damper, 0.0)
+    if not has_foamed { expect reading.temperature >= before.reading().temperature }
+
+    expect_air_kept(design, poured, reading)
+    expect_foaming_reported(design, damper)
+    if not has_foamed { expect free_air_in(reading) == 0.0 }
+    if not has_foamed_since(damper, before.reading().time) {
+      expect free_air_in(reading) <= (1.0 + 1e-12) * free_air_in(before.reading()) + 1e-300
+    }
 
     (upper, lower) = (reading.rebound.pressure, reading.compression.pressure)
     expect_valve_obeys(design.compression_valve, reading.compression_valve, lower, upper)
@@ -133,13 +184,14 @@ fn Reading.is_finite(self) -> Bool {
   valves = [@rebound_valve, @compression_valve]
   [@time, @position, @force, @temperature, @gas_volume].all(x => x.is_finite())
     and chambers.all(c => [c.pressure, c.volume, c.vapor_volume, c.reserve].all(x => x.is_finite()))
+    and chambers.all(c => c.free_share.is_finite() and c.foam_volume.is_finite())
     and valves.all(valve => valve.lift.is_finite() and valve.flow.is_finite())
 }
 
 test "absurd numbers are refused, or give finite results that keep the oil" {
   x = each(5e-324, 1e-300, 1e-30, 1e30, 1e300, F64.max_value())
-  var design = example_design(), temperature = 20.0, duration = 0.01
-  match each(0..16) {
+  var design = each(example_design(), worn), temperature = 20.0, duration = 0.01
+  match each(0..20) {
     0 => design.rod_diameter = x
     1 => design.rebound_volume = x
     2 => design.compression_volume = x
@@ -154,7 +206,11 @@ test "absurd numbers are refused, or give finite results that keep the oil" {
     11 => design.bleed.diameter = x
     12 => design.rebound_valve.port_diameter = x
     13 => design.cooling.conductance = x
-    14 => temperature = x
+    14 => design.air.content = x
+    15 => design.air.saturation_pressure = x
+    16 => design.air.release_time = x
+    17 => design.air.dissolving_time = x
+    18 => temperature = x
     else => duration = x
   }
 
