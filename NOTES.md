@@ -42,4 +42,4 @@ None.
 - A chamber's reserve is the room that it would take to make vapor at once: its foam swells, but no
   more air has time to come out.
 - While the compression chamber boils, nothing pushes oil into the rebound chamber, which then bubbles
-  as soon as it grows or its oil cools.
+  as soon as it grows, its oil cools or its foam shrinks.

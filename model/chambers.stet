@@ -45,8 +45,6 @@ pub data Chamber {
 
 pub fn Chamber.has_vapor(self) -> Bool { @vapor_volume > 0.0 }
 
-fn Chamber.liquid_volume(self) -> F64 { @volume - @vapor_volume - @foam_volume }
-
 // It passes smoothly through zero as the oil begins to bubble.
 pub fn Chamber.slack(self) -> F64 { @vapor_volume - @reserve }
 
@@ -370,8 +368,9 @@ fn solve_stage(design: Design, fill: F64, near: State, stage: Stage, at: Conditi
 fn stop_at_level(known_mass: F64, near: State, at: Conditions) -> F64 {
   // The piston and the heat move the level, and the flow may reach it at any time in the stage.
   (below, above) = (near.compression, near.rebound)
-  foam_to_liquid = above.foam_volume * above.pressure / (below.pressure * above.liquid_volume())
-  first_level = below.oil_mass / below.liquid_volume() * above.volume / (1.0 + foam_to_liquid)
+  density = below.oil_mass / (below.volume - below.vapor_volume - below.foam_volume)
+  foam_per_kilogram = above.foam_volume * above.pressure / (below.pressure * above.oil_mass)
+  first_level = density * above.volume / (1.0 + density * foam_per_kilogram)
   last_level = at.level(max(below.pressure, at.fluid.vapor_pressure))
 
   least = min(above.oil_mass, min(first_level, last_level))

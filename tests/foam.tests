@@ -130,3 +130,14 @@ test "a chamber's reserve is the room that its oil, foam and gas would take at t
   expect (above.reserve / (above.foam_volume * (growth - 1.0))).is_near(1.0, 1e-4)
   expect (below.reserve / (below.foam_volume * (growth - 1.0) + in_gas)).is_near(1.0, 1e-4)
 }
+
+test "a stop after a rebound doesn't drain a foamy chamber, even if the other one is boiling" {
+  var design = aerated(0.1, each(0.02, 0.05, 0.08), 9.0)
+  design.bleed.diameter = each(2e-3, 4e-3)
+  design.cooling.conductance = 0.0
+
+  var damper = Damper.new(design, 0.08, 150.0)
+  expect damper.step(0.079, 0.1, default_limits).compression.has_vapor()
+  _ = damper.step(0.079, each(0.01, 0.1, 1.0), default_limits)
+  expect damper.rebound_bubbles() == []
+}
