@@ -19,11 +19,30 @@ awk '$1 ~ /^[0-9]+$/ {
 } END { exit bad || rows != 3 }' dist/healthy.txt
 
 # With too little, it bubbles. One of these only grazes the vapor pressure, at 26.726 s, and a
-# tighter tolerance finds 363.
+# tighter tolerance finds 363, as tests/road.tests checks.
 dist/rough_road 5 1 > dist/worn.txt
 grep -q '^The rebound chamber bubbled 364 times' dist/worn.txt
 
-status=0
-dist/rough_road -1 2> dist/refused.txt || status=$?
-[ "$status" = 2 ]
-grep -qx 'gas.pressure must be positive' dist/refused.txt
+# With air in the oil, it foams instead, and absorbs less.
+dist/rough_road 5 1 5 > dist/foamy.txt
+awk 'function near(found, expected, allowed) { return (found - expected) ^ 2 <= allowed ^ 2 }
+$1 == 1 {
+  good = near($2, 35.6, 0.2) && near($6, 349, 3.49) && $7 == 0 && near($8, 0.433, 0.00433) && near($9, 587, 5)
+} END { exit !good }' dist/foamy.txt
+grep -q '^The compression chamber foamed 0 times' dist/foamy.txt
+
+# Takes a pattern for the message, and then the arguments.
+expect_refusal() {
+  message=$1
+  shift
+  status=0
+  dist/rough_road "$@" 2> dist/refused.txt || status=$?
+  [ "$status" = 2 ]
+  grep -qx "$message" dist/refused.txt
+}
+
+expect_refusal 'gas.pressure must be positive' -1
+expect_refusal 'air.content must be zero or more' 5 1 -1
+expect_refusal 'usage: .*' 5 1 5bar
+expect_refusal 'usage: .*' 5 1 ''
+expect_refusal 'usage: .*' 5 1 5 5

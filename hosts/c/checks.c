@@ -86,6 +86,25 @@ static void bubbles_come_back_as_intervals(void) {
   damper_drop_Damper(&damper);
 }
 
+static void foam_comes_back_in_readings_and_intervals(void) {
+  damper_Design design = damper_example_design();
+  design.gas.pressure = 5e5;
+  design.air.content = 0.45;
+  design.air.saturation_pressure = 5e5;
+  damper_DamperOrBadInput made = damper_Damper_new(&design, 0.06, 20);
+  EXPECT(made.kind == damper_DamperOrBadInput_ok);
+
+  damper_ReadingOrRefusal step = damper_Damper_step(&made.ok, 0.1, 0.04, &damper_default_limits);
+  EXPECT(step.kind == damper_ReadingOrRefusal_ok);
+  EXPECT(fabs(step.ok.rebound.free_share / 0.0339 - 1) < 0.01);
+  EXPECT(fabs(step.ok.rebound.foam_volume / 27.0e-6 - 1) < 0.01);
+
+  damper_IntervalSlice foaming = damper_Damper_rebound_foaming(&made.ok);
+  EXPECT(foaming.size == 1 && damper_Damper_compression_foaming(&made.ok).size == 0);
+  EXPECT(foaming.data[0].end == 0.04 && foaming.data[0].peak_volume == step.ok.rebound.foam_volume);
+  damper_drop_Damper(&made.ok);
+}
+
 static void no_oil_is_lost_in_a_quarter_of_an_hour_of_bubbling(void) {
   damper_Design design = damper_example_design();
   design.gas.pressure = 2e5;
@@ -108,6 +127,7 @@ int main(void) {
   a_bad_design_is_refused_by_name();
   a_refused_step_changes_no_byte_and_can_be_tried_again();
   bubbles_come_back_as_intervals();
+  foam_comes_back_in_readings_and_intervals();
   no_oil_is_lost_in_a_quarter_of_an_hour_of_bubbling();
   puts("The C checks passed.");
 }
