@@ -255,8 +255,15 @@ fn solve(
     tolerance: cushion_tolerance * at.space,
   }
 
-  cushion = try root.find_root(search, trial => surplus(state_for(design, fill, at, trial)))
-  var state = state_for(design, fill, at, cushion)
+  // The root is the last cushion that was tried, so its state needn't be worked out again.
+  var latest: State? = none
+  cushion = try root.find_root(search, trial => {
+    tried = state_for(design, fill, at, trial)
+    latest = tried
+    surplus(tried)
+  })
+
+  var state = try latest
 
   // While the compression chamber boils, a full rebound chamber rests on the brink of bubbling.
   // The search's tolerance and rounding can tip it over, so that trace of vapor is filled with oil.

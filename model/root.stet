@@ -16,7 +16,8 @@ pub data Search {
 }
 
 // Uses the secant method, and halves the range whenever that strays or stalls, as it does at a
-// kink. Returns none if there's no root in the range, or if `f` isn't finite.
+// kink. Returns none if there's no root in the range, or if `f` isn't finite. The root that it
+// returns is always the last number that it gave to `f`.
 pub fn find_root(search: Search, f: fn(F64) -> F64) -> F64? {
   var low = search.low, high = search.high
   var x = if low < search.guess < high { search.guess } else { (low + high) / 2.0 }

@@ -18,13 +18,15 @@ test "a root is found from any guess, beside a cliff of any height" (
   guess: F64,
 ) {
   (root, cliff) = ((F64(root_at) + 1.0) / 65_537.0, F64(cliff_at) / 65_535.0)
+  var last_tried = 0.0
   found = find_root(Search { ..search, guess }, x => {
     expect 0.0 < x < 1.0
+    last_tried = x
     rise = max(x - cliff, 0.0).sqrt() - max(root - cliff, 0.0).sqrt()
     x - root + F64(steepness) * rise
   })
 
-  expect found is some(x) and x.is_near(root, 1e-12)
+  expect found is some(x) and x.is_near(root, 1e-12) and x == last_tried
 }
 
 test "a root outside the range isn't found" {
