@@ -14,7 +14,7 @@ pub data Air {
 
 // The pressure below which the oil foams. Oil with no air never does.
 pub fn Air.foaming_pressure(self) -> F64 {
-  if @content > 0.0 { @saturation_pressure } else { 0.0 }
+  if @content == 0.0 { -F64.infinity() } else { @saturation_pressure }
 }
 
 // The free share that the air would settle to at this pressure.

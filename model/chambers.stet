@@ -8,7 +8,7 @@
 
 import ./air { Pace, at_once }
 import ./design { Design }
-import ./foam { Mixture }
+import ./foam { Mixture, has_no_foam }
 import ./oil { Contents, Fluid, atmosphere, fill_temperature, kelvin }
 import ./passages { ValveState }
 import ./root
@@ -76,7 +76,20 @@ pub fn State.has_foam_below(self, pressure: F64) -> Bool {
 
 // Whether all the air is dissolved.
 pub fn State.is_clear(self) -> Bool {
-  @rebound.free_share == 0.0 and @compression.free_share == 0.0
+  @rebound.free_share == 0.0
+    and @rebound.foam_volume == 0.0
+    and @compression.free_share == 0.0
+    and @compression.foam_volume == 0.0
+}
+
+pub spec fn State.is_foaming(self, design: Design) -> Bool {
+  @rebound.pressure < design.air.foaming_pressure()
+    or @compression.pressure < design.air.foaming_pressure()
+}
+
+// There's foam only if there's air, and then only if the oil is foaming, or wasn't clear before.
+pub spec fn State.has_cause_for_foam(self, design: Design, was_clear: Bool) -> Bool {
+  @is_clear() or (design.air.content != 0.0 and (@is_foaming(design) or not was_clear))
 }
 
 // Neither valve is open without the pressure for it, and no oil is below its vapor pressure, or
@@ -119,6 +132,37 @@ type Conditions {
 }
 
 type Mixtures { rebound: Mixture, compression: Mixture }
+
+// They were worked out from this design.
+spec fn Conditions.suit(self, design: Design) -> Bool {
+  identical(@fluid, design.oil.at(@temperature))
+    and if @mixtures is some(both) {
+      design.air.content != 0.0
+        and identical(both.rebound.fluid, @fluid)
+        and identical(both.rebound.air, design.air)
+        and identical(both.compression.fluid, @fluid)
+        and identical(both.compression.air, design.air)
+    } else {
+      true
+    }
+}
+
+spec fn Conditions.are_clear(self) -> Bool {
+  if @mixtures is some(both) {
+    both.rebound.is_clear() and both.compression.is_clear()
+  } else {
+    true
+  }
+}
+
+// What's true of each state that a search tries, if it's sound.
+spec fn Conditions.admit(self, design: Design, state: State) -> Bool {
+  identical(state.position, @position)
+    and identical(state.temperature, @temperature)
+    and state.obeys_laws(design)
+    and (state.has_working_valves(design) or not design.is_valid())
+    and state.has_cause_for_foam(design, @are_clear())
+}
 
 // The oil that was poured in, in kg.
 pub fn filled_mass(design: Design) -> F64 {
@@ -180,6 +224,13 @@ fn Conditions.level(self, pressure: F64) -> F64 {
 // The gas sets the compression chamber's pressure, unless that would be below the vapor pressure.
 // Then the gas stops expanding, and the rest of the cushion is vapor.
 fn compression_contents(design: Design, at: Conditions, cushion: F64) -> Contents {
+  claim if at.suit(design) { at.fluid.allows(result) }
+  claim if at.mixtures is some(both) {
+    both.compression.explains(result)
+  } else {
+    has_no_foam(result)
+  }
+
   gas = design.gas
   pressure = at.warm_gas_pressure * (gas.volume / cushion).pow(gas.exponent)
   contents = at.fluid.settle(pressure, cushion - at.largest_gas_volume)
@@ -188,6 +239,12 @@ fn compression_contents(design: Design, at: Conditions, cushion: F64) -> Content
 }
 
 fn rebound_contents(at: Conditions, oil_mass: F64) -> Contents {
+  claim if at.mixtures is some(both) {
+    both.rebound.fluid.allows(result) and both.rebound.explains(result)
+  } else {
+    at.fluid.allows(result) and has_no_foam(result)
+  }
+
   mixtures = at.mixtures else return at.fluid.confine(oil_mass, at.rebound_volume)
   mixtures.rebound.confine(oil_mass, at.rebound_volume)
 }
@@ -208,6 +265,8 @@ fn state_for(design: Design, fill: F64, at: Conditions, cushion: F64) -> State {
   // The flow that the solver uses never runs from the lower pressure to the higher.
   claim if result.flow > 0.0 { result.compression.pressure > result.rebound.pressure }
   claim if result.flow < 0.0 { result.compression.pressure < result.rebound.pressure }
+
+  claim if at.suit(design) and result.is_sound(design, fill) { at.admit(design, result) }
 
   fluid = at.fluid
   below = compression_contents(design, at, cushion)
@@ -245,6 +304,9 @@ fn solve(
   guess: F64,
   surplus: fn(State) -> F64,
 ) -> State? {
+  proved require at.suit(design)
+  claim if result is some(state) { state.is_sound(design, fill) and at.admit(design, state) }
+
   // Foam takes up some of the room that the cushion leaves, so less oil moves.
   most_foam = at.mixtures?.rebound.most_foam() else 0.0
   search = root.Search {
@@ -258,6 +320,8 @@ fn solve(
   // The root is the last cushion that was tried, so its state needn't be worked out again.
   var latest: State? = none
   cushion = try root.find_root(search, trial => {
+    invariant if latest is some(state) and state.is_sound(design, fill) { at.admit(design, state) }
+
     tried = state_for(design, fill, at, trial)
     latest = tried
     surplus(tried)
@@ -308,9 +372,20 @@ pub fn State.has_run_dry(self, fill: F64) -> Bool {
 // The state in which the damper has been held still, so that both chambers have one pressure, and
 // both free shares are at their target.
 pub fn at_rest(design: Design, fill: F64, position: F64, temperature: F64) -> State? {
+  claim if result is some(state) {
+    state.is_sound(design, fill)
+      and not state.has_run_dry(fill)
+      and state.obeys_laws(design)
+      and state.has_cause_for_foam(design, true)
+      and identical(state.position, position)
+      and identical(state.temperature, temperature)
+  }
+
+  claim if result is some(state) and design.is_valid() { state.has_working_valves(design) }
+
   at = conditions(design, position, temperature)
   var found = solve_level(design, fill, at)
-  if found is none and design.air.content > 0.0 {
+  if found is none and design.air.content != 0.0 {
     found = solve_level(design, fill, at.with_air(design, (fill, fill), (0.0, 0.0), at_once))
   }
 
@@ -319,6 +394,9 @@ pub fn at_rest(design: Design, fill: F64, position: F64, temperature: F64) -> St
 }
 
 fn solve_level(design: Design, fill: F64, at: Conditions) -> State? {
+  proved require at.suit(design)
+  claim if result is some(state) { state.is_sound(design, fill) and at.admit(design, state) }
+
   solve(design, fill, at, design.gas.volume, state => {
     state.rebound.oil_mass - at.level(state.compression.pressure)
   })
@@ -338,6 +416,7 @@ pub fn after_flow(design: Design, fill: F64, near: State, stage: Stage) -> State
   claim if result is some(state) {
     state.is_sound(design, fill)
       and state.obeys_laws(design)
+      and state.has_cause_for_foam(design, near.is_clear() and not near.is_foaming(design))
       and identical(state.position, stage.position)
   }
 
@@ -362,6 +441,9 @@ pub fn after_flow(design: Design, fill: F64, near: State, stage: Stage) -> State
 }
 
 fn solve_stage(design: Design, fill: F64, near: State, stage: Stage, at: Conditions) -> State? {
+  proved require at.suit(design)
+  claim if result is some(state) { state.is_sound(design, fill) and at.admit(design, state) }
+
   // Oil hardly compresses, so the cushion gives up about what the rod takes.
   guess = near.cushion - design.rod_area() * (stage.position - near.position)
   known_mass = stop_at_level(stage.known_mass, near, at)

@@ -24,6 +24,20 @@ pub data Mixture {
   late_pace: Pace,
 }
 
+// Overflow can turn a zero into NaN, which the solver then discards.
+pub spec fn is_nothing(amount: F64) -> Bool { amount == 0.0 or amount.is_nan() }
+
+pub spec fn has_no_foam(contents: Contents) -> Bool {
+  is_nothing(contents.free_share) and is_nothing(contents.foam_volume)
+}
+
+pub spec fn Mixture.is_clear(self) -> Bool { is_nothing(@own_share) and is_nothing(@other_share) }
+
+// Clear oil stays clear, unless it's below the saturation pressure.
+pub spec fn Mixture.explains(self, contents: Contents) -> Bool {
+  not @is_clear() or contents.pressure < @air.saturation_pressure or has_no_foam(contents)
+}
+
 // The free share once the chamber has `mass` of oil. Oil that leaves doesn't change it.
 fn Mixture.mixed_share(self, mass: F64) -> F64 {
   if mass <= @oil_mass { return @own_share }
@@ -71,6 +85,8 @@ fn Mixture.topped_up(self, volume: F64, pressure: F64, portion: F64) -> F64 {
 
 // Puts `mass` of oil in a sealed `volume`, with its foam.
 pub fn Mixture.confine(self, mass: F64, volume: F64) -> Contents {
+  claim @fluid.allows(result) and @explains(result)
+
   vapor_pressure = @fluid.vapor_pressure
   has_vapor = @room(mass, vapor_pressure) < volume
   pressure = if has_vapor { vapor_pressure } else { @pressure_in(mass, volume) }
@@ -80,6 +96,8 @@ pub fn Mixture.confine(self, mass: F64, volume: F64) -> Contents {
 
 // Fills `volume` with oil and foam at the pressure of `cushion`, which is a gas and any vapor.
 pub fn Mixture.behind(self, cushion: Contents, volume: F64) -> Contents {
+  claim @fluid.allows(result) and @explains(result)
+
   saturation = @air.saturation_pressure
   is_on_brink = cushion.pressure.is_near(saturation, brink * saturation)
   pressure = if is_on_brink { saturation } else { cushion.pressure }
@@ -92,6 +110,9 @@ pub fn Mixture.behind(self, cushion: Contents, volume: F64) -> Contents {
 }
 
 fn Mixture.with_foam(self, contents: Contents, mass: F64) -> Contents {
+  claim @explains(result)
+  claim identical(result.pressure, contents.pressure) and identical(result.slack, contents.slack)
+
   free_share = @final_share(mass, contents.pressure)
   foam_volume = mass * @air_energy * free_share / contents.pressure
   Contents { ..contents, free_share, foam_volume }

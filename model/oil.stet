@@ -74,6 +74,12 @@ pub data Contents {
 
 pub fn Contents.vapor_volume(self) -> F64 { max(@slack, 0.0) }
 
+// The oil is at its vapor pressure, or else is above it and has no vapor.
+pub spec fn Fluid.allows(self, contents: Contents) -> Bool {
+  identical(contents.pressure, @vapor_pressure)
+    or (contents.pressure > @vapor_pressure and contents.slack <= 0.0)
+}
+
 // The oil's `pressure` is what it would be without bubbling. It can't be stretched below its vapor
 // pressure, so it stays at that, and vapor takes up the slack.
 pub fn Fluid.settle(self, pressure: F64, slack: F64) -> Contents {
