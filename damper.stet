@@ -28,6 +28,8 @@ pub type Damper {
   claim @state.has_working_valves(@design)
   claim @bubbles.shows(@state, @design.air.foaming_pressure(), @time)
   claim @bubbles.are_between(0.0, @time)
+  claim @state.is_clear() or @bubbles.has_foamed()
+  claim if @design.air.content == 0.0 { not @bubbles.has_foamed() }
 
 // What can be measured in a damper.
 pub data Reading {
@@ -93,6 +95,14 @@ export fn Damper.new(design: Design, position: F64, temperature: F64) -> Damper 
         or result.reading().compression.vapor_volume > 0.0)
   }
 
+  // It starts with a foaming interval only if it starts below the saturation pressure.
+  spec saturation = design.air.saturation_pressure
+  claim if succeeds {
+    (result.rebound_foaming().is_empty() or result.reading().rebound.pressure < saturation)
+      and (result.compression_foaming().is_empty()
+        or result.reading().compression.pressure < saturation)
+  }
+
   design.check()
   if not design.has_position(position) {
     fail BadInput { field: "position", must_be: "within the stroke" }
@@ -131,12 +141,16 @@ export fn Damper.step(edit self, position: F64, duration: F64, limits: Limits) -
   // No earlier interval is lost, and one that had ended isn't touched.
   claim keeps(@rebound_bubbles(), (old self).rebound_bubbles(), old @time)
   claim keeps(@compression_bubbles(), (old self).compression_bubbles(), old @time)
+  claim keeps(@rebound_foaming(), (old self).rebound_foaming(), old @time)
+  claim keeps(@compression_foaming(), (old self).compression_foaming(), old @time)
 
-  // No step changes whether the oil bubbled at any earlier time.
+  // No step changes whether the oil bubbled or foamed at any earlier time.
   claim every time: F64 {
     if time < old @time {
       covers(@rebound_bubbles(), time) == covers((old self).rebound_bubbles(), time)
         and covers(@compression_bubbles(), time) == covers((old self).compression_bubbles(), time)
+        and covers(@rebound_foaming(), time) == covers((old self).rebound_foaming(), time)
+        and covers(@compression_foaming(), time) == covers((old self).compression_foaming(), time)
     }
   }
 
@@ -156,6 +170,24 @@ export fn Damper.step(edit self, position: F64, duration: F64, limits: Limits) -
         (old self).compression_bubbles(),
         solved.trail.spans,
         :compression_vapor,
+      )
+  }
+
+  // It reports foaming wherever they were below the saturation pressure, and nowhere else.
+  spec saturation = (old @design).air.saturation_pressure
+  claim if succeeds and @design.air.content != 0.0 {
+    subdivision.solve(@design, @fill, old @state, asked, limits) returns solved
+      and reports(
+        @rebound_foaming(),
+        (old self).rebound_foaming(),
+        solved.trail.spans,
+        :rebound_below(saturation),
+      )
+      and reports(
+        @compression_foaming(),
+        (old self).compression_foaming(),
+        solved.trail.spans,
+        :compression_below(saturation),
       )
   }
 
@@ -197,6 +229,7 @@ export fn Damper.compression_bubbles(self) -> [Interval] {
 // They're kept like the vapor intervals, and there are none if the oil has no air.
 export fn Damper.rebound_foaming(self) -> [Interval] {
   claim are_in_order(result) and lie_within(result, 0.0, @time)
+  claim if @design.air.content == 0.0 { result.is_empty() }
 
   @bubbles.rebound_foaming.intervals
 }
@@ -204,6 +237,7 @@ export fn Damper.rebound_foaming(self) -> [Interval] {
 // The same for the compression chamber, which foams only if the gas is below that pressure.
 export fn Damper.compression_foaming(self) -> [Interval] {
   claim are_in_order(result) and lie_within(result, 0.0, @time)
+  claim if @design.air.content == 0.0 { result.is_empty() }
 
   @bubbles.compression_foaming.intervals
 }
@@ -254,6 +288,32 @@ export fn Damper.reading(self) -> Reading {
 
   claim if result.compression.vapor_volume > 0.0 {
     @compression_bubbles().last() is some(latest) and latest.end == result.time
+  }
+
+  // Neither the free air nor the dissolved air is ever negative.
+  claim 0.0 <= result.rebound.free_share <= 1.0 and result.rebound.foam_volume >= 0.0
+  claim 0.0 <= result.compression.free_share <= 1.0 and result.compression.foam_volume >= 0.0
+
+  // A chamber that's below the saturation pressure has foam, and an interval up to the present.
+  spec has_air = @design.air.content != 0.0
+  claim if has_air and upper < @design.air.saturation_pressure {
+    result.rebound.foam_volume > 0.0
+      and @rebound_foaming().last() is some(latest)
+      and latest.end == result.time
+  }
+
+  claim if has_air and lower < @design.air.saturation_pressure {
+    result.compression.foam_volume > 0.0
+      and @compression_foaming().last() is some(latest)
+      and latest.end == result.time
+  }
+
+  // A damper that has never been below it has no foam at all, and nor does one with no air.
+  claim if not has_air or (@rebound_foaming().is_empty() and @compression_foaming().is_empty()) {
+    result.rebound.free_share == 0.0
+      and result.rebound.foam_volume == 0.0
+      and result.compression.free_share == 0.0
+      and result.compression.foam_volume == 0.0
   }
 
   claim result.is_all_finite()

@@ -112,6 +112,7 @@ fn History.append(edit self, later: History, then: ProofOnly<F64>, now: ProofOnl
   claim lie_within(@intervals, 0.0, now)
   claim keeps(@intervals, old @intervals, then)
   claim @unites(old self, later)
+  claim @intervals.is_empty() == ((old @intervals).is_empty() and later.intervals.is_empty())
 
   for interval in later.intervals { @add(interval) }
 }
@@ -122,6 +123,8 @@ fn History.observe(edit self, start: F64, before: Sign, end: F64, after: Sign) {
   proved require if before.is_present { before.volume > 0.0 }
   proved require if after.is_present { after.volume > 0.0 }
   claim @shows(after.is_present, end)
+  claim @intervals.is_empty()
+    == ((old @intervals).is_empty() and not before.is_present and not after.is_present)
   claim every since: F64 {
     if since <= start and lie_within(old @intervals, since, start) {
       lie_within(@intervals, since, end)
@@ -194,6 +197,10 @@ pub spec fn Bubbles.are_between(self, start: F64, end: F64) -> Bool {
     and lie_within(@compression_foaming.intervals, start, end)
 }
 
+pub spec fn Bubbles.has_foamed(self) -> Bool {
+  not (@rebound_foaming.intervals.is_empty() and @compression_foaming.intervals.is_empty())
+}
+
 // Records the span between two states that the solver found one after the other.
 pub fn Bubbles.observe(
   edit self,
@@ -206,6 +213,10 @@ pub fn Bubbles.observe(
   proved require start <= end and @are_between(0.0, start)
   proved require before.has_foam_below(foaming_pressure) and after.has_foam_below(foaming_pressure)
   claim @shows(after, foaming_pressure, end)
+  claim @has_foamed()
+    == ((old self).has_foamed()
+      or before.is_below(foaming_pressure)
+      or after.is_below(foaming_pressure))
   claim every since: F64 {
     if since <= start and (old self).are_between(since, start) { @are_between(since, end) }
   }
@@ -237,6 +248,7 @@ pub fn Bubbles.observe(
 pub fn Bubbles.append(edit self, later: Bubbles, then: ProofOnly<F64>, now: ProofOnly<F64>) {
   proved require 0.0 <= then <= now and @are_between(0.0, then) and later.are_between(then, now)
   claim @are_between(0.0, now)
+  claim @has_foamed() == ((old self).has_foamed() or later.has_foamed())
   claim @rebound.unites(old @rebound, later.rebound)
   claim @compression.unites(old @compression, later.compression)
   claim @rebound_foaming.unites(old @rebound_foaming, later.rebound_foaming)

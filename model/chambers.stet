@@ -82,14 +82,20 @@ pub fn State.is_clear(self) -> Bool {
     and @compression.foam_volume == 0.0
 }
 
-pub spec fn State.is_foaming(self, design: Design) -> Bool {
-  @rebound.pressure < design.air.foaming_pressure()
-    or @compression.pressure < design.air.foaming_pressure()
+pub spec fn State.is_below(self, pressure: F64) -> Bool {
+  @rebound.pressure < pressure or @compression.pressure < pressure
 }
 
-// There's foam only if there's air, and then only if the oil is foaming, or wasn't clear before.
-pub spec fn State.has_cause_for_foam(self, design: Design, was_clear: Bool) -> Bool {
-  @is_clear() or (design.air.content != 0.0 and (@is_foaming(design) or not was_clear))
+pub spec fn State.is_foaming(self, design: Design) -> Bool {
+  @is_below(design.air.foaming_pressure())
+}
+
+// It has no foam, and isn't about to make any.
+pub spec fn State.is_calm(self, design: Design) -> Bool { @is_clear() and not @is_foaming(design) }
+
+// There's foam only if there's air, and then only if the oil is foaming, or wasn't calm before.
+pub spec fn State.has_cause_for_foam(self, design: Design, was_calm: Bool) -> Bool {
+  @is_clear() or (design.air.content != 0.0 and (@is_foaming(design) or not was_calm))
 }
 
 // Neither valve is open without the pressure for it, and no oil is below its vapor pressure, or
@@ -416,7 +422,7 @@ pub fn after_flow(design: Design, fill: F64, near: State, stage: Stage) -> State
   claim if result is some(state) {
     state.is_sound(design, fill)
       and state.obeys_laws(design)
-      and state.has_cause_for_foam(design, near.is_clear() and not near.is_foaming(design))
+      and state.has_cause_for_foam(design, near.is_calm(design))
       and identical(state.position, stage.position)
   }
 

@@ -63,6 +63,14 @@ pub fn solve(design: Design, fill: F64, start: State, motion: Motion, limits: Li
   }
 
   claim if succeeds and design.is_valid() { result.state.has_working_valves(design) }
+
+  // Foam has to have been there, or to come with a foaming interval, and neither comes without air.
+  claim if succeeds and start.is_clear() {
+    result.state.is_clear() or result.trail.bubbles.has_foamed()
+  }
+
+  claim if succeeds and design.air.content == 0.0 { not result.trail.bubbles.has_foamed() }
+
   claim terminates
 
   tolerance = limits.pressure_tolerance
@@ -73,6 +81,8 @@ pub fn solve(design: Design, fill: F64, start: State, motion: Motion, limits: Li
     invariant joins(trail.spans, motion.start_time, start, motion.start_time + elapsed, state)
     invariant identical(trail.foaming_pressure, foaming_pressure)
     invariant state.has_foam_below(foaming_pressure)
+    invariant if start.is_clear() { state.is_clear() or trail.bubbles.has_foamed() }
+    invariant if design.air.content == 0.0 { not trail.bubbles.has_foamed() }
 
     until = min(elapsed + length, motion.duration)
     if not until > elapsed { fail Refusal.no_solution }

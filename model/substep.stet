@@ -32,6 +32,8 @@ pub fn attempt(
       and piece.end.is_sound(design, fill)
       and piece.end.obeys_laws(design)
       and identical(piece.end.position, position)
+      and piece.middle.has_cause_for_foam(design, start.is_calm(design))
+      and piece.end.has_cause_for_foam(design, piece.middle.is_calm(design))
   }
 
   claim if result is some(piece) and design.is_valid() { piece.end.has_working_valves(design) }

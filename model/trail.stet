@@ -31,6 +31,10 @@ pub fn Trail.add(edit self, start: F64, before: State, end: F64, after: State) {
     and after.has_foam_below(@foaming_pressure)
   claim identical(@spans, old @spans + [span])
   claim @bubbles.shows(after, @foaming_pressure, end)
+  claim @bubbles.has_foamed()
+    == ((old @bubbles).has_foamed()
+      or before.is_below(@foaming_pressure)
+      or after.is_below(@foaming_pressure))
   claim every since: F64 {
     if since <= start and (old @bubbles).are_between(since, start) {
       @bubbles.are_between(since, end)
