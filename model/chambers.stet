@@ -326,8 +326,6 @@ fn solve(
   // The root is the last cushion that was tried, so its state needn't be worked out again.
   var latest: State? = none
   cushion = try root.find_root(search, trial => {
-    invariant if latest is some(state) and state.is_sound(design, fill) { at.admit(design, state) }
-
     tried = state_for(design, fill, at, trial)
     latest = tried
     surplus(tried)

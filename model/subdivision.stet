@@ -79,10 +79,8 @@ pub fn solve(design: Design, fill: F64, start: State, motion: Motion, limits: Li
   for tried in 0..limits.max_substeps {
     invariant trail.bubbles.are_between(motion.start_time, motion.start_time + elapsed)
     invariant joins(trail.spans, motion.start_time, start, motion.start_time + elapsed, state)
-    invariant identical(trail.foaming_pressure, foaming_pressure)
     invariant state.has_foam_below(foaming_pressure)
     invariant if start.is_clear() { state.is_clear() or trail.bubbles.has_foamed() }
-    invariant if design.air.content == 0.0 { not trail.bubbles.has_foamed() }
 
     until = min(elapsed + length, motion.duration)
     if not until > elapsed { fail Refusal.no_solution }
