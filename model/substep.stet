@@ -13,6 +13,10 @@ const heat_tolerance = 0.01
 // dampers, this weight made forces about as accurate as with no air, in about as many substeps.
 const hidden_oil_weight = 0.1
 
+// A free share is never held more loosely than it would be at this saturation pressure, in Pa. At a
+// low one, a tolerance that suits the pressures would allow a large error in the foam.
+const least_share_weight = 10e5
+
 // Moves the piston steadily to `position`. Returns none if either half has no solution.
 //
 // Pressures settle in well under a millisecond, so an explicit method would need tiny steps even
@@ -169,7 +173,8 @@ fn release_error(design: Design, start: Chamber, middle: Chamber, end: Chamber) 
 
   softness = middle.volume / design.oil.bulk_modulus + middle.foam_volume / middle.pressure
   in_volume = bend(start.foam_volume, middle.foam_volume, end.foam_volume) / softness
-  max(in_volume, bend(start.free_share, middle.free_share, end.free_share) * saturation)
+  in_share = bend(start.free_share, middle.free_share, end.free_share)
+  max(in_volume, in_share * max(saturation, least_share_weight))
 }
 
 fn chamber_error(design: Design, start: Chamber, middle: Chamber, end: Chamber) -> F64 {

@@ -1,11 +1,11 @@
 // Compares the library with a plain model that shares only the design's numbers with it. The model
 // keeps each chamber's oil and free air, and takes explicit midpoint steps of half a microsecond.
 
-import arrays
 import math { pi }
 import random { Rng }
 import /damper { Damper, Reading }
 import /model/bubbles { Interval }
+import /model/chambers { Chamber }
 import /model/design { Cooling, Design, Gas, example_design }
 import /model/passages { Valve }
 import /model/subdivision { Limits, default_limits }
@@ -17,13 +17,13 @@ data Side { oil: F64, free_air: F64, pressure: F64 }
 // The upper side is the rod's, and the lower side is the gas's.
 data Model { design: Design, upper: Side, lower: Side, position: F64, celsius: F64 }
 
-fn Model.new(design: Design, start: Reading) -> Model {
-  [upper, lower] = arrays.map([start.rebound, start.compression], chamber => Side {
-    oil: chamber.oil_mass,
-    free_air: chamber.free_share * design.air.content * chamber.oil_mass / design.oil.density,
-    pressure: chamber.pressure,
-  })
+fn Side.new(design: Design, chamber: Chamber) -> Side {
+  all_air = design.air.content * chamber.oil_mass / design.oil.density
+  Side { oil: chamber.oil_mass, free_air: chamber.free_share * all_air, pressure: chamber.pressure }
+}
 
+fn Model.new(design: Design, start: Reading) -> Model {
+  (upper, lower) = (Side.new(design, start.rebound), Side.new(design, start.compression))
   Model { design, upper, lower, position: start.position, celsius: start.temperature }.settled()
 }
 

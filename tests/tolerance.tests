@@ -118,3 +118,25 @@ test "with foam, long steps at the default limits agree with short ones" {
   // At a saturation pressure of 1 bar, a dip that's within the tolerance moves the target by 0.01.
   for gap in gaps { expect gap.is_within(4.0, 0.005, 0.05) }
 }
+
+test "a loose tolerance leaves the right share, though the saturation pressure is low" {
+  variation = Variation {
+    gas_pressure: 81,
+    bulk_modulus: 10,
+    bleed: 25,
+    clearance: 192,
+    preload: 6,
+    stiffness: 205,
+    temperature: 14,
+  }
+
+  air = AirVariation { content: 121, saturation: 0, release: 102, dissolving: 241 }
+  [found, expected] = [14_400.0, 10.0].map(pressure_tolerance => {
+    limits = Limits { ..careful, pressure_tolerance }
+    var damper = Damper.new(variation.design_with(air), 0.08, variation.celsius())
+    _ = damper.step(0.0821, 0.01, limits)
+    damper.step(0.0821, 39.0, limits).rebound.free_share
+  }) else panic("there are two tolerances")
+
+  expect found.is_near(expected, 0.01)
+}
