@@ -102,7 +102,8 @@ test "work becomes heat in any damper, for any length of step and any tolerance"
 }
 
 // Adds up the whole force times distance, in careful steps that each change the force by little.
-fn work_to_move(edit damper: Damper, position: F64, seconds: F64) -> F64 {
+// They start from the damper under test, so that they squeeze the same foam as it does.
+fn work_to_move(take damper: Damper, position: F64, seconds: F64) -> F64 {
   start = damper.reading().position
   var done = 0.0, stride = 1e-4, work = 0.0
   while done < 1.0 {
@@ -135,16 +136,15 @@ test "with foam, the work of a round trip becomes heat, for any length of step a
   design.bleed.diameter += 0.5e-3
   design.cooling.heat_capacity = 1e6
 
-  var coarse = Damper.new(design, 0.08, variation.celsius()), fine = copy coarse
-  var work = 0.0, travel = 0.0
+  var coarse = Damper.new(design, 0.08, variation.celsius()), work = 0.0, travel = 0.0
   for move in road {
     position = coarse.reading().position + move.travel()
-    work += work_to_move(edit fine, position, move.seconds())
+    work += work_to_move(coarse, position, move.seconds())
     _ = coarse.step(position, move.seconds(), limits)
     travel += 2.0 * move.travel().abs()
   }
 
-  work += work_to_move(edit fine, 0.08, 0.1)
+  work += work_to_move(coarse, 0.08, 0.1)
   _ = coarse.step(0.08, 0.1, limits)
   warming = coarse.step(0.08, 1e12, limits).temperature - variation.celsius()
   heat = warming * (1e6 + 1900.0 * coarse.oil_mass())
