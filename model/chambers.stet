@@ -427,6 +427,7 @@ pub fn after_flow(design: Design, fill: F64, near: State, stage: Stage) -> State
   claim if result is some(state) and design.is_valid() { state.has_working_valves(design) }
 
   // Clear oil is first solved as if it had no air, so that air changes nothing until it comes out.
+  // That finds nothing if a chamber goes below saturation, since such a state isn't sound.
   at = conditions(design, stage.position, stage.temperature)
   if design.air.content == 0.0 or near.is_clear() {
     clear = solve_stage(design, fill, near, stage, at)

@@ -141,3 +141,15 @@ test "a stop after a rebound doesn't drain a foamy chamber, even if the other on
   _ = damper.step(0.079, each(0.01, 0.1, 1.0), default_limits)
   expect damper.rebound_bubbles() == []
 }
+
+test "a step in which a foamy damper runs out of oil has no solution, and changes nothing" {
+  var design = aerated(5.0, 0.001, 10.0)
+  design.compression_volume = 242e-6
+  design.cooling.conductance = 0.0
+
+  start = Damper.new(design, 0.08, -30.0)
+  var damper = copy start
+  expect start.reading().compression.foam_volume > 0.0
+  expect damper.step(0.16, each(10.0, 1000.0), default_limits) fails :no_solution
+  expect damper == start
+}
