@@ -39,6 +39,8 @@ None.
   already boiling, or below the saturation pressure, has an interval that starts at 0.
 - A foaming interval ends when the pressure is back at saturation, though its foam lingers. Its peak is
   the most foam that the chamber held in that time, including any left from before.
+- Oil that's exactly at the saturation pressure isn't foaming, so oil that was saturated as filled stays
+  clear while it rests at full extension and 20 °C.
 - A chamber's reserve is the room that it would take to make vapor at once: its foam swells, but no
   more air has time to come out.
 - While the compression chamber boils, nothing pushes oil into the rebound chamber, which then bubbles

@@ -1,7 +1,7 @@
 # Inside a Shock Absorber
 A library, called from C, that steps the oil chambers, valves and gas cushion of a monotube damper.
 Your program supplies the design and the piston's motion. The library returns the force, the oil's
-temperature, and the intervals in which the oil bubbles.
+temperature and foam, and the intervals in which the oil bubbles or foams.
 
 ```
           rebound chamber   piston   compression chamber      gas
@@ -33,6 +33,30 @@ The compression chamber bubbled 0 times.
 ```
 Hot oil is thinner, so the damper absorbs less on the same road. Heat also raises the gas's pressure,
 which is why this one bubbles less as it warms. A minute of road, in steps of 1 ms, takes under a second.
+
+A third argument puts air in the oil. It's the saturation pressure in bar, with a content of 0.09 for each bar.
+```sh
+dist/rough_road 5 6 5
+```
+```
+minute  oil °C  gas bar  push N  pull N  absorbs W  bubbles  free share  foamings
+     1    35.6      8.3    1211    2915        349        0       0.433       587
+     2    49.1      8.8    1247    2845        364        0       0.388       606
+     3    60.9      9.2    1279    2800        379        0       0.348       591
+     4    71.0      9.5    1307    2759        390        0       0.310       576
+     5    79.6      9.8    1329    2720        397        0       0.276       525
+     6    86.9     10.1    1346    2686        401        0       0.247       480
+The rebound chamber bubbled 0 times.
+The compression chamber bubbled 0 times.
+The rebound chamber foamed 3365 times.
+  from 0.0000 s to 0.0449 s, with up to 6.41 ml of foam
+  from 0.0677 s to 0.1313 s, with up to 11.33 ml of foam
+  from 0.1634 s to 0.2104 s, with up to 7.70 ml of foam
+The compression chamber foamed 0 times.
+```
+The last two columns are the rebound chamber's: its free share as the minute ends, and the foaming intervals
+that began in that minute. Foam keeps vapor from forming, but lingers, and costs a fifth of the damping in the
+first minute. Some of that comes back as the heat raises the pressure.
 
 ## Call it
 Compile this as above. dist/c/damper.h describes each field.
@@ -72,11 +96,16 @@ int main(void) {
 ```
 - Units are SI, temperatures are in °C, and pressures are absolute. A positive force pushes the ends
   apart, and includes the gas's push on the rod.
+- The example has no air. Give it some with `design.air`, whose `content` is the volume of air for each volume
+  of oil, both at 20 °C and one atmosphere. Each chamber in a reading then has a `free_share` and a `foam_volume`.
+- `damper_Damper_rebound_foaming` and `damper_Damper_compression_foaming` return the intervals in which a chamber
+  was below the saturation pressure, each with its most foam. They're separate from the vapor intervals.
 - The piston moves at a steady speed within a step, so use steps that are short beside your motion.
 - A step is split into substeps, until no pressure bends from a straight line by more than
-  `pressure_tolerance` (1,000 Pa) in any of them. An error in the volume of gas or vapor counts as the
-  pressure that it would make. `max_substeps` (1,000) is the subdivision limit. It counts each substep
-  that's tried, and so bounds a call's work. Pass your own `damper_Limits` to change them.
+  `pressure_tolerance` (1,000 Pa) in any of them. An error in the volume of gas, vapor or foam counts as
+  the pressure that it would make, and 0.001 of a free share counts as at least 1,000 Pa.
+  `max_substeps` (1,000) is the subdivision limit. It counts each substep that's tried, and so bounds a
+  call's work. Pass your own `damper_Limits` to change them.
 - A damper keeps all its intervals, at 24 bytes each. The slice is good until its next step.
 - Don't use two copies of one `damper_Damper`, or one from two threads. Separate dampers share nothing.
 
@@ -87,8 +116,10 @@ int main(void) {
 | Passages | A bleed hole, the gap around the piston, and the valves each lose pressure to laminar friction and to a jet, with a discharge coefficient of 0.7. |
 | Valves | A plate without mass lifts by (pressure difference × port area − preload) / stiffness, up to its stop. |
 | Gas | p V^n is proportional to the oil's absolute temperature. |
-| Bubbles | A chamber that's too large for its oil stays at the vapor pressure, and vapor fills the rest. |
-| Heat | All that the passages lose warms the oil and the metal together, and the air cools them. |
+| Air | In each chamber a free share of the air is foam, and the rest is dissolved and takes no room. The share moves at (target − share) / time toward 1 − pressure / saturation pressure, or 0 if that's negative. It rises with the release time, and falls with the dissolving time. |
+| Foam | A massless ideal gas, at its chamber's pressure and the oil's temperature. Oil that crosses the piston takes its share along and mixes at once. Foam doesn't change the mass of oil that a passage lets through. |
+| Bubbles | A chamber that's too large for its oil and foam stays at the vapor pressure, and vapor fills the rest. |
+| Heat | All that the passages lose warms the oil and the metal together, as does work that's done on foam. Foam that grows takes that heat back. The air outside cools them. |
 
 Overheating isn't refused. The oil's laws are extrapolated, so it's for you to judge whether a real damper
 would survive. Nor is a passage that's too large for the piston: a bleed of 2, meant as 2 mm, gives no
@@ -106,11 +137,29 @@ They compare the library with a separate plain model, on drawn designs at up to 
 | 10 Pa | All 300 | 0.2 N | 0.000005 K | 2 µs |
 | | The worst of 3,000, run once | 0.5 N | 0.000005 K | 2 µs |
 
-Just after vapor collapses, the force changes so fast that being 10 µs early can put it 50 N out.
+Those have no air. The next ones have saturation pressures of 0.5 to 50 bar, a content of 0.001 to 0.2 for each
+bar, and release and dissolving times from 3 ms up. Their temperatures are all within 0.00003 K.
 
-While a chamber is within about the tolerance of its vapor pressure, an interval can be missed, added,
-joined to the next or drawn out. So keep the tolerance well below the gas's pressure, and if a result
-matters, run it again with a tighter tolerance and a higher `max_substeps`.
+| `pressure_tolerance` | Designs | Force | Free share | Foam's volume | An interval's ends |
+|-|-|-|-|-|-|
+| 1,000 Pa, the default | 280 of the 300 in the tests | 2 N | 0.0005 | 0.02 ml | 5 µs |
+| | All 300 | 5 N | 0.001 | 0.12 ml | 25 µs |
+| | The worst of 3,000, run once | 10 N | 0.0011 | 0.21 ml | 78 µs |
+| 10 Pa | All 300 | 0.2 N | 0.00001 | 0.004 ml | 2 µs |
+| | The worst of 3,000, run once | 0.3 N | 0.00002 | 0.03 ml | 2 µs |
+
+The plain model is too slow to watch foam clear. So steps of 30 ms to 1,000 s at the default limits are compared
+with the library's own, a hundred times shorter and at 10 Pa. Of 1,000 drawn designs, 990 agree to 1 N, 0.001 of a
+share and 0.02 ml, and all of them to 4 N, 0.005 and 0.05 ml.
+
+Just after vapor collapses, the force changes so fast that being 10 µs early can put it 50 N out. With foam,
+it's least accurate just as the foam is squeezed flat.
+
+While a chamber is within about the tolerance of its vapor pressure or its saturation pressure, an interval can
+be missed, added, joined to the next or drawn out. For example, a foamy damper whose compression chamber boils
+can report a trace of vapor in the other one as it rests. So keep the tolerance well below the gas's pressure
+and the saturation pressure, and if a result matters, run it again with a tighter tolerance and a higher
+`max_substeps`.
 
 ## What's proved
 These hold for any design and any steps, in floating point as it runs. None of them says that a step
@@ -133,13 +182,20 @@ will be accepted.
 - No step loses an interval or changes one that had ended. One that's going on can only grow.
 - A step notes an unbroken chain of states, from the reading before it to the one after. Each state that
   has vapor is in an interval, and no interval reaches between two in a row that have none.
+- Those three hold for foaming intervals too, with being below the saturation pressure in place of having vapor.
+- A damper that has no foaming interval has no foam at all. With a content of 0, it never has either.
 - No call panics, and each step ends. Running out of memory still aborts the process, and so does asking
   for the message of a number that isn't a `damper_Refusal`.
 
 ## What's checked on every call
 **The oil in the two chambers is within one part in 10^12 of what was poured in** (`damper_mass_tolerance`),
-however long the run, and every number in a reading is finite. The solver discards a substep that
-fails either check, and it's proved that no reading gets around them.
+however long the run, and every number in a reading is finite. Each free share is from 0 to 1 and no foam's
+volume is negative, so neither free nor dissolved air is ever negative. A chamber that's below the saturation
+pressure has some foam. The solver discards a substep that fails any of these checks, and it's proved that
+no reading gets around them.
+
+Each kilogram of oil carries the same air, so the air is kept as closely as the oil is. That the foam's
+volume matches its share of that air is only tested.
 
 ## What's only tested
 - That steps get solved at all, and how accurately, as given above.
@@ -148,7 +204,12 @@ fails either check, and it's proved that no reading gets around them.
 - The formula for the force.
 - That the damper never drives the car, and that the work that it absorbs becomes heat. This is tried on
   generated designs, steps of 10 ms to a day, and tolerances of 10 Pa to 10 bar. The heat is within 2% of
-  the work, plus three times the tolerance times the volume that the piston swept.
+  the work, plus three times the tolerance times the volume that the piston swept. With foam, it's tried on
+  round trips.
+- That the total of free air never grows while neither chamber is below the saturation pressure, beyond
+  rounding of one part in 10^12.
+- The laws of air and foam, against the plain model and known cases, and that a new damper starts settled.
+- That air changes nothing in a damper that stays well above the saturation pressure.
 - The other laws in the table, against hand formulas: steady force, lag, the gas spring, cooling and fading.
 - The formula for the oil that was poured in, and that each chamber's mass matches its pressure and volume.
 - That the chain of states includes bubbles that come and go inside a step, where an interval begins or
