@@ -1,7 +1,11 @@
 # Notes
 
 ## Open questions for the owner
-None.
+1. Should a valve's lift and flow follow a new preload at once? The ticket says that an adjusted damper reads
+   just as it did before, but also that the settings hold at once. In mid-stroke, the old reading could show a
+   valve open against a spring that now holds it shut, or the reverse, which breaks rule 2. So for now the plate,
+   which has no mass, goes at once to the lift that its new spring gives, even if it only opens more or less.
+   Only that valve's lift and flow change, and only if it's open before or after.
 
 ## Rules that must always hold
 1. No oil appears or goes missing: the chambers hold what was poured in, to one part in 10^12,
@@ -21,6 +25,8 @@ None.
    that has never been below it has no foam at all.
 9. The times when a chamber is below the saturation pressure are reported as foaming intervals, which
    follow all the rules of the vapor intervals, and stay separate from them. With no air there are none.
+10. A refused adjustment changes nothing, not even the settings that were good.
+11. Adjusting to the settings already in force changes no answer, then or later.
 
 ## Other rules
 - A design gives the gas's pressure and the volumes as filled, at 20 °C and full extension, with all
@@ -45,3 +51,11 @@ None.
   more air has time to come out.
 - While the compression chamber boils, nothing pushes oil into the rebound chamber, which then bubbles
   as soon as it grows, its oil cools or its foam shrinks.
+- An adjustment gives new values to the bleed's diameter and the two preloads, which start as the design's.
+  They hold at once, and until the next one. It can come before any step, any number of times.
+- Adjusting takes no time and moves no oil. The reading stays as it was, except as in question 1, and so do
+  the intervals. One that's going on carries on.
+- Each setting must be finite and zero or more. The first bad one is refused by its name in a design, in the
+  order bleed, compression valve, rebound valve.
+- An adjustment is refused as "design" if it would open a valve whose sizes are so absurd that its flow isn't
+  a finite number, since a reading never holds such a number.
