@@ -267,6 +267,18 @@ fn chamber(fluid: Fluid, contents: Contents, volume: F64) -> Chamber {
   }
 }
 
+// What passes the piston. The total is as in `State.flow`.
+type Flows { rebound_valve: ValveState, compression_valve: ValveState, total: F64 }
+
+fn flows_between(design: Design, fluid: Fluid, rebound: Chamber, compression: Chamber) -> Flows {
+  drop = compression.pressure - rebound.pressure
+  compression_valve = design.compression_valve.respond(drop, fluid)
+  rebound_valve = design.rebound_valve.respond(rebound.pressure - compression.pressure, fluid)
+  open_flow = design.bleed.flow(drop, fluid) + design.leak.flow(design.bore, drop, fluid)
+  total = open_flow + compression_valve.flow - rebound_valve.flow
+  Flows { rebound_valve, compression_valve, total }
+}
+
 fn state_for(design: Design, fill: F64, at: Conditions, cushion: F64) -> State {
   // The flow that the solver uses never runs from the lower pressure to the higher.
   claim if result.flow > 0.0 { result.compression.pressure > result.rebound.pressure }
@@ -280,12 +292,7 @@ fn state_for(design: Design, fill: F64, at: Conditions, cushion: F64) -> State {
   compression = chamber(fluid, below, at.space - gas_volume)
   above = rebound_contents(at, fill - compression.oil_mass)
   rebound = chamber(fluid, above, at.rebound_volume)
-
-  drop = compression.pressure - rebound.pressure
-  compression_valve = design.compression_valve.respond(drop, fluid)
-  rebound_valve = design.rebound_valve.respond(rebound.pressure - compression.pressure, fluid)
-  open_flow = design.bleed.flow(drop, fluid) + design.leak.flow(design.bore, drop, fluid)
-  flow = open_flow + compression_valve.flow - rebound_valve.flow
+  flows = flows_between(design, fluid, rebound, compression)
 
   State {
     position: at.position,
@@ -294,9 +301,9 @@ fn state_for(design: Design, fill: F64, at: Conditions, cushion: F64) -> State {
     gas_volume,
     rebound,
     compression,
-    rebound_valve,
-    compression_valve,
-    flow,
+    rebound_valve: flows.rebound_valve,
+    compression_valve: flows.compression_valve,
+    flow: flows.total,
     flow_density: fluid.density((compression.pressure + rebound.pressure) / 2.0),
   }
 }
