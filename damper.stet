@@ -5,13 +5,14 @@ must not panic
 
 import ./model/bubbles { Bubbles, Interval, are_in_order, covers, keeps, lie_within }
 import ./model/chambers { Chamber, State }
-import ./model/design { BadInput, Design, check_temperature }
+import ./model/design { BadInput, Design, Settings, check_temperature }
 import ./model/passages { ValveState }
 import ./model/subdivision { Limits, Motion, Refusal }
 import ./model/trail { joins, reports }
 
 // A damper at one moment of its run.
 pub type Damper {
+  // It has the settings that are in force.
   design: Design,
   fill: F64,
   time: F64,
@@ -208,9 +209,30 @@ export fn Damper.step(edit self, position: F64, duration: F64, limits: Limits) -
   @reading()
 }
 
+// Turns the adjusters to new settings, which hold at once. That takes no time and moves no oil, so
+// the intervals and the reading stay as they were, except that a valve's lift and flow follow its
+// new preload. A bad setting is refused by its name in a design, and then nothing changes.
+export fn Damper.adjust(edit self, settings: Settings) fails BadInput {
+  if settings == @settings() { return }
+
+  adjusted = @design.with_settings(settings)
+  adjusted.check()
+
+  // A valve of absurd sizes can go unnoticed until a softer spring lets it open.
+  state = @state.with_passages(adjusted)
+  if not state.is_sound(adjusted, @fill) {
+    fail BadInput { field: "design", must_be: "able to pass a finite flow with these settings" }
+  }
+
+  (@design, @state) = (adjusted, state)
+}
+
+// The settings in force, which are the design's until the damper is adjusted.
+export fn Damper.settings(self) -> Settings { @design.settings() }
+
 // Each interval so far in which the rebound chamber's oil bubbled, oldest first, even if it began
 // and ended inside one step. That happens when the damper is compressed faster than the gas can
-// push oil through the piston. The result is good until the next step.
+// push oil through the piston. The result is good until the next step or adjustment.
 export fn Damper.rebound_bubbles(self) -> [Interval] {
   claim are_in_order(result) and lie_within(result, 0.0, @time)
 

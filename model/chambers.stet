@@ -308,6 +308,18 @@ fn state_for(design: Design, fill: F64, at: Conditions, cushion: F64) -> State {
   }
 }
 
+// The same instant with the passages of `design`. No oil has moved, but the plates and the jets
+// have no mass, so the lifts and flows change at once. The next substep starts from that flow.
+pub fn State.with_passages(self, design: Design) -> State {
+  flows = flows_between(design, design.oil.at(@temperature), @rebound, @compression)
+  State {
+    ..self,
+    rebound_valve: flows.rebound_valve,
+    compression_valve: flows.compression_valve,
+    flow: flows.total,
+  }
+}
+
 // Finds the state in which `surplus` is zero. That's how much more oil the rebound chamber has than
 // it should, in kg, and it has to rise with the cushion. Returns none if there's no such state.
 fn solve(

@@ -50,6 +50,16 @@ pub data Cooling {
   air_temperature: F64,
 }
 
+// The three numbers of a design that its adjusters can change during a run.
+pub data Settings {
+  // The design's `bleed.diameter`, in m. Zero shuts the bleed.
+  bleed_diameter: F64,
+  // Its `compression_valve.preload`, in N.
+  compression_preload: F64,
+  // Its `rebound_valve.preload`, in N.
+  rebound_preload: F64,
+}
+
 // A number that no damper could have, such as the field "oil.density", which must be "positive".
 pub data BadInput { field: Text, must_be: Text }
 
@@ -60,6 +70,21 @@ pub fn Design.rod_area(self) -> F64 { circle_area(@rod_diameter) }
 pub fn Design.ring_area(self) -> F64 { @piston_area() - @rod_area() }
 
 pub fn Design.has_position(self, position: F64) -> Bool { 0.0 <= position <= @stroke }
+
+pub fn Design.settings(self) -> Settings {
+  Settings {
+    bleed_diameter: @bleed.diameter,
+    compression_preload: @compression_valve.preload,
+    rebound_preload: @rebound_valve.preload,
+  }
+}
+
+pub fn Design.with_settings(take self, settings: Settings) -> Design {
+  @bleed.diameter = settings.bleed_diameter
+  @compression_valve.preload = settings.compression_preload
+  @rebound_valve.preload = settings.rebound_preload
+  self
+}
 
 // The part of `check` that the proofs rely on.
 pub spec fn Design.is_valid(self) -> Bool {

@@ -2,7 +2,7 @@
 
 import random { Rng }
 import /model/air { Air }
-import /model/design { Cooling, Design, Gas, example_design }
+import /model/design { Cooling, Design, Gas, Settings, example_design }
 import /model/oil { Oil }
 import /model/passages { Bleed, Leak, Valve }
 
@@ -79,6 +79,10 @@ pub fn aerated(gas_bar: F64, content: F64, saturation_bar: F64) -> Design {
 
 // Most of its gas has leaked away, and its oil is saturated at what's left.
 pub const worn = aerated(5.0, 0.45, 5.0)
+
+pub fn settings(bleed_diameter: F64, compression_preload: F64, rebound_preload: F64) -> Settings {
+  Settings { bleed_diameter, compression_preload, rebound_preload }
+}
 
 pub fn is_within_a_percent(found: F64, expected: F64) -> Bool {
   found.is_near(expected, 0.01 * expected.abs())
