@@ -2,8 +2,9 @@
 
 import math { tau }
 import /damper { Damper }
+import /model/design { example_design }
 import /model/subdivision { Limits, default_limits }
-import ./variations { aerated, is_within_a_percent, worn }
+import ./variations { aerated, intervals_of, is_within_a_percent, settings, worn }
 
 const low_on_gas = aerated(5.0, 0.0, 1.01325)
 
@@ -89,4 +90,56 @@ test "the work that a foaming damper absorbs becomes heat, whether its air is sl
   warming = damper.step(damper.reading().position, 300.0, default_limits).temperature - 20.0
   expect is_within_a_percent(work, joules) and is_within_a_percent(warming, kelvin)
   expect (warming * (700.0 + 1900.0 * damper.oil_mass()) / work).is_near(1.0, 0.002)
+}
+
+test "a damper that's adjusted before its first step runs like one that was designed so" {
+  var damper = Damper.new(example_design(), 0.08, 20.0)
+  expect damper.settings() == settings(2e-3, 25.0, 40.0)
+  damper.adjust(settings(1e-3, 60.0, 120.0))
+  expect damper.settings() == settings(1e-3, 60.0, 120.0)
+
+  var design = example_design()
+  design.bleed.diameter = 1e-3
+  design.compression_valve.preload = 60.0
+  design.rebound_valve.preload = 120.0
+
+  var designed = Damper.new(design, 0.08, 20.0)
+  for millis in 1..=1000 {
+    force = damper.step(road_at(millis), 1e-3, default_limits).force
+    expect force.is_near(designed.step(road_at(millis), 1e-3, default_limits).force, 0.01)
+  }
+}
+
+test "a warm, foamy damper keeps its foam when it's softened, and then makes less" {
+  set_time_limit(120s)
+
+  var alone = Damper.new(worn, 0.08, 20.0)
+  _ = drive(edit alone, 10)
+  rested = alone.step(alone.reading().position, 1.0, default_limits)
+  expect rested.temperature.is_near(22.85, 0.1)
+  expect is_within_a_percent(rested.rebound.free_share, 0.416)
+  expect (alone.rebound_foaming().size - 99).abs() <= 2
+
+  var softened = copy alone
+  softened.adjust(settings(3e-3, 5.0, 40.0))
+  expect softened.reading() == rested and intervals_of(softened) == intervals_of(alone)
+
+  expect is_within_a_percent(drive(edit softened, 10) / 10.0, 330.0)
+  expect is_within_a_percent(softened.reading().rebound.free_share, 0.383)
+  expect is_within_a_percent(drive(edit alone, 10) / 10.0, 342.5)
+  expect is_within_a_percent(alone.reading().rebound.free_share, 0.455)
+}
+
+test "adjusting to the same settings changes no answer, even by way of others" {
+  is_turned_away = each(false, true)
+  var damper = Damper.new(worn, 0.08, 20.0), alone = Damper.new(worn, 0.08, 20.0)
+  for millis in 1..=1000 {
+    if is_turned_away { damper.adjust(settings(0.0, 250.0, 0.0)) }
+    damper.adjust(settings(2e-3, 25.0, 40.0))
+    expect damper.reading() == alone.reading()
+
+    reading = damper.step(road_at(millis), 1e-3, default_limits)
+    expect reading == alone.step(road_at(millis), 1e-3, default_limits)
+    expect intervals_of(damper) == intervals_of(alone)
+  }
 }

@@ -1,7 +1,9 @@
 // Insulated dampers of many kinds, for the other tests to draw from.
 
 import random { Rng }
+import /damper { Damper }
 import /model/air { Air }
+import /model/bubbles { Interval }
 import /model/design { Cooling, Design, Gas, Settings, example_design }
 import /model/oil { Oil }
 import /model/passages { Bleed, Leak, Valve }
@@ -82,6 +84,15 @@ pub const worn = aerated(5.0, 0.45, 5.0)
 
 pub fn settings(bleed_diameter: F64, compression_preload: F64, rebound_preload: F64) -> Settings {
   Settings { bleed_diameter, compression_preload, rebound_preload }
+}
+
+pub fn intervals_of(damper: Damper) -> List<List<Interval>> {
+  [
+    damper.rebound_bubbles(),
+    damper.compression_bubbles(),
+    damper.rebound_foaming(),
+    damper.compression_foaming(),
+  ]
 }
 
 pub fn is_within_a_percent(found: F64, expected: F64) -> Bool {

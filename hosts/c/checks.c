@@ -105,6 +105,31 @@ static void foam_comes_back_in_readings_and_intervals(void) {
   damper_drop_Damper(&made.ok);
 }
 
+static void an_adjustment_is_taken_whole_or_changes_no_byte(void) {
+  damper_Design design = damper_example_design();
+  damper_Damper damper = make(&design), before;
+  memcpy(&before, &damper, sizeof damper);
+  damper_Settings now = damper_Damper_settings(&damper);
+  EXPECT(now.bleed_diameter == 2e-3 && now.compression_preload == 25 && now.rebound_preload == 40);
+
+  damper_Settings bad = {.bleed_diameter = 1e-3, .compression_preload = NAN, .rebound_preload = -1};
+  damper_NothingOrBadInput turned = damper_Damper_adjust(&damper, &bad);
+  EXPECT(turned.kind == damper_NothingOrBadInput_failed);
+  EXPECT(text_is(turned.failed.field, "compression_valve.preload"));
+  EXPECT(text_is(turned.failed.must_be, "finite"));
+  EXPECT(memcmp(&before, &damper, sizeof damper) == 0);
+  damper_drop_BadInput(&turned.failed);
+
+  damper_Settings firm = {.bleed_diameter = 2e-3, .compression_preload = 60, .rebound_preload = 120};
+  EXPECT(damper_Damper_adjust(&damper, &firm).kind == damper_NothingOrBadInput_ok);
+  now = damper_Damper_settings(&damper);
+  EXPECT(now.bleed_diameter == 2e-3 && now.compression_preload == 60 && now.rebound_preload == 120);
+
+  damper_ReadingOrRefusal step = damper_Damper_step(&damper, 0.09, 0.02, &damper_default_limits);
+  EXPECT(step.kind == damper_ReadingOrRefusal_ok && fabs(step.ok.force - 1718) < 5);
+  damper_drop_Damper(&damper);
+}
+
 static void no_oil_is_lost_in_a_quarter_of_an_hour_of_bubbling(void) {
   damper_Design design = damper_example_design();
   design.gas.pressure = 2e5;
@@ -128,6 +153,7 @@ int main(void) {
   a_refused_step_changes_no_byte_and_can_be_tried_again();
   bubbles_come_back_as_intervals();
   foam_comes_back_in_readings_and_intervals();
+  an_adjustment_is_taken_whole_or_changes_no_byte();
   no_oil_is_lost_in_a_quarter_of_an_hour_of_bubbling();
   puts("The C checks passed.");
 }
