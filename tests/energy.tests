@@ -3,10 +3,11 @@
 import /damper { Damper, Reading }
 import /model/design { Design }
 import /model/subdivision { Limits }
-import ./variations { AirVariation, Variation, geometric }
+import ./variations { AirVariation, Turn, Variation, geometric }
 
-// A move of 1 µm to 2 cm, or else a rest, that takes from 10 ms to a day.
-data Move { is_bump: Bool, distance: u8?, duration: u8 }
+// A move of 1 µm to 2 cm, or else a rest, that takes from 10 ms to a day. The adjusters may be
+// turned first.
+data Move { turn: Turn?, is_bump: Bool, distance: u8?, duration: u8 }
 type Road = List<Move> where it.size <= 3
 
 fn Move.travel(self) -> F64 {
@@ -15,6 +16,10 @@ fn Move.travel(self) -> F64 {
 }
 
 fn Move.seconds(self) -> F64 { geometric(@duration, 0.01, 86_400.0) }
+
+fn with_or_without_turns(road: Road) -> Road {
+  each(road, road.map(move => Move { ..move, turn: none }))
+}
 
 // The same damper with one pressure in both chambers.
 fn relaxed(design: Design, reading: Reading) -> Reading {
@@ -32,6 +37,7 @@ const careful = Limits { pressure_tolerance: 10.0, max_substeps: 100_000 }
 fn absorbed_work(design: Design, celsius: F64, road: Road) -> F64 {
   var damper = Damper.new(design, 0.08, celsius), force = 0.0, work = 0.0
   for move in road {
+    if move.turn is some(turn) { damper.adjust(turn.settings()) }
     start = damper.reading().position
 
     // These are shares of the move.
@@ -75,6 +81,7 @@ fn energy_gained(design: Design, celsius: F64, road: Road, pressure_tolerance: F
   limits = Limits { pressure_tolerance, max_substeps: 100_000 }
   var damper = Damper.new(design, 0.08, celsius)
   for move in road {
+    if move.turn is some(turn) { damper.adjust(turn.settings()) }
     _ = damper.step(damper.reading().position + move.travel(), move.seconds(), limits)
   }
 
@@ -85,9 +92,10 @@ fn energy_gained(design: Design, celsius: F64, road: Road, pressure_tolerance: F
 
 test "work becomes heat in any damper, for any length of step and any tolerance" (
   variation: Variation,
-  road: Road,
+  drawn_road: Road,
   tolerance: u8,
 ) {
+  road = with_or_without_turns(drawn_road)
   pressure_tolerance = geometric(tolerance, 10.0, 1e6)
   (design, celsius) = (variation.design(), variation.celsius())
   work = absorbed_work(design, celsius, road)
@@ -137,13 +145,15 @@ test "with foam, the work of a round trip becomes heat, for any length of step a
   design.cooling.heat_capacity = 1e6
 
   var coarse = Damper.new(design, 0.08, variation.celsius()), work = 0.0, travel = 0.0
-  for move in road {
+  for move in with_or_without_turns(road) {
+    if move.turn is some(turn) { coarse.adjust(turn.settings()) }
     position = coarse.reading().position + move.travel()
     work += work_to_move(coarse, position, move.seconds())
     _ = coarse.step(position, move.seconds(), limits)
     travel += 2.0 * move.travel().abs()
   }
 
+  coarse.adjust(design.settings())
   work += work_to_move(coarse, 0.08, 0.1)
   _ = coarse.step(0.08, 0.1, limits)
   warming = coarse.step(0.08, 1e12, limits).temperature - variation.celsius()

@@ -4,12 +4,14 @@ import math { pi }
 import /damper { Damper, Reading }
 import /model/bubbles { Interval }
 import /model/air { Air }
-import /model/design { Design, example_design }
+import /model/design { Design, Settings, example_design }
 import /model/passages { Valve, ValveState }
 import /model/subdivision { Limits, default_limits }
-import ./variations { AirVariation, Variation, geometric, linear, worn }
+import ./variations {
+  AirVariation, Turn, Variation, geometric, intervals_of, linear, settings, worn,
+}
 
-data Move { to: u8, duration: u8, max_substeps: u8? }
+data Move { turn: Turn?, to: u8, duration: u8, max_substeps: u8? }
 type Road = List<Move> where it.size <= 12
 
 // Works out the oil from the pressures, the temperature and the room that the gas, vapor and foam
@@ -79,16 +81,49 @@ fn expect_reported(intervals: [Interval], volume: F64, now: F64) {
   }
 }
 
+fn expect_valves_obey(design: Design, reading: Reading) {
+  (upper, lower) = (reading.rebound.pressure, reading.compression.pressure)
+  expect_valve_obeys(design.compression_valve, reading.compression_valve, lower, upper)
+  expect_valve_obeys(design.rebound_valve, reading.rebound_valve, upper, lower)
+}
+
+// Adjusts the damper, and the design that it's judged by.
+fn adjust_both(edit damper: Damper, edit design: Design, asked: Settings) {
+  before = copy damper
+  damper.adjust(asked)
+  design.bleed.diameter = asked.bleed_diameter
+  design.compression_valve.preload = asked.compression_preload
+  design.rebound_valve.preload = asked.rebound_preload
+
+  reading = damper.reading()
+  expect damper.settings() == asked and intervals_of(damper) == intervals_of(before)
+  expect_valves_obey(design, reading)
+  expect reading == Reading {
+    ..before.reading(),
+    rebound_valve: reading.rebound_valve,
+    compression_valve: reading.compression_valve,
+  }
+
+  var undone = copy damper
+  undone.adjust(before.settings())
+  expect undone == before
+}
+
 test "the rules hold for any damper on any road" (
   variation: Variation,
   air: AirVariation,
   road: Road,
 ) {
-  design = each(variation.design(), variation.design_with(air))
+  is_adjusted = each(false, true)
+  var design = each(variation.design(), variation.design_with(air))
   var damper = Damper.new(design, 0.08, variation.celsius())
   poured = 850.0 * 320e-6 * (1.0 + (design.gas.pressure - 101_325.0) / design.oil.bulk_modulus)
 
   for move in road {
+    if is_adjusted and move.turn is some(turn) {
+      adjust_both(edit damper, edit design, turn.settings())
+    }
+
     before = copy damper
     (position, duration) = (linear(move.to, 0.0, 0.16), geometric(move.duration, 0.02, 100.0))
     max_substeps = move.max_substeps.map(n => Int(n) + 1) else 100_000
@@ -113,10 +148,9 @@ test "the rules hold for any damper on any road" (
       expect free_air_in(reading) <= (1.0 + 1e-12) * free_air_in(before.reading()) + 1e-300
     }
 
-    (upper, lower) = (reading.rebound.pressure, reading.compression.pressure)
-    expect_valve_obeys(design.compression_valve, reading.compression_valve, lower, upper)
-    expect_valve_obeys(design.rebound_valve, reading.rebound_valve, upper, lower)
+    expect_valves_obey(design, reading)
 
+    (upper, lower) = (reading.rebound.pressure, reading.compression.pressure)
     expect min(upper, lower) >= design.oil.at(reading.temperature).vapor_pressure
     expect_reported(damper.rebound_bubbles(), reading.rebound.vapor_volume, reading.time)
     expect_reported(damper.compression_bubbles(), reading.compression.vapor_volume, reading.time)
@@ -124,7 +158,7 @@ test "the rules hold for any damper on any road" (
 }
 
 // A rest, or else an extension of 1 nm to 1 cm.
-data Pull { distance: u8?, duration: u8 }
+data Pull { turn: Turn?, distance: u8?, duration: u8 }
 type Pulls = List<Pull> where it.size <= 6
 
 test "a rebound chamber never bubbles unless it grows or its oil cools" (
@@ -142,8 +176,10 @@ test "a rebound chamber never bubbles unless it grows or its oil cools" (
   design.cooling.air_temperature = celsius + 100.0
   limits = Limits { pressure_tolerance: geometric(tolerance, 10.0, 1e6), max_substeps: 100_000 }
 
+  is_adjusted = each(false, true)
   var damper = Damper.new(design, linear(start, 0.07, 0.16), celsius)
   for pull in pulls {
+    if is_adjusted and pull.turn is some(turn) { damper.adjust(turn.settings()) }
     distance = pull.distance.map(pick => geometric(pick, 1e-9, 0.01)) else 0.0
     duration = geometric(pull.duration, 0.01, 3600.0)
     _ = damper.step(damper.reading().position - distance, duration, limits)
@@ -227,6 +263,25 @@ test "absurd numbers are refused, or give finite results that keep the oil" {
     held = reading.rebound.oil_mass + reading.compression.oil_mass
     expect held.is_near(damper.oil_mass(), 1e-12 * damper.oil_mass())
   }
+}
+
+test "absurd settings in mid-stroke leave finite readings, and can be turned back" {
+  x = each(0.0, 5e-324, 1e-300, 1e-100, 1e-30, 2.0, 1e30, 1e100, 1e300, F64.max_value())
+  absurd = each(settings(x, 25.0, 40.0), settings(2e-3, x, 40.0), settings(2e-3, 25.0, x))
+  var damper = Damper.new(each(example_design(), worn), 0.08, 20.0)
+  _ = damper.step(each(0.07, 0.08, 0.09), 0.01, default_limits)
+
+  damper.adjust(absurd)
+  expect damper.settings() == absurd and damper.reading().is_finite()
+
+  before = copy damper
+  reading = damper.step(0.08, 0.01, default_limits) catch _ {
+    expect absurd.bleed_diameter >= 1e30 and damper == before
+    damper.adjust(settings(2e-3, 25.0, 40.0))
+    damper.step(0.08, 0.01, default_limits)
+  }
+
+  expect reading.is_finite()
 }
 
 // The difference of pressure across the piston, after a crawl of 0.5 mm from full extension.

@@ -86,6 +86,17 @@ pub fn settings(bleed_diameter: F64, compression_preload: F64, rebound_preload: 
   Settings { bleed_diameter, compression_preload, rebound_preload }
 }
 
+// A turn of the adjusters, to anywhere in the ranges that the designs have.
+pub data Turn { bleed: u8, compression: u8, rebound: u8 }
+
+pub fn Turn.settings(self) -> Settings {
+  Settings {
+    bleed_diameter: linear(@bleed, 0.0, 5e-3),
+    compression_preload: linear(@compression, 0.0, 200.0),
+    rebound_preload: linear(@rebound, 0.0, 400.0),
+  }
+}
+
 pub fn intervals_of(damper: Damper) -> List<List<Interval>> {
   [
     damper.rebound_bubbles(),
