@@ -6,10 +6,10 @@ import random { Rng }
 import /damper { Damper, Reading }
 import /model/bubbles { Interval }
 import /model/chambers { Chamber }
-import /model/design { Cooling, Design, Gas, example_design }
+import /model/design { Cooling, Design, Gas, Settings, example_design }
 import /model/passages { Valve }
 import /model/subdivision { Limits, default_limits }
-import ./variations { AirVariation, Variation }
+import ./variations { AirVariation, Turn, Variation }
 
 // One side of the piston. Its free air is in m³ at 20 °C and one atmosphere.
 data Side { oil: F64, free_air: F64, pressure: F64 }
@@ -180,6 +180,13 @@ fn Model.advance(edit self, speed: F64, edit run: Run) {
   run.states.push(self)
 }
 
+// The model keeps no flows, so nothing else changes.
+fn Model.adjust(edit self, settings: Settings) {
+  @design.bleed.diameter = settings.bleed_diameter
+  @design.compression_valve.preload = settings.compression_preload
+  @design.rebound_valve.preload = settings.rebound_preload
+}
+
 fn Model.force(self) -> F64 {
   on_piston = @lower.pressure * disc(@design.bore) - @upper.pressure * @ring()
   on_piston - 101_325.0 * disc(@design.rod_diameter)
@@ -249,6 +256,7 @@ fn Errors.foam_is_within(self, share: F64, milliliters: F64, micros: Int) -> Boo
 fn Run.compare(self, take damper: Damper, limits: Limits) -> Errors {
   var errors = Errors {}
   for model in @states {
+    damper.adjust(model.design.settings())
     reading = damper.step(model.position, 4e-3, limits)
     errors.newtons = max(errors.newtons, (reading.force - model.force()).abs())
     errors.kelvin = max(errors.kelvin, (reading.temperature - model.celsius).abs())
@@ -287,10 +295,19 @@ fn longest_mismatch(expected: [Bool], intervals: [Interval], now: F64) -> Int {
 const tight_limits = Limits { pressure_tolerance: 10.0, max_substeps: 10_000 }
 
 // Makes four moves at up to 1.5 m/s, and returns the errors at the default and the tight limits.
-fn errors_on_drawn_road(design: Design, celsius: F64, edit rng: Rng) -> (Errors, Errors) {
+fn errors_on_drawn_road(
+  design: Design,
+  celsius: F64,
+  edit rng: Rng,
+  is_adjusted: Bool = false,
+) -> (Errors, Errors) {
   damper = Damper.new(design, 0.08, celsius)
   var model = Model.new(design, damper.reading()), run = Run {}
-  for _ in 0..4 { model.advance(3.0 * rng.float() - 1.5, edit run) }
+  for _ in 0..4 {
+    if is_adjusted { model.adjust(Turn.draw(edit rng).settings()) }
+    model.advance(3.0 * rng.float() - 1.5, edit run)
+  }
+
   (run.compare(damper, default_limits), run.compare(damper, tight_limits))
 }
 
@@ -331,5 +348,30 @@ test "300 drawn dampers with air in their oil agree with the plain model" {
 
   for e in tight {
     expect e.are_within(0.2, 5e-7, 2) and e.foam_is_within(1e-5, 0.004, 2)
+  }
+}
+
+test "300 drawn dampers that are adjusted before each move agree with the plain model" {
+  set_time_limit(300s)
+
+  var rng = random.new(4), usual = List<Errors>(), tight = List<Errors>()
+  for i in 0..300 {
+    variation = Variation.draw(edit rng)
+    design = variation.design_with(if i % 2 == 0 { none } else { AirVariation.draw(edit rng) })
+    errors = errors_on_drawn_road(design, variation.celsius(), edit rng, is_adjusted: true)
+    usual.push(errors.0)
+    tight.push(errors.1)
+  }
+
+  expect usual.count(e => e.are_within(2.0, 2e-5, 5) and e.foam_is_within(5e-4, 0.02, 5)) >= 290
+
+  // One is read just as its foam is squeezed flat, which magnifies an error from its first move.
+  expect usual.count(e => e.newtons > 5.0) <= 1
+  for e in usual {
+    expect e.are_within(8.0, 2e-5, 50) and e.foam_is_within(5e-4, 0.02, 25)
+  }
+
+  for e in tight {
+    expect e.are_within(0.2, 5e-6, 2) and e.foam_is_within(1e-5, 0.004, 2)
   }
 }

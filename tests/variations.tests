@@ -89,6 +89,11 @@ pub fn settings(bleed_diameter: F64, compression_preload: F64, rebound_preload: 
 // A turn of the adjusters, to anywhere in the ranges that the designs have.
 pub data Turn { bleed: u8, compression: u8, rebound: u8 }
 
+pub fn Turn.draw(edit rng: Rng) -> Turn {
+  [bleed, compression, rebound] = rng.bytes(3) else panic("three bytes were asked for")
+  Turn { bleed, compression, rebound }
+}
+
 pub fn Turn.settings(self) -> Settings {
   Settings {
     bleed_diameter: linear(@bleed, 0.0, 5e-3),
