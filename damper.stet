@@ -6,7 +6,7 @@ must not panic
 import ./model/bubbles { Bubbles, Interval, are_in_order, covers, keeps, lie_within }
 import ./model/chambers { Chamber, State }
 import ./model/design { BadInput, Design, Settings, check_temperature }
-import ./model/passages { ValveState }
+import ./model/passages { Bleed, Valve, ValveState }
 import ./model/subdivision { Limits, Motion, Refusal }
 import ./model/trail { joins, reports }
 
@@ -23,6 +23,7 @@ pub type Damper {
   // The oil is always measured against the design's own fill, so no error builds up in a long run.
   claim identical(@fill, chambers.filled_mass(@design))
   claim @time.is_finite() and @time >= 0.0
+  claim @design.check() succeeds
   claim @design.is_valid() and 0.0 <= @state.position <= @design.stroke
   claim @state.is_sound(@design, @fill) and not @state.has_run_dry(@fill)
   claim @state.obeys_laws(@design)
@@ -213,6 +214,46 @@ export fn Damper.step(edit self, position: F64, duration: F64, limits: Limits) -
 // the intervals and the reading stay as they were, except that a valve's lift and flow follow its
 // new preload. A bad setting is refused by its name in a design, and then nothing changes.
 export fn Damper.adjust(edit self, settings: Settings) fails BadInput {
+  // A refused adjustment leaves no trace, and nor does one to the settings in force.
+  claim if fails or settings == (old self).settings() { identical(self, old self) }
+
+  // An accepted one puts its settings in force, and keeps the rest of the design and the oil.
+  claim if succeeds { @settings() == settings }
+  claim identical(@fill, old @fill)
+
+  spec was = old @design
+  claim identical(@design, Design {
+    ..was,
+    bleed: Bleed { ..was.bleed, diameter: @design.bleed.diameter },
+    compression_valve: Valve {
+      ..was.compression_valve,
+      preload: @design.compression_valve.preload,
+    },
+    rebound_valve: Valve { ..was.rebound_valve, preload: @design.rebound_valve.preload },
+  })
+
+  // Only the valves can read differently, and the intervals are untouched.
+  spec before = (old self).reading()
+  claim identical(@reading(), Reading {
+    ..before,
+    rebound_valve: @reading().rebound_valve,
+    compression_valve: @reading().compression_valve,
+  })
+
+  claim identical(@bubbles, old @bubbles)
+
+  // Bad settings are refused. Good ones are accepted, unless a valve's lift or flow isn't finite.
+  spec asked = was.with_settings(settings)
+  spec fluid = was.oil.at(before.temperature)
+  spec upper = before.rebound.pressure
+  spec lower = before.compression.pressure
+  claim if not settings.are_valid() { fails }
+  claim if settings.are_valid()
+      and asked.compression_valve.respond(lower - upper, fluid).is_finite()
+      and asked.rebound_valve.respond(upper - lower, fluid).is_finite() {
+    succeeds
+  }
+
   if settings == @settings() { return }
 
   adjusted = @design.with_settings(settings)
@@ -228,7 +269,14 @@ export fn Damper.adjust(edit self, settings: Settings) fails BadInput {
 }
 
 // The settings in force, which are the design's until the damper is adjusted.
-export fn Damper.settings(self) -> Settings { @design.settings() }
+export fn Damper.settings(self) -> Settings {
+  // They're the numbers that each step uses, and that each reading's valves obey.
+  claim identical(result.bleed_diameter, @design.bleed.diameter)
+    and identical(result.compression_preload, @design.compression_valve.preload)
+    and identical(result.rebound_preload, @design.rebound_valve.preload)
+
+  @design.settings()
+}
 
 // Each interval so far in which the rebound chamber's oil bubbled, oldest first, even if it began
 // and ended inside one step. That happens when the damper is compressed faster than the gas can

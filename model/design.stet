@@ -60,6 +60,12 @@ pub data Settings {
   rebound_preload: F64,
 }
 
+pub spec fn Settings.are_valid(self) -> Bool {
+  0.0 <= @bleed_diameter < F64.infinity()
+    and 0.0 <= @compression_preload < F64.infinity()
+    and 0.0 <= @rebound_preload < F64.infinity()
+}
+
 // A number that no damper could have, such as the field "oil.density", which must be "positive".
 pub data BadInput { field: Text, must_be: Text }
 
