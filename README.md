@@ -106,8 +106,30 @@ int main(void) {
   the pressure that it would make, and 0.001 of a free share counts as at least 1,000 Pa.
   `max_substeps` (1,000) is the subdivision limit. It counts each substep that's tried, and so bounds a
   call's work. Pass your own `damper_Limits` to change them.
-- A damper keeps all its intervals, at 24 bytes each. The slice is good until its next step.
+- A damper keeps all its intervals, at 24 bytes each. The slice is good until its next step or adjustment.
 - Don't use two copies of one `damper_Damper`, or one from two threads. Separate dampers share nothing.
+
+## Turn the adjusters
+Before the first step or between any two, you can set the bleed's diameter and each valve's preload.
+The damper keeps its heat, its foam, its clock and its intervals.
+```c
+// These start as the design's. Give new values, in m and N, and not changes.
+damper_Settings settings = damper_Damper_settings(&made.ok);
+settings.bleed_diameter = 1e-3;
+settings.compression_preload = 60;
+settings.rebound_preload = 120;
+
+damper_NothingOrBadInput turned = damper_Damper_adjust(&made.ok, &settings);
+if (turned.kind == damper_NothingOrBadInput_failed) {
+  printf("Bad %.*s\n", (int)turned.failed.field.size, turned.failed.field.data);
+  damper_drop_BadInput(&turned.failed);
+}
+```
+- Each setting must be finite and zero or more, and a bleed of 0 is shut. The first bad one is refused by its name
+  in a design: `bleed.diameter`, `compression_valve.preload` or `rebound_valve.preload`. Then nothing changes.
+- Adjusting takes no time and moves no oil, so the force moves to its new level in later steps, with the usual lag.
+- The reading stays as it was, with one exception. A valve's plate has no mass, so if you change its preload while
+  it's open, or by enough to open it, its `lift` and `flow` change at once.
 
 ## The model
 | Part | Law |
@@ -148,6 +170,9 @@ bar, and release and dissolving times from 3 ms up. Their temperatures are all w
 | 10 Pa | All 300 | 0.2 N | 0.00001 | 0.004 ml | 2 µs |
 | | The worst of 3,000, run once | 0.3 N | 0.00002 | 0.03 ml | 2 µs |
 
+Another 300, half of them with air, get new settings every 4 ms, in mid-stroke. At the default tolerance, 290 are
+within 2 N, and all are within 8 N and 50 µs. At 10 Pa, all are within 0.2 N and 2 µs.
+
 The plain model is too slow to watch foam clear. So steps of 30 ms to 1,000 s at the default limits are compared
 with the library's own, a hundred times shorter and at 10 Pa. Of 1,000 drawn designs, 990 agree to 1 N, 0.001 of a
 share and 0.02 ml, and all of them to 4 N, 0.005 and 0.05 ml.
@@ -162,15 +187,20 @@ and the saturation pressure, and if a result matters, run it again with a tighte
 `max_substeps`.
 
 ## What's proved
-These hold for any design and any steps, in floating point as it runs. None of them says that a step
+These hold for any design, steps and adjustments, in floating point as it runs. None of them says that a step
 will be accepted.
 - A new damper starts at time 0, at the position and the temperature that were asked for.
 - A refused step leaves the damper exactly as it was.
 - An accepted step ends at the position and the time that were asked for, and the count of substeps
   that it reports is within the limit.
 - No step changes the design, or the figure for the oil that was poured in.
+- A refused adjustment leaves the damper exactly as it was, and so does one to the settings in force.
+- An accepted adjustment puts its settings in force. It keeps the rest of the design, the oil, the intervals,
+  and all of the reading except the valves' lifts and flows.
+- A setting that's negative or isn't finite is refused. Good ones are accepted, unless a valve's sizes are so
+  absurd that its lift or flow would then not be finite.
 - In each reading, a valve is shut and passes nothing unless the pressure is higher at its inlet, and
-  overcomes its spring's preload. The two valves are never both open.
+  overcomes the preload that's in force. The two valves are never both open.
 - Once its spring is overcome, a valve lifts by the law in the table, and never past its stop. Its flow
   is never backward, and nor is the total flow through the piston in any state that the solver tries.
 - The valve's formula gives a flow above zero for a lift of at least 0.1 µm, over the wide ranges of
@@ -214,6 +244,8 @@ volume matches its share of that air is only tested.
 - The formula for the oil that was poured in, and that each chamber's mass matches its pressure and volume.
 - That the chain of states includes bubbles that come and go inside a step, where an interval begins or
   ends between two states, and the size of its peak.
+- That an adjustment leaves a valve's reading alone if its preload stays, that turning away and straight back
+  changes nothing, the lag that follows, and which setting a refusal names.
 - The checks on a design, and the C side.
 
 Nothing has been compared with measurements of a real damper.
