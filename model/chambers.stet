@@ -270,7 +270,13 @@ fn chamber(fluid: Fluid, contents: Contents, volume: F64) -> Chamber {
 // What passes the piston. The total is as in `State.flow`.
 type Flows { rebound_valve: ValveState, compression_valve: ValveState, total: F64 }
 
-fn flows_between(design: Design, fluid: Fluid, rebound: Chamber, compression: Chamber) -> Flows {
+// As a call, this would make each step about 2% slower.
+inline fn flows_between(
+  design: Design,
+  fluid: Fluid,
+  rebound: Chamber,
+  compression: Chamber,
+) -> Flows {
   drop = compression.pressure - rebound.pressure
   compression_valve = design.compression_valve.respond(drop, fluid)
   rebound_valve = design.rebound_valve.respond(rebound.pressure - compression.pressure, fluid)
