@@ -153,6 +153,7 @@ test "with foam, the work of a round trip becomes heat, for any length of step a
     travel += 2.0 * move.travel().abs()
   }
 
+  // A turn may have shut the bleed.
   coarse.adjust(design.settings())
   work += work_to_move(coarse, 0.08, 0.1)
   _ = coarse.step(0.08, 0.1, limits)
