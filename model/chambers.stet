@@ -277,6 +277,9 @@ inline fn flows_between(
   rebound: Chamber,
   compression: Chamber,
 ) -> Flows {
+  claim if result.total > 0.0 { compression.pressure > rebound.pressure }
+  claim if result.total < 0.0 { compression.pressure < rebound.pressure }
+
   drop = compression.pressure - rebound.pressure
   compression_valve = design.compression_valve.respond(drop, fluid)
   rebound_valve = design.rebound_valve.respond(rebound.pressure - compression.pressure, fluid)
