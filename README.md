@@ -187,22 +187,26 @@ and the saturation pressure, and if a result matters, run it again with a tighte
 `max_substeps`.
 
 ## What's proved
-These hold for any design, steps and adjustments, in floating point as it runs. None of them says that a step
-will be accepted.
+These hold for any design, steps and adjustments, in floating point as it runs. None of them says that a design
+or a step will be accepted, or that a pressure or a force is accurate. The rules about flow are about its rate at
+an instant. That a step moves as much oil as those rates call for, and in that direction, is only tested.
 - A new damper starts at time 0, at the position and the temperature that were asked for.
 - A refused step leaves the damper exactly as it was.
 - An accepted step ends at the position and the time that were asked for, and the count of substeps
   that it reports is within the limit.
 - No step changes the design, or the figure for the oil that was poured in.
 - A refused adjustment leaves the damper exactly as it was, and so does one to the settings in force.
-- An accepted adjustment puts its settings in force. It keeps the rest of the design, the oil, the intervals,
-  and all of the reading except the valves' lifts and flows.
+- After an accepted adjustment, the damper has the new settings, and its valves obey the new preloads at once.
+  That the flow through the piston follows the new settings is only tested.
+- An adjustment keeps the rest of the design, the oil, the intervals, and all of the reading except the valves'
+  lifts and flows.
 - A setting that's negative or isn't finite is refused. Good ones are accepted, unless a valve's sizes are so
   absurd that its lift or flow would then not be finite.
 - In each reading, a valve is shut and passes nothing unless the pressure is higher at its inlet, and
   overcomes the preload that's in force. The two valves are never both open.
 - Once its spring is overcome, a valve lifts by the law in the table, and never past its stop. Its flow
-  is never backward, and nor is the total flow through the piston in any state that the solver tries.
+  is never backward.
+- The formula for the total flow through the piston never gives one from the lower pressure to the higher.
 - The valve's formula gives a flow above zero for a lift of at least 0.1 µm, over the wide ranges of
   size, oil and pressure in model/passages.stet. That a reading shows this flow is only tested.
 - In each reading, neither chamber is below the vapor pressure that the model gives for that temperature,
@@ -210,9 +214,9 @@ will be accepted.
 - A chamber's intervals are in order, don't touch, and lie between time 0 and the present. If a reading
   shows vapor, the latest one runs up to the present.
 - No step loses an interval or changes one that had ended. One that's going on can only grow.
-- A step notes an unbroken chain of states, from the reading before it to the one after. Each state that
-  has vapor is in an interval, and no interval reaches between two in a row that have none.
-- Those three hold for foaming intervals too, with being below the saturation pressure in place of having vapor.
+- A step looks for vapor at a series of instants, from its start to its end. Each instant that has vapor is in
+  an interval, and no interval reaches between two in a row that have none.
+- The last three rules hold for foaming intervals too, where a chamber is below the saturation pressure.
 - A damper that has no foaming interval has no foam at all. With a content of 0, it never has either.
 - No call panics, and each step ends. Running out of memory still aborts the process, and so does asking
   for the message of a number that isn't a `damper_Refusal`.
@@ -242,8 +246,8 @@ volume matches its share of that air is only tested.
 - That air changes nothing in a damper that stays well above the saturation pressure.
 - The other laws in the table, against hand formulas: steady force, lag, the gas spring, cooling and fading.
 - The formula for the oil that was poured in, and that each chamber's mass matches its pressure and volume.
-- That the chain of states includes bubbles that come and go inside a step, where an interval begins or
-  ends between two states, and the size of its peak.
+- That a step looks often enough to find bubbles that come and go inside it, just when an interval begins
+  and ends, and the size of its peak.
 - That an adjustment leaves a valve's reading alone if its preload stays, that turning away and straight back
   changes nothing, the lag that follows, and which setting a refusal names.
 - The checks on a design, and the C side.
