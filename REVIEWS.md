@@ -19,8 +19,8 @@ A separate calculation from README.md's laws agrees within 2 N. In the last row,
 shrinking oil for 159 s more, and then shuts and traps it.
 
 Each move is accepted in one substep, with no warning, and its rebound pressure is out by 160 to 510 times the
-tolerance. damper.h says that errors can reach tens of newtons, and README.md that long steps agree with short
-ones to 4 N. Of 10,800 such cooling runs, with pulls of up to 0.2 mm in 2 to 60 minutes, 279 were over 50 N out.
+tolerance. damper.h says that errors can reach tens of newtons, and the worst long step that README.md measured
+is 4 N out. Of 10,800 such cooling runs, with pulls of up to 0.2 mm in 2 to 60 minutes, 279 were over 50 N out.
 
 The seal needn't be perfect. With a clearance of 2 µm, at 20 bar and 6 °C, a rest of 840 s and a move to
 0.080018 m in 180 s give −190 N for −251 N. I didn't see it with the example's own clearance, or on the road.
