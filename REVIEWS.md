@@ -58,3 +58,59 @@ of 10 Pa there are still 7,509.
 - Worn on the road with steps of 0.1 µs to 10 ms, tolerances of 0.1 Pa to 100 bar, −60 to 260 °C, air times of
   10^-12 to 10^9 s, and bleeds and preloads from 0 to absurd.
 - README.md's two runs, its C examples under valgrind, and odd arguments to the sample caller.
+
+## 2027-01-08, of d6514e9
+A second look at the same code, where the first didn't go. One new bug, seen from C in the release build.
+Bugs 1 and 2 haven't been fixed.
+
+### Bug 3: short steps can lose all of a slow move's damping, above all with a large gas volume
+Take the example with `bleed.diameter` 0, and make it at 0.08 m and 20 °C. Pull it at a steady speed, in equal
+steps at the default limits. A `gas.volume` of 0.25 m³ is within the limit that NOTES.md gives, at which the gas
+holds its pressure over a stroke.
+
+| `gas.volume` | `leak.clearance` | Pull | Each step | Right force | The library's |
+|-|-|-|-|-|-|
+| 0.25 m³ | 20 µm | to 0.0797 m in 1 s | 1 µs | −548 N | **+292 N** |
+| 0.01 m³ | 10 µm | to 0.07995 m in 5 s | 1 µs | −105 N | **+293 N** |
+| 0.25 m³ | 10 µm | to 0.0797 m in 100 s | 0.1 ms | 154 N | **292 N** |
+| 0.25 m³ | 5 µm | to 0.0797 m in 1,000 s | 1 ms | 181 N | **292 N** |
+| 0.25 m³ | the example's | to 0.0797 m in 1 s | 1 µs | 228 N | **292 N** |
+| the example's | 10 µm | to 0.079996 m in 1 s | 0.1 µs | 278 N | **329 N** |
+
+The right forces are what the library gives for the same pull in one step, or in 100. A separate calculation from
+README.md's laws agrees within 0.3 N. In the first five rows the library ends with the force that it had at rest,
+as if the piston had no resistance. In the first, the chambers are 32 Pa apart, and should be 5.6 bar apart.
+
+A pressure can also get stuck. With 0.25 m³ and 20 µm, go to 0.079 m in one step of 10 ms, and rest for 30 s in
+steps of 10 µs. The leak should level the chambers, for 292 N. They end 1.27 bar apart, at **101 N**.
+
+Every step is accepted, with no warning. damper.h says that errors reach tens of newtons and shrink with the
+tolerance, but at 10 Pa each of these wrong forces is the same. With the example's gas volume, clearances of
+10 to 60 µm and steps of 1 µs or more, I saw under 2 N. With the example's bleed open, row 5 is under 1 N out.
+
+### For the owner to decide
+- **A pressure given in bar is accepted as pascals.** Worn with a saturation pressure of 5 has no foaming interval
+  in 1 s of the road, where 5 bar gives 11. The example with a gas pressure of 20 has 4 vapor intervals in its
+  rebound chamber, where 20 bar gives none. Both numbers are below the oil's vapor pressure. README.md warns only
+  of a bleed in mm. Should these be refused?
+- **README.md gives no figure for the force just as foam is squeezed flat.** The worst that I saw was 24 N, which
+  is over twice the worst in its table. Take 1.6 bar of gas, a content of 0.09, a saturation pressure of 1 bar and
+  settings of (1.8 mm, 12 N, 11 N), at 0.093 m and 20 °C. Go to 0.117 m in 18 s, to 0.14 m in 21 ms, and to 0.119 m
+  in 10 ms. That gives −3,891 N, and short steps at 20 Pa give −3,867 N. Is that close enough?
+
+### What else was tried, with no bug found
+- Needless refusals: none in 320,000 drawn steps at the default limits, of up to 4 m/s or 11 days. At 1 Pa and
+  10 Pa, each refused step passed with a higher limit.
+- 100,000 steps retried with a limit of one less than `substeps`, where that's over 1, and then of `substeps`.
+  The first was always refused, and the second gave the same reading and intervals, to the byte.
+- 100,000 drawn runs of three steps, against 300 times as many at 20 Pa. Temperatures were within 0.0001 K and
+  shares within 0.002. Intervals differed only at their ends, or near the vapor or saturation pressure.
+- 2.9 million drawn steps that passed in one or two substeps, with clearances of 10 µm or more: within 21 N.
+- 32,000 new dampers, half with their gas nearly gone, left to rest for 2,000 steps. Only bug 2 showed. It needs
+  no hot start: with 2.8 bar of gas, saturated at that, and a content of 0.252, go from 0.003 m to 0 in 0.2 s at
+  20 °C, and rest for 2,000 steps of 3.5 s. The rebound chamber gets 674 foaming intervals.
+- 23 of a design's numbers, taken to extremes one at a time on the road: within 9 N of shorter steps, where those
+  were accepted. Oil of 10^15 Pa or more, and a spring of 10^-9 N/m, can have steps refused.
+- Work against heat in vibrations of 1 to 100 µm at 30 to 3,000 Hz: within 0.1%. Each chamber's reserve and foam,
+  and the sum of the volumes, against hand formulas.
+- Eight dampers on eight threads, an hour of the road, and the road after a rest of 10^12 s.
