@@ -1,12 +1,5 @@
 # Notes
 
-## Open questions for the owner
-1. Should a valve's lift and flow follow a new preload at once? The ticket says that an adjusted damper reads
-   just as it did before, but also that the settings hold at once. In mid-stroke, the old reading could show a
-   valve open against a spring that now holds it shut, or the reverse, which breaks rule 2. So for now the plate,
-   which has no mass, goes at once to the lift that its new spring gives, even if it only opens more or less.
-   Only that valve's lift and flow change, and only if it's open before or after.
-
 ## Rules that must always hold
 1. No oil appears or goes missing: the chambers hold what was poured in, to one part in 10^12,
    however long the run.
@@ -40,7 +33,7 @@
   belong to the car.
 - A step is refused as `no_solution` if a chamber would run out of oil, which is to have a millionth
   of it or less. Finding that out takes substeps, so with a low limit it's refused as `subdivision_limit`.
-- There's no highest pressure, and no seal friction.
+- There's no seal friction.
 - Bubbling that goes on from one step to the next is one interval. A damper that's made with its oil
   already boiling, or below the saturation pressure, has an interval that starts at 0.
 - A foaming interval ends when the pressure is back at saturation, though its foam lingers. Its peak is
@@ -53,8 +46,8 @@
   as soon as it grows, its oil cools or its foam shrinks.
 - An adjustment gives new values to the bleed's diameter and the two preloads, which start as the design's.
   They hold at once, and until the next one. It can come before any step, any number of times.
-- Adjusting takes no time and moves no oil. The reading stays as it was, except as in question 1, and so do
-  the intervals. One that's going on carries on.
+- Adjusting takes no time and moves no oil. The intervals stay as they were, and one that's going on carries on.
+  The reading stays too, except that a valve's lift and flow follow its new preload at once.
 - Each setting must be finite and zero or more. The first bad one is refused by its name in a design, in the
   order bleed, compression valve, rebound valve.
 - An adjustment is refused as "design" if it would open a valve whose sizes are so absurd that its flow isn't

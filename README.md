@@ -144,8 +144,10 @@ if (turned.kind == damper_NothingOrBadInput_failed) {
 | Heat | All that the passages lose warms the oil and the metal together, as does work that's done on foam. Foam that grows takes that heat back. The air outside cools them. |
 
 Overheating isn't refused. The oil's laws are extrapolated, so it's for you to judge whether a real damper
-would survive. Nor is a passage that's too large for the piston: a bleed of 2, meant as 2 mm, gives no
-damping and no warning. Every interval that the solver finds is reported, however faint.
+would survive. There's no highest pressure either, even when the adjusters lock the piston: with the bleed shut
+and both preloads at 10,000 N, the example reaches about 1,000 bar on the road. And a passage that's too large for
+the piston is accepted, in a design or in an adjustment: a bleed of 2, meant as 2 mm, gives no damping and no
+warning. Every interval that the solver finds is reported, however faint.
 
 ## How accurate it is
 The tolerance limits each substep's error, and not a run's, so these are measurements and not promises.
@@ -178,7 +180,7 @@ with the library's own, a hundred times shorter and at 10 Pa. Of 1,000 drawn des
 share and 0.02 ml, and all of them to 4 N, 0.005 and 0.05 ml.
 
 Just after vapor collapses, the force changes so fast that being 10 µs early can put it 50 N out. With foam,
-it's least accurate just as the foam is squeezed flat.
+it's least accurate just as the foam is squeezed flat, where it can be 24 N out.
 
 While a chamber is within about the tolerance of its vapor pressure or its saturation pressure, an interval can
 be missed, added, joined to the next or drawn out. For example, a foamy damper whose compression chamber boils
