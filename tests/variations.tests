@@ -1,12 +1,13 @@
 // Insulated dampers of many kinds, for the other tests to draw from.
 
 import random { Rng }
-import /damper { Damper }
+import /damper { Damper, Reading }
 import /model/air { Air }
 import /model/bubbles { Interval }
 import /model/design { Cooling, Design, Gas, Settings, example_design }
 import /model/oil { Oil }
 import /model/passages { Bleed, Leak, Valve }
+import /model/subdivision { Limits, default_limits }
 
 // Each number picks a size from a wide range.
 pub data Variation {
@@ -81,6 +82,29 @@ pub fn aerated(gas_bar: F64, content: F64, saturation_bar: F64) -> Design {
 
 // Most of its gas has leaked away, and its oil is saturated at what's left.
 pub const worn = aerated(5.0, 0.45, 5.0)
+
+// Below the valves' pressures, oil can only leak through this clearance.
+pub fn with_no_bleed(take design: Design, clearance: F64) -> Design {
+  design.bleed.diameter = 0.0
+  design.leak.clearance = clearance
+  design
+}
+
+// Goes steadily to `position` in `seconds`, in equal steps.
+pub fn move_in_steps(
+  edit damper: Damper,
+  position: F64,
+  seconds: F64,
+  steps: Int,
+  limits: Limits = default_limits,
+) -> Reading {
+  (start, duration) = (damper.reading().position, seconds / F64(steps))
+  for i in 1..steps {
+    _ = damper.step(start + (position - start) * F64(i) / F64(steps), duration, limits)
+  }
+
+  damper.step(position, duration, limits)
+}
 
 pub fn settings(bleed_diameter: F64, compression_preload: F64, rebound_preload: F64) -> Settings {
   Settings { bleed_diameter, compression_preload, rebound_preload }
