@@ -29,6 +29,10 @@ pub fn Variation.draw(edit rng: Rng) -> Variation {
 pub fn linear(pick: u8, low: F64, high: F64) -> F64 { low + (high - low) * (F64(pick) / 255.0) }
 pub fn geometric(pick: u8, low: F64, high: F64) -> F64 { linear(pick, low.ln(), high.ln()).exp() }
 
+pub fn draw_geometric(edit rng: Rng, low: F64, high: F64) -> F64 { low * (high / low).pow(rng.float()) }
+
+pub const careful = Limits { pressure_tolerance: 10.0, max_substeps: 100_000 }
+
 pub fn Variation.design(self) -> Design {
   example = example_design()
   (preload, stiffness) = (linear(@preload, 0.0, 200.0), geometric(@stiffness, 1e3, 1e7))
@@ -133,6 +137,10 @@ pub fn intervals_of(damper: Damper) -> List<List<Interval>> {
     damper.rebound_foaming(),
     damper.compression_foaming(),
   ]
+}
+
+pub fn highest_peak(intervals: [Interval]) -> F64 {
+  intervals.map(interval => interval.peak_volume).max() else 0.0
 }
 
 pub fn is_within_a_percent(found: F64, expected: F64) -> Bool {
