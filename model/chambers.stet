@@ -68,6 +68,10 @@ pub fn State.drop(self) -> F64 { @compression.pressure - @rebound.pressure }
 
 pub fn State.mass_flow(self) -> F64 { @flow * @flow_density }
 
+pub fn State.has_open_valve(self) -> Bool {
+  @rebound_valve.lift > 0.0 or @compression_valve.lift > 0.0
+}
+
 // Whether each chamber that's below this pressure has some foam.
 pub fn State.has_foam_below(self, pressure: F64) -> Bool {
   (@rebound.foam_volume > 0.0 or not @rebound.pressure < pressure)

@@ -122,7 +122,9 @@ pub fn Substep.error(self, design: Design, start: State) -> F64 {
     chamber_error(design, start.compression, @middle.compression, @end.compression),
   )
 
-  without_foam = max(in_chambers, max(@gas_error(design, start), @vapor_error(design, start)))
+  in_volumes = max(@gas_error(design, start), @vapor_error(design, start))
+  in_oil = max(@flow_error(design, start), @swelling_error(design, start))
+  without_foam = max(in_chambers, max(in_volumes, in_oil))
   if design.air.content == 0.0 { return without_foam }
 
   in_foam = max(
@@ -138,6 +140,48 @@ pub fn Substep.error(self, design: Design, start: State) -> F64 {
 fn Substep.gas_error(self, design: Design, start: State) -> F64 {
   stiffness = design.gas.exponent * @middle.compression.pressure / @middle.gas_volume
   stiffness * bend(start.gas_volume, @middle.gas_volume, @end.gas_volume)
+}
+
+// The pressures can lie near a straight line and still be wrong, as when a valve shuts early in a
+// long substep and traps the wrong oil. So the oil that the flow could have misplaced counts too.
+fn Substep.flow_error(self, design: Design, start: State) -> F64 {
+  // A valve that stays open traps nothing, and in a crawl a soft one's flow bends from rounding.
+  if start.has_open_valve() and @middle.has_open_valve() and @end.has_open_valve() { return 0.0 }
+
+  @pressure_to_take_up(design, start, @stray_flow(start), @duration / 3.0)
+}
+
+// The oil swells or shrinks as it nears the air's temperature. Behind a tight piston that makes a
+// swing of pressure, which can cancel another bend, or be over before a long substep's middle. So
+// the bend in the swelling counts by itself.
+fn Substep.swelling_error(self, design: Design, start: State) -> F64 {
+  if design.cooling.conductance == 0.0 { return 0.0 }
+
+  in_kelvin = bend(start.temperature, @middle.temperature, @end.temperature)
+  seconds = heat.settling_time(design, start.rebound.oil_mass + start.compression.oil_mass)
+  in_volume = in_kelvin * design.oil.expansion * @middle.rebound.volume
+  @pressure_to_take_up(design, start, in_volume, seconds)
+}
+
+// The pressure that would take up a stray `volume` of oil in the rebound chamber, by squeezing
+// what's there and by driving oil through the passages for `seconds`. Vapor takes it up with none.
+fn Substep.pressure_to_take_up(
+  self,
+  design: Design,
+  start: State,
+  volume: F64,
+  seconds: F64,
+) -> F64 {
+  drops = @middle.drop().abs() + @end.drop().abs()
+  if drops == 0.0 or (start.rebound.has_vapor() and @end.rebound.has_vapor()) { return 0.0 }
+
+  flow_per_pascal = (@middle.flow.abs() + @end.flow.abs()) / drops
+  volume / (softness(design, @end.rebound) + flow_per_pascal * seconds)
+}
+
+// The room that a chamber's oil and foam give up for each Pa, in m³.
+fn softness(design: Design, chamber: Chamber) -> F64 {
+  chamber.volume / design.oil.bulk_modulus + chamber.foam_volume / chamber.pressure
 }
 
 // While the rebound chamber bubbles, its pressure hides any error in the oil that flowed in, until
@@ -171,8 +215,8 @@ fn release_error(design: Design, start: Chamber, middle: Chamber, end: Chamber) 
   saturation = design.air.saturation_pressure
   if min(start.pressure, min(middle.pressure, end.pressure)) >= saturation { return 0.0 }
 
-  softness = middle.volume / design.oil.bulk_modulus + middle.foam_volume / middle.pressure
-  in_volume = bend(start.foam_volume, middle.foam_volume, end.foam_volume) / softness
+  in_foam = bend(start.foam_volume, middle.foam_volume, end.foam_volume)
+  in_volume = in_foam / softness(design, middle)
   in_share = bend(start.free_share, middle.free_share, end.free_share)
   max(in_volume, in_share * max(saturation, least_share_weight))
 }

@@ -29,7 +29,9 @@ pub fn Variation.draw(edit rng: Rng) -> Variation {
 pub fn linear(pick: u8, low: F64, high: F64) -> F64 { low + (high - low) * (F64(pick) / 255.0) }
 pub fn geometric(pick: u8, low: F64, high: F64) -> F64 { linear(pick, low.ln(), high.ln()).exp() }
 
-pub fn draw_geometric(edit rng: Rng, low: F64, high: F64) -> F64 { low * (high / low).pow(rng.float()) }
+pub fn draw_geometric(edit rng: Rng, low: F64, high: F64) -> F64 {
+  low * (high / low).pow(rng.float())
+}
 
 pub const careful = Limits { pressure_tolerance: 10.0, max_substeps: 100_000 }
 
