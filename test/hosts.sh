@@ -9,6 +9,8 @@ compile() {
 
 compile checks
 dist/checks
+compile many_steps
+dist/many_steps
 compile rough_road
 
 # With enough gas, each minute is hotter and softer than the last, and nothing bubbles.

@@ -1,18 +1,10 @@
 // Checks the library from C, through the header that a caller gets.
 #include <math.h>
 #include <stdio.h>
-#include <stdlib.h>
 #include <string.h>
 
 #include "damper.h"
-
-#define EXPECT(condition)                                       \
-  do {                                                          \
-    if (!(condition)) {                                         \
-      fprintf(stderr, "line %d: %s\n", __LINE__, #condition);   \
-      exit(1);                                                  \
-    }                                                           \
-  } while (0)
+#include "expect.h"
 
 static bool text_is(damper_Text text, const char *expected) {
   return text.size == strlen(expected) && memcmp(text.data, expected, text.size) == 0;
