@@ -1,9 +1,14 @@
 // Oil that comes to rest at its saturation pressure, or just below it. The first two cases are also
 // in hosts/c/many_steps.c, in steps of 10 ms.
 
+import math { pi }
+import random { Rng }
 import /damper { Damper }
-import /model/subdivision { default_limits }
-import ./variations { aerated, is_within_a_percent, move_in_steps, worn }
+import /model/design { Design }
+import /model/subdivision { Limits, default_limits }
+import ./variations {
+  AirVariation, aerated, draw_geometric, is_within_a_percent, move_in_steps, with_no_bleed, worn,
+}
 
 fn worn_after_cooling_to(air_celsius: F64) -> Damper {
   var design = worn
@@ -38,4 +43,50 @@ test "a pull to full extension foams for a moment, and the rest that follows doe
   expect damper.rebound_foaming().size == 0
   [only] = damper.compression_foaming() else panic("there should be one interval")
   expect only.start.is_near(0.1994, 3e-4) and only.end.is_near(0.2001, 3e-4)
+}
+
+// Its oil was saturated as filled, so it's above saturation for as long as it's above 20 °C.
+fn draw_saturated_design(edit rng: Rng) -> Design {
+  var design = Design { ..worn, air: AirVariation.draw(edit rng).air() }
+  design.gas.pressure = design.air.saturation_pressure
+  design.oil.bulk_modulus = draw_geometric(edit rng, 1e8, 2e9)
+  if rng.below(2) == 0 { return design }
+
+  // Behind too tight a piston, the shrinking oil really would foam. This clearance feeds it with
+  // half the pressure that the gas has to spare. Both figures are for each kelvin above 20 °C.
+  (shrinkage, spare) = (30e-6 * 7.5e-4 / 304.0, design.gas.pressure / 293.15)
+  least = (12.0 * 0.025 * 0.01 * shrinkage / (pi * 0.046 * spare / 2.0)).cbrt()
+  with_no_bleed(design, draw_geometric(edit rng, least, 5.0 * least))
+}
+
+// Starts it warm at full extension, and rests it for 2 hours to a year, at any tolerance.
+fn after_drawn_rest(design: Design, edit rng: Rng) -> Damper {
+  limits = Limits { ..default_limits, pressure_tolerance: draw_geometric(edit rng, 100.0, 1e5) }
+  seconds = draw_geometric(edit rng, 7200.0, 3e7)
+  var damper = Damper.new(design, 0.0, 20.0 + draw_geometric(edit rng, 1e-3, 60.0))
+  _ = move_in_steps(edit damper, 0.0, seconds, 1 << rng.below(11), limits)
+  damper
+}
+
+test "no oil that stays at or above saturation foams, however long it rests, in any steps" {
+  var rng = random.new(1)
+  for _ in 0..1000 {
+    damper = after_drawn_rest(draw_saturated_design(edit rng), edit rng)
+    expect damper.rebound_foaming().size == 0 and damper.compression_foaming().size == 0
+  }
+}
+
+test "any oil that cools to 1 Pa or more below saturation foams in one interval, in any steps" {
+  var rng = random.new(2)
+  for _ in 0..1000 {
+    var design = draw_saturated_design(edit rng)
+    design.bleed = worn.bleed
+    pascals = draw_geometric(edit rng, 1.0, 1000.0)
+    design.cooling.air_temperature -= 293.15 * pascals / design.gas.pressure
+
+    damper = after_drawn_rest(design, edit rng)
+    for intervals in [damper.rebound_foaming(), damper.compression_foaming()] {
+      expect intervals is [only] and only.end == damper.reading().time
+    }
+  }
 }
