@@ -16,8 +16,9 @@
    10^12, and neither is ever negative.
 8. While neither chamber is below the saturation pressure, the total of free air never grows. A damper
    that has never been below it has no foam at all.
-9. The times when a chamber is below the saturation pressure are reported as foaming intervals, which
-   follow all the rules of the vapor intervals, and stay separate from them. With no air there are none.
+9. The times when a chamber is more than 0.1 Pa below the saturation pressure are reported as foaming intervals,
+   which follow all the rules of the vapor intervals, and stay separate from them. With no air there are none.
+   Oil that stays at or above its saturation pressure gets none, however long it rests.
 10. A refused adjustment changes nothing, not even the settings that were good.
 11. Adjusting to the settings already in force changes no answer, then or later.
 
@@ -35,11 +36,9 @@
   of it or less. Finding that out takes substeps, so with a low limit it's refused as `subdivision_limit`.
 - There's no seal friction.
 - Bubbling that goes on from one step to the next is one interval. A damper that's made with its oil
-  already boiling, or below the saturation pressure, has an interval that starts at 0.
-- A foaming interval ends when the pressure is back at saturation, though its foam lingers. Its peak is
+  already boiling, or foaming, has an interval that starts at 0.
+- A foaming interval ends when the pressure is back within 0.1 Pa of saturation, though its foam lingers. Its peak is
   the most foam that the chamber held in that time, including any left from before.
-- Oil that's exactly at the saturation pressure isn't foaming, so oil that was saturated as filled stays
-  clear while it rests at full extension and 20 °C.
 - A chamber's reserve is the room that it would take to make vapor at once: its foam swells, but no
   more air has time to come out.
 - While the compression chamber boils, nothing pushes oil into the rebound chamber, which then bubbles

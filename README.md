@@ -143,6 +143,10 @@ if (turned.kind == damper_NothingOrBadInput_failed) {
 | Bubbles | A chamber that's too large for its oil and foam stays at the vapor pressure, and vapor fills the rest. |
 | Heat | All that the passages lose warms the oil and the metal together, as does work that's done on foam. Foam that grows takes that heat back. The air outside cools them. |
 
+A pressure can be too near saturation to tell, so there's **a margin of 0.1 Pa**. The library takes the saturation
+pressure to be that much lower than the design's, and so does each rule in this README. Oil that was saturated as
+filled therefore stays clear when it comes back to rest at full extension and 20 °C.
+
 Overheating isn't refused. The oil's laws are extrapolated, so it's for you to judge whether a real damper
 would survive. There's no highest pressure either, even when the adjusters lock the piston: with the bleed shut
 and both preloads at 10,000 N, the example reaches about 1,000 bar on the road. And a passage that's too large for

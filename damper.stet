@@ -97,12 +97,11 @@ export fn Damper.new(design: Design, position: F64, temperature: F64) -> Damper 
         or result.reading().compression.vapor_volume > 0.0)
   }
 
-  // It starts with a foaming interval only if it starts below the saturation pressure.
-  spec saturation = design.air.saturation_pressure
+  // It starts with a foaming interval only if it starts over 0.1 Pa below saturation.
+  spec brink = design.air.saturation_pressure - 0.1
   claim if succeeds {
-    (result.rebound_foaming().is_empty() or result.reading().rebound.pressure < saturation)
-      and (result.compression_foaming().is_empty()
-        or result.reading().compression.pressure < saturation)
+    (result.rebound_foaming().is_empty() or result.reading().rebound.pressure < brink)
+      and (result.compression_foaming().is_empty() or result.reading().compression.pressure < brink)
   }
 
   design.check()
@@ -175,21 +174,21 @@ export fn Damper.step(edit self, position: F64, duration: F64, limits: Limits) -
       )
   }
 
-  // It reports foaming wherever they were below the saturation pressure, and nowhere else.
-  spec saturation = (old @design).air.saturation_pressure
+  // It reports foaming wherever they were over 0.1 Pa below saturation, and nowhere else.
+  spec brink = (old @design).air.saturation_pressure - 0.1
   claim if succeeds and @design.air.content != 0.0 {
     subdivision.solve(@design, @fill, old @state, asked, limits) returns solved
       and reports(
         @rebound_foaming(),
         (old self).rebound_foaming(),
         solved.trail.spans,
-        :rebound_below(saturation),
+        :rebound_below(brink),
       )
       and reports(
         @compression_foaming(),
         (old self).compression_foaming(),
         solved.trail.spans,
-        :compression_below(saturation),
+        :compression_below(brink),
       )
   }
 
@@ -294,7 +293,7 @@ export fn Damper.compression_bubbles(self) -> [Interval] {
   @bubbles.compression.intervals
 }
 
-// Each interval so far in which the rebound chamber was below the saturation pressure, so that air
+// Each interval so far in which the rebound chamber was over 0.1 Pa below saturation, so that air
 // could come out, with the most foam that it held. The foam lingers after the interval ends.
 // They're kept like the vapor intervals, and there are none if the oil has no air.
 export fn Damper.rebound_foaming(self) -> [Interval] {
@@ -364,15 +363,16 @@ export fn Damper.reading(self) -> Reading {
   claim 0.0 <= result.rebound.free_share <= 1.0 and result.rebound.foam_volume >= 0.0
   claim 0.0 <= result.compression.free_share <= 1.0 and result.compression.foam_volume >= 0.0
 
-  // A chamber that's below the saturation pressure has foam, and an interval up to the present.
+  // A chamber that's over 0.1 Pa below saturation has foam, and an interval up to the present.
   spec has_air = @design.air.content != 0.0
-  claim if has_air and upper < @design.air.saturation_pressure {
+  spec brink = @design.air.saturation_pressure - 0.1
+  claim if has_air and upper < brink {
     result.rebound.foam_volume > 0.0
       and @rebound_foaming().last() is some(latest)
       and latest.end == result.time
   }
 
-  claim if has_air and lower < @design.air.saturation_pressure {
+  claim if has_air and lower < brink {
     result.compression.foam_volume > 0.0
       and @compression_foaming().last() is some(latest)
       and latest.end == result.time

@@ -12,14 +12,19 @@ pub data Air {
   dissolving_time: F64,
 }
 
+// Oil has to be more than this far below its saturation pressure to foam, in Pa. Oil that was
+// saturated as filled comes to rest at just that pressure, and rounding mustn't tip it over.
+pub const saturation_margin = 0.1
+
 // The pressure below which the oil foams. Oil with no air never does.
 pub fn Air.foaming_pressure(self) -> F64 {
-  if @content == 0.0 { -F64.infinity() } else { @saturation_pressure }
+  if @content == 0.0 { -F64.infinity() } else { @saturation_pressure - saturation_margin }
 }
 
 // The free share that the air would settle to at this pressure.
 pub fn Air.target(self, pressure: F64) -> F64 {
-  if pressure < @saturation_pressure { 1.0 - pressure / @saturation_pressure } else { 0.0 }
+  foaming_pressure = @foaming_pressure()
+  if pressure < foaming_pressure { 1.0 - pressure / foaming_pressure } else { 0.0 }
 }
 
 // How much of the way to its target a free share goes, from below it and from above it.

@@ -10,10 +10,10 @@ fn after(seconds: F64, share: F64, first_target: F64, last_target: F64) -> F64 {
   late.toward(early.toward(share, first_target), last_target)
 }
 
-test "the target is the share by which the pressure is below saturation" {
-  expect air.target(1.25e5) == 0.75
-  expect air.target(each(5e5, 20e5)) == 0.0
-  expect air.target(5e5.nextafter(0.0)) > 0.0
+test "the target is the share by which the pressure is below saturation, less its margin" {
+  expect air.target(499_999.9 / 4.0) == 0.75
+  expect air.target(each(499_999.9, 5e5, 20e5)) == 0.0
+  expect air.target(499_999.9.nextafter(0.0)) > 0.0
 }
 
 test "a share rises with the release time and falls with the dissolving time, in any one stage" {

@@ -6,10 +6,6 @@
 import ./air { Air, Pace }
 import ./oil { Contents, Fluid, atmosphere }
 
-// Oil that was saturated as filled rests on the brink of foaming at full extension, and rounding
-// mustn't tip it over. So a pressure or a volume that's within this share of the brink is on it.
-const brink = 1e-13
-
 // A chamber's oil during a stage, before its final mass and pressure are known.
 pub data Mixture {
   air: Air,
@@ -33,9 +29,9 @@ pub spec fn has_no_foam(contents: Contents) -> Bool {
 
 pub spec fn Mixture.is_clear(self) -> Bool { is_nothing(@own_share) and is_nothing(@other_share) }
 
-// Clear oil stays clear, unless it's below the saturation pressure.
+// Clear oil stays clear, unless it's below the foaming pressure.
 pub spec fn Mixture.explains(self, contents: Contents) -> Bool {
-  not @is_clear() or contents.pressure < @air.saturation_pressure or has_no_foam(contents)
+  not @is_clear() or contents.pressure < @air.foaming_pressure() or has_no_foam(contents)
 }
 
 // The free share once the chamber has `mass` of oil. Oil that leaves doesn't change it.
@@ -98,9 +94,7 @@ pub fn Mixture.confine(self, mass: F64, volume: F64) -> Contents {
 pub fn Mixture.behind(self, cushion: Contents, volume: F64) -> Contents {
   claim @fluid.allows(result) and @explains(result)
 
-  saturation = @air.saturation_pressure
-  is_on_brink = cushion.pressure.is_near(saturation, brink * saturation)
-  pressure = if is_on_brink { saturation } else { cushion.pressure }
+  pressure = cushion.pressure
   mass = @mass_in(volume, pressure)
 
   // The foam would have to swell too, before there was room for vapor.
@@ -121,10 +115,8 @@ fn Mixture.with_foam(self, contents: Contents, mass: F64) -> Contents {
 // The pressure at which `mass` of oil and its foam just fill `volume`. The final share is a
 // straight line in the pressure on each of three stretches, and the room shows which one it's on.
 fn Mixture.pressure_in(self, mass: F64, volume: F64) -> F64 {
-  (share, saturation) = (@mixed_share(mass), @air.saturation_pressure)
-  saturated_room = @room(mass, saturation)
-  if saturated_room.is_near(volume, brink * volume) { return saturation }
-  if saturated_room > volume {
+  (share, saturation) = (@mixed_share(mass), @air.foaming_pressure())
+  if @room(mass, saturation) > volume {
     return @pressure_on_line(mass, volume, share * (1.0 - @late_pace.dissolving), 0.0)
   }
 

@@ -32,7 +32,7 @@ test "oil that comes in brings the other chamber's share, and oil that leaves ch
 
 test "air that has all the time it needs is at its target" {
   contents = Mixture { ..frozen, late_pace: at_once }.confine(0.8, each(1.01e-3, 1.5e-3, 1.0))
-  expect contents.free_share.is_near(1.0 - contents.pressure / 5e5, 1e-15)
+  expect contents.free_share.is_near(1.0 - contents.pressure / 499_999.9, 1e-15)
 }
 
 fn portion(pick: u8) -> F64 { F64(pick) / 255.0 }

@@ -93,7 +93,7 @@ pub fn solve(design: Design, fill: F64, start: State, motion: Motion, limits: Li
       continue
     }
 
-    error = piece.error(design, state)
+    error = piece.error(design, state, tolerance)
     if error <= tolerance {
       if piece.end.has_run_dry(fill) { fail Refusal.no_solution }
 

@@ -1,5 +1,6 @@
 // Moves the damper through one substep, and estimates the error of doing so.
 
+import ./air { Air, saturation_margin }
 import ./chambers { Chamber, Stage, State }
 import ./design { Design }
 import ./heat
@@ -69,7 +70,7 @@ pub fn attempt(
   }
 
   // One that's too long will be thrown away, so its heat isn't worth correcting.
-  if draft.error(design, start) > pressure_tolerance { return draft }
+  if draft.error(design, start, pressure_tolerance) > pressure_tolerance { return draft }
 
   // Work on foam is never left out, since it can add up to far more than the passages lose.
   lost = draft.loss(design, start)
@@ -116,7 +117,7 @@ fn work_in(before: Chamber, after: Chamber) -> F64 {
 //
 // That asks more than a right answer at the end does. It makes the substeps follow each swing of
 // pressure, so that a brief dip to the vapor pressure isn't stepped over.
-pub fn Substep.error(self, design: Design, start: State) -> F64 {
+pub fn Substep.error(self, design: Design, start: State, pressure_tolerance: F64) -> F64 {
   in_chambers = max(
     chamber_error(design, start.rebound, @middle.rebound, @end.rebound),
     chamber_error(design, start.compression, @middle.compression, @end.compression),
@@ -132,7 +133,12 @@ pub fn Substep.error(self, design: Design, start: State) -> F64 {
     release_error(design, start.compression, @middle.compression, @end.compression),
   )
 
-  max(without_foam, max(in_foam, @hidden_oil_error(design, start)))
+  in_crossing = pressure_tolerance * max(
+    crossing_doubt(design.air, start.rebound, @middle.rebound, @end.rebound),
+    crossing_doubt(design.air, start.compression, @middle.compression, @end.compression),
+  )
+
+  max(max(without_foam, in_crossing), max(in_foam, @hidden_oil_error(design, start)))
 }
 
 // The gas stiffens as it's squeezed, which can cancel a bend in its volume and leave its pressure
@@ -219,6 +225,21 @@ fn release_error(design: Design, start: Chamber, middle: Chamber, end: Chamber) 
   in_volume = in_foam / softness(design, middle)
   in_share = bend(start.free_share, middle.free_share, end.free_share)
   max(in_volume, in_share * max(saturation, least_share_weight))
+}
+
+// An error that's well within the tolerance could still begin or end a foaming interval. So a
+// crossing is believed only if the pressure goes past by twice its bend, and then this is at
+// most 1.
+fn crossing_doubt(air: Air, start: Chamber, middle: Chamber, end: Chamber) -> F64 {
+  brink = air.foaming_pressure()
+  past = if start.pressure < brink {
+    max(middle.pressure, end.pressure) - brink
+  } else {
+    brink - min(middle.pressure, end.pressure)
+  }
+
+  if past < 0.0 { return 0.0 }
+  2.0 * bend(start.pressure, middle.pressure, end.pressure) / (past + saturation_margin)
 }
 
 fn chamber_error(design: Design, start: Chamber, middle: Chamber, end: Chamber) -> F64 {

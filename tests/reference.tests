@@ -79,10 +79,13 @@ fn Model.settled(take self) -> Model {
   self
 }
 
+// README.md gives this margin.
+fn Model.saturation(self) -> F64 { @design.air.saturation_pressure - 0.1 }
+
 // The air that comes out of a side's oil each second, less what dissolves.
 fn Model.release(self, side: Side) -> F64 {
   air = @design.air
-  (share, target) = (@share(side), max(1.0 - side.pressure / air.saturation_pressure, 0.0))
+  (share, target) = (@share(side), max(1.0 - side.pressure / @saturation(), 0.0))
   @all_air(side) * (target - share)
     / (if share < target { air.release_time } else { air.dissolving_time })
 }
@@ -162,7 +165,7 @@ data Run {
 
 // Goes at one speed for 4 ms.
 fn Model.advance(edit self, speed: F64, edit run: Run) {
-  saturation = if @design.air.content > 0.0 { @design.air.saturation_pressure } else { 0.0 }
+  saturation = if @design.air.content > 0.0 { @saturation() } else { 0.0 }
   for _ in 0..4000 {
     if @upper.pressure < saturation { run.upper_peak = max(run.upper_peak, @foam(@upper)) }
 

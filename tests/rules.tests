@@ -57,7 +57,8 @@ fn expect_foaming_reported(design: Design, damper: Damper) {
     (damper.rebound_foaming(), reading.rebound),
     (damper.compression_foaming(), reading.compression),
   ] {
-    is_foaming = design.air.content > 0.0 and chamber.pressure < design.air.saturation_pressure
+    is_foaming =
+      design.air.content > 0.0 and chamber.pressure < design.air.saturation_pressure - 0.1
     if is_foaming { expect chamber.foam_volume > 0.0 }
     expect_reported(intervals, if is_foaming { chamber.foam_volume } else { 0.0 }, reading.time)
   }
