@@ -53,8 +53,37 @@ static void oil_that_cools_past_saturation_foams_once(void) {
   damper_drop_Damper(&damper);
 }
 
+static damper_Damper make_with_no_bleed(double gas_volume, double clearance) {
+  damper_Design design = damper_example_design();
+  design.bleed.diameter = 0;
+  design.gas.volume = gas_volume;
+  design.leak.clearance = clearance;
+  return make(&design, 0.08, 20);
+}
+
+static void a_slow_pull_has_one_force(double gas_volume, double clearance, double position, double seconds,
+                                      int steps, double force) {
+  damper_Damper coarse = make_with_no_bleed(gas_volume, clearance);
+  damper_Damper fine = make_with_no_bleed(gas_volume, clearance);
+  EXPECT(fabs(move(&coarse, position, seconds, 1) - force) < 5);
+  EXPECT(fabs(move(&fine, position, seconds, steps) - force) < 5);
+  damper_drop_Damper(&coarse);
+  damper_drop_Damper(&fine);
+}
+
+static void a_rest_levels_the_chambers(void) {
+  damper_Damper damper = make_with_no_bleed(0.25, 20e-6);
+  EXPECT(fabs(move(&damper, 0.079, 0.01, 1) + 1112) < 5);
+  EXPECT(fabs(move(&damper, 0.079, 30, 3000000) - 292) < 5);
+  damper_drop_Damper(&damper);
+}
+
 int main(void) {
   oil_that_cools_to_saturation_never_foams();
   oil_that_cools_past_saturation_foams_once();
+  a_slow_pull_has_one_force(0.01, 10e-6, 0.07995, 5, 5000000, -105);
+  a_slow_pull_has_one_force(0.25, 5e-6, 0.0797, 1000, 1000000, 181);
+  a_slow_pull_has_one_force(130e-6, 10e-6, 0.079996, 1, 10000000, 278);
+  a_rest_levels_the_chambers();
   puts("The runs of many steps passed.");
 }
