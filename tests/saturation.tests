@@ -49,6 +49,7 @@ test "a pull to full extension foams for a moment, and the rest that follows doe
 fn draw_saturated_design(edit rng: Rng) -> Design {
   var design = Design { ..worn, air: AirVariation.draw(edit rng).air() }
   design.gas.pressure = design.air.saturation_pressure
+  if rng.below(2) == 0 { design.gas.volume = draw_geometric(edit rng, 1e-4, 0.25) }
   design.oil.bulk_modulus = draw_geometric(edit rng, 1e8, 2e9)
   if rng.below(2) == 0 { return design }
 

@@ -1,9 +1,11 @@
 // A slow move or a rest keeps its damping in very short steps. Runs of many millions of steps are
 // in hosts/c/many_steps.c.
 
-import /damper { Damper }
+import math { pi }
+import /damper { Damper, Reading }
 import /model/design { example_design }
-import ./variations { move_in_steps, with_no_bleed }
+import /model/subdivision { default_limits }
+import ./variations { geometric, move_in_steps, with_no_bleed }
 
 test "a slow pull against a large volume of gas has one force, in one step or in a million" {
   set_time_limit(120s)
@@ -12,4 +14,37 @@ test "a slow pull against a large volume of gas has one force, in one step or in
   design.gas.volume = 0.25
   var damper = Damper.new(design, 0.08, 20.0)
   expect move_in_steps(edit damper, 0.0797, 1.0, each(1, 1_000_000)).force.is_near(-548.0, 5.0)
+}
+
+fn drop_in(reading: Reading) -> F64 { reading.compression.pressure - reading.rebound.pressure }
+
+// A slow leak is a resistance, and the rebound chamber's oil is a spring.
+test "in steps of any shortness, the pressure builds up and leaks away as the hand formula says" (
+  gas: u8,
+  oil: u8,
+  leak: u8,
+  duration: u8,
+  stride: u8,
+) {
+  var design = with_no_bleed(example_design(), geometric(leak, 1e-6, 20e-6))
+  design.compression_volume = each(290e-6, geometric(oil, 290e-6, 0.25))
+  design.gas.volume = geometric(gas, design.compression_volume / 2.0, 0.25)
+  design.cooling.conductance = 0.0
+
+  // It's pulled by 10^-15 to 10^-9 m in each step, or else rests after a jolt.
+  steps = 500
+  (jolt, travel) = each((0.0, -F64(steps) * geometric(stride, 1e-15, 1e-9)), (-1e-6, 0.0))
+  seconds = F64(steps) * geometric(duration, 1e-9, 1e-3)
+  var damper = Damper.new(design, 0.08, 40.0)
+  first = drop_in(damper.step(0.08 + jolt, 1e-6, default_limits))
+  last = drop_in(move_in_steps(edit damper, 0.08 + jolt + travel, seconds, steps))
+
+  resistance = 12.0 * 16e-6 * 837.3 * 0.01 / (pi * 0.046 * design.leak.clearance.powi(3))
+  stiffness = 1.2e9 / (30e-6 + design.ring_area() * 0.08)
+  steady = resistance * design.ring_area() * travel / seconds
+  expected = (first - steady) * (-seconds * stiffness / resistance).expm1()
+
+  // This is README.md's limit on the oil that rounding can misplace.
+  misplaced = F64(steps) * 3e-15 * (30e-6 + design.compression_volume)
+  expect (last - first).is_near(expected, 0.01 * expected.abs() + stiffness * misplaced)
 }
