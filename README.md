@@ -183,6 +183,15 @@ The plain model is too slow to watch foam clear. So steps of 30 ms to 1,000 s at
 with the library's own, a hundred times shorter and at 10 Pa. Of 1,000 drawn designs, 990 agree to 1 N, 0.001 of a
 share and 0.02 ml, and all of them to 4 N, 0.005 and 0.05 ml.
 
+Another 1,000 have no bleed and a clearance of 0 to 20 µm, and are warming or cooling. Each takes a rest and a move
+of 1 s to 10 days, in one step and in a hundred. 980 agree to 2 N, and all of them to 5 N.
+
+**Short steps are limited only by rounding,** which can misplace 3 parts in 10^15 of all the oil in each step,
+whatever the gas's volume. In the example at mid-stroke, it takes at least 80 million steps for that to add up to
+1 N, and a move loses its damping if each step is under 10^-15 m. More oil is worse in proportion: with 0.25 m³ in
+the compression chamber, those limits are 100,000 steps and 10^-12 m. And while the compression chamber boils,
+vapor doesn't start in the other one unless a step makes over 4 parts in 10^12 of the oil's volume.
+
 Just after vapor collapses, the force changes so fast that being 10 µs early can put it 50 N out. With foam,
 it's least accurate just as the foam is squeezed flat, where it can be 24 N out.
 

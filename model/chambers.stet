@@ -1,10 +1,13 @@
 // The inside of the damper at one instant.
 //
 // Once the piston's position and the temperature are known, one more number settles everything: the
-// volume of the *cushion*, which is the gas and any vapor in the compression chamber. It gives that
-// chamber's pressure and so its oil, and the rest of the oil is in the rebound chamber. So a solver
-// has one unknown, and no error of its can lose oil. That's so with foam too, since the free shares
-// follow from the state before, the oil that has crossed, and the pressures.
+// *room* that the compression chamber's oil and foam take. The rest of the space below the piston
+// is the *cushion*, of gas and any vapor. That gives the chamber's pressure and so its oil, and the
+// rest of the oil is in the rebound chamber. So a solver has one unknown, and no error of its can
+// lose oil. That's so with foam too, since the free shares follow from the state before, the oil
+// that has crossed, and the pressures.
+//
+// The cushion would serve as the unknown too, but a large one has too few digits to place the oil.
 
 import ./air { Pace, at_once }
 import ./design { Design }
@@ -16,9 +19,18 @@ import ./root
 // The oil in the two chambers differs from what was poured in by at most this share of it.
 export const mass_tolerance = 1e-12
 
-// The cushion is solved to this share of the space that it's in, which is about 0.01 Pa in a car's
-// damper.
-const cushion_tolerance = 1e-12
+// The oil that a search misplaces changes the rebound chamber's pressure by at most this, in Pa.
+const search_tolerance = 0.002
+
+// What it misplaces adds up from stage to stage. So that's also held to this share of what the
+// piston sweeps in the stage, and then it doesn't matter how many stages a move is cut into.
+const sweep_tolerance = 1e-7
+
+// But it can't be held to less than this share of all the oil.
+const rounding = 4.0 * F64.epsilon()
+
+// Rounding can leave up to this share of all the oil's volume as vapor.
+const vapor_trace = 2e-12
 
 // A chamber with less than this share of the oil has run dry. It's well above the solver's
 // tolerance, so that a substep can end below it. Otherwise they'd shrink until rounding hid their
@@ -51,7 +63,7 @@ pub fn Chamber.slack(self) -> F64 { @vapor_volume - @reserve }
 pub data State {
   position: F64,
   temperature: F64,
-  cushion: F64,
+  room: F64,
   gas_volume: F64,
   rebound: Chamber,
   compression: Chamber,
@@ -125,7 +137,7 @@ pub spec fn State.has_working_valves(self, design: Design) -> Bool {
     and design.rebound_valve.is_safe(@rebound_valve)
 }
 
-// All that doesn't depend on the cushion, worked out once for each search.
+// All that doesn't depend on the room, worked out once for each search.
 type Conditions {
   position: F64,
   temperature: F64,
@@ -233,7 +245,7 @@ fn Conditions.level(self, pressure: F64) -> F64 {
 
 // The gas sets the compression chamber's pressure, unless that would be below the vapor pressure.
 // Then the gas stops expanding, and the rest of the cushion is vapor.
-fn compression_contents(design: Design, at: Conditions, cushion: F64) -> Contents {
+fn compression_contents(design: Design, at: Conditions, room: F64) -> Contents {
   claim if at.suit(design) { at.fluid.allows(result) }
   claim if at.mixtures is some(both) {
     both.compression.explains(result)
@@ -241,11 +253,11 @@ fn compression_contents(design: Design, at: Conditions, cushion: F64) -> Content
     has_no_foam(result)
   }
 
-  gas = design.gas
+  (gas, cushion) = (design.gas, at.space - room)
   pressure = at.warm_gas_pressure * (gas.volume / cushion).pow(gas.exponent)
   contents = at.fluid.settle(pressure, cushion - at.largest_gas_volume)
   mixtures = at.mixtures else return contents
-  mixtures.compression.behind(contents, at.space - cushion)
+  mixtures.compression.behind(contents, room)
 }
 
 fn rebound_contents(at: Conditions, oil_mass: F64) -> Contents {
@@ -259,13 +271,14 @@ fn rebound_contents(at: Conditions, oil_mass: F64) -> Contents {
   mixtures.rebound.confine(oil_mass, at.rebound_volume)
 }
 
-fn chamber(fluid: Fluid, contents: Contents, volume: F64) -> Chamber {
+// The oil and its foam take `room`, and vapor takes the rest of the `volume`.
+fn chamber(fluid: Fluid, contents: Contents, volume: F64, room: F64) -> Chamber {
   Chamber {
     pressure: contents.pressure,
     volume,
     vapor_volume: contents.vapor_volume(),
     reserve: max(-contents.slack, 0.0),
-    oil_mass: fluid.weigh(contents, volume),
+    oil_mass: fluid.weigh(contents, room),
     free_share: contents.free_share,
     foam_volume: contents.foam_volume,
   }
@@ -292,7 +305,7 @@ inline fn flows_between(
   Flows { rebound_valve, compression_valve, total }
 }
 
-fn state_for(design: Design, fill: F64, at: Conditions, cushion: F64) -> State {
+fn state_for(design: Design, fill: F64, at: Conditions, room: F64) -> State {
   // The flow that the solver uses never runs from the lower pressure to the higher.
   claim if result.flow > 0.0 { result.compression.pressure > result.rebound.pressure }
   claim if result.flow < 0.0 { result.compression.pressure < result.rebound.pressure }
@@ -300,18 +313,17 @@ fn state_for(design: Design, fill: F64, at: Conditions, cushion: F64) -> State {
   claim if at.suit(design) and result.is_sound(design, fill) { at.admit(design, result) }
 
   fluid = at.fluid
-  below = compression_contents(design, at, cushion)
-  gas_volume = cushion - below.vapor_volume()
-  compression = chamber(fluid, below, at.space - gas_volume)
+  below = compression_contents(design, at, room)
+  compression = chamber(fluid, below, room + below.vapor_volume(), room)
   above = rebound_contents(at, fill - compression.oil_mass)
-  rebound = chamber(fluid, above, at.rebound_volume)
+  rebound = chamber(fluid, above, at.rebound_volume, at.rebound_volume - above.vapor_volume())
   flows = flows_between(design, fluid, rebound, compression)
 
   State {
     position: at.position,
     temperature: at.temperature,
-    cushion,
-    gas_volume,
+    room,
+    gas_volume: at.space - compression.volume,
     rebound,
     compression,
     rebound_valve: flows.rebound_valve,
@@ -334,33 +346,38 @@ pub fn State.with_passages(self, design: Design) -> State {
 }
 
 // Finds the state in which `surplus` is zero. That's how much more oil the rebound chamber has than
-// it should, in kg, and it has to rise with the cushion. Returns none if there's no such state.
+// it should, in kg, and it has to fall as the room grows. The piston has `swept` this volume since
+// the state before. Returns none if there's no such state.
 fn solve(
   design: Design,
   fill: F64,
   at: Conditions,
   guess: F64,
+  swept: F64,
   surplus: fn(State) -> F64,
 ) -> State? {
   proved require at.suit(design)
   claim if result is some(state) { state.is_sound(design, fill) and at.admit(design, state) }
 
-  // Foam takes up some of the room that the cushion leaves, so less oil moves.
+  // Foam takes up some of the room, so less oil moves.
   most_foam = at.mixtures?.rebound.most_foam() else 0.0
+  all_oil = design.rebound_volume + design.compression_volume
+  softness = at.rebound_volume / at.fluid.bulk_modulus
+  tolerance = min(search_tolerance * softness, sweep_tolerance * swept.abs())
   search = root.Search {
     low: 0.0,
     high: at.space,
     guess,
     least_slope: at.fluid.resting_density / (1.0 + most_foam),
-    tolerance: cushion_tolerance * at.space,
+    tolerance: max(tolerance, rounding * all_oil),
   }
 
-  // The root is the last cushion that was tried, so its state needn't be worked out again.
+  // The root is the last room that was tried, so its state needn't be worked out again.
   var latest: State? = none
-  cushion = try root.find_root(search, trial => {
+  room = try root.find_root(search, trial => {
     tried = state_for(design, fill, at, trial)
     latest = tried
-    surplus(tried)
+    -surplus(tried)
   })
 
   var state = try latest
@@ -368,8 +385,9 @@ fn solve(
   // While the compression chamber boils, a full rebound chamber rests on the brink of bubbling.
   // The search's tolerance and rounding can tip it over, so that trace of vapor is filled with oil.
   vapor = state.rebound.vapor_volume
-  if 0.0 < vapor <= 2.0 * search.tolerance {
-    state = state_for(design, fill, at, cushion + vapor + search.tolerance)
+  if state.compression.has_vapor()
+      and 0.0 < vapor <= 2.0 * search.tolerance + vapor_trace * all_oil {
+    state = state_for(design, fill, at, room - vapor - search.tolerance)
   }
 
   if state.is_sound(design, fill) { state } else { none }
@@ -433,7 +451,7 @@ fn solve_level(design: Design, fill: F64, at: Conditions) -> State? {
   proved require at.suit(design)
   claim if result is some(state) { state.is_sound(design, fill) and at.admit(design, state) }
 
-  solve(design, fill, at, design.gas.volume, state => {
+  solve(design, fill, at, at.space - design.gas.volume, 0.0, state => {
     state.rebound.oil_mass - at.level(state.compression.pressure)
   })
 }
@@ -481,10 +499,10 @@ fn solve_stage(design: Design, fill: F64, near: State, stage: Stage, at: Conditi
   proved require at.suit(design)
   claim if result is some(state) { state.is_sound(design, fill) and at.admit(design, state) }
 
-  // Oil hardly compresses, so the cushion gives up about what the rod takes.
-  guess = near.cushion - design.rod_area() * (stage.position - near.position)
+  // Oil hardly compresses, so about as much crosses as the piston sweeps.
+  swept = design.ring_area() * (stage.position - near.position)
   known_mass = stop_at_level(stage.known_mass, near, at)
-  solve(design, fill, at, guess, state => {
+  solve(design, fill, at, near.room - swept, swept, state => {
     state.rebound.oil_mass - known_mass - stage.seconds * state.mass_flow()
   })
 }
@@ -494,7 +512,7 @@ fn solve_stage(design: Design, fill: F64, near: State, stage: Stage, at: Conditi
 fn stop_at_level(known_mass: F64, near: State, at: Conditions) -> F64 {
   // The piston and the heat move the level, and the flow may reach it at any time in the stage.
   (below, above) = (near.compression, near.rebound)
-  density = below.oil_mass / (below.volume - below.vapor_volume - below.foam_volume)
+  density = below.oil_mass / (near.room - below.foam_volume)
   foam_per_kilogram = above.foam_volume * above.pressure / (below.pressure * above.oil_mass)
   first_level = density * above.volume / (1.0 + density * foam_per_kilogram)
   last_level = at.level(max(below.pressure, at.fluid.vapor_pressure))

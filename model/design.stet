@@ -130,8 +130,8 @@ pub fn Design.check(self) {
   check_air(@air)
 }
 
-// The solver places the oil to within a share of the space below the piston. If that space were
-// vast, a step's whole flow could be lost in the error.
+// The volumes below the piston have only so many digits. If they were vast, a step's whole flow
+// could be lost in their rounding.
 fn check_solvable(field: Str, volume: F64, swept: F64) {
   check_that(field, volume, volume <= 1000.0 * swept, "at most 1,000 times what the piston sweeps")
 }

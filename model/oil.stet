@@ -95,7 +95,7 @@ pub fn Fluid.confine(self, mass: F64, volume: F64) -> Contents {
   @settle(pressure, volume - mass / @density(@vapor_pressure))
 }
 
-// The mass of the oil in a chamber of this `volume`.
-pub fn Fluid.weigh(self, contents: Contents, volume: F64) -> F64 {
-  @density(contents.pressure) * (volume - contents.vapor_volume() - contents.foam_volume)
+// The mass of the oil that takes this `room` with its foam.
+pub fn Fluid.weigh(self, contents: Contents, room: F64) -> F64 {
+  @density(contents.pressure) * (room - contents.foam_volume)
 }

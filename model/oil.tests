@@ -45,5 +45,6 @@ test "oil that can't fill its chamber leaves vapor, and isn't stretched" {
 test "confined oil weighs what was put in" (milligrams: u16, celsius: u8) {
   fluid = light_oil.at(F64(celsius))
   mass = F64(milligrams) * 1e-6
-  expect fluid.weigh(fluid.confine(mass, 4e-5), 4e-5).is_near(mass, 1e-16)
+  contents = fluid.confine(mass, 4e-5)
+  expect fluid.weigh(contents, 4e-5 - contents.vapor_volume()).is_near(mass, 1e-16)
 }

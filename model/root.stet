@@ -11,7 +11,7 @@ pub data Search {
   guess: F64,
   // The function rises at least about this steeply, so a small value shows that the root is near.
   least_slope: F64,
-  // How far from the root the answer may be.
+  // How far from the root the answer may be, unless rounding keeps it from being that near.
   tolerance: F64,
 }
 
@@ -30,7 +30,8 @@ pub fn find_root(search: Search, f: fn(F64) -> F64) -> F64? {
     if y.abs() <= search.least_slope * search.tolerance { return x }
 
     if y < 0.0 { low = x } else { high = x }
-    if high - low <= search.tolerance {
+    tolerance = max(search.tolerance, 2.0 * F64.epsilon() * x.abs())
+    if high - low <= tolerance {
       // Only a change of sign shows that there's a root, and that moves both ends.
       return if low > search.low and high < search.high { x } else { none }
     }
@@ -39,7 +40,7 @@ pub fn find_root(search: Search, f: fn(F64) -> F64) -> F64? {
     previous = (x, y)
 
     // A move that's at least this long steps over a root that's very near, and so traps it.
-    move = max((y / slope).abs(), search.tolerance / 2.0)
+    move = max((y / slope).abs(), tolerance / 2.0)
     secant = x - move.copysign(y)
     is_useful = low < secant < high and move < move_before / 2.0
     next = if is_useful { secant } else { (low + high) / 2.0 }

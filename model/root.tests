@@ -37,3 +37,8 @@ test "a root outside the range isn't found" {
 test "a function that isn't finite has no root" {
   expect find_root(search, _ => each(F64.nan(), F64.infinity())) is none
 }
+
+test "a tolerance that's finer than rounding finds the root as nearly as it can" {
+  found = find_root(Search { ..search, tolerance: 0.0 }, x => x * x - 0.5)
+  expect found is some(x) and x.is_near(0.5.sqrt(), 4e-16)
+}
