@@ -424,3 +424,31 @@ test "a step that's refused after it has found bubbles records none" {
   expect refused.step(0.12, 0.04, limits) fails :subdivision_limit
   expect refused == start
 }
+
+// The example, with these pressures in Pa.
+fn with_pressures(gas: F64, content: F64, saturation: F64) -> Design {
+  var design = example
+  (design.gas.pressure, design.air.content, design.air.saturation_pressure) =
+    (gas, content, saturation)
+  design
+}
+
+test "a pressure that was typed in bar is refused by its name" {
+  pascals = each(5.0, 20.0, 999.0)
+  expect Damper.new(with_pressures(pascals, 0.0, 5e5), 0.08, 20.0) fails BadInput {
+    field: "gas.pressure",
+    must_be: "at least 1,000 Pa",
+  }
+
+  expect Damper.new(with_pressures(5e5, 0.45, pascals), 0.08, 20.0) fails BadInput {
+    field: "air.saturation_pressure",
+    must_be: "at least 1,000 Pa",
+  }
+}
+
+test "1,000 Pa is accepted, and so is any saturation pressure if there's no air" {
+  boiling = Damper.new(with_pressures(1000.0, 0.0, 5e5), 0.0, 60.0)
+  expect boiling.compression_bubbles() is [only] and only.start == 0.0
+  expect Damper.new(with_pressures(5e5, 0.45, 1000.0), 0.08, 20.0) succeeds
+  expect Damper.new(with_pressures(5e5, 0.0, 5.0), 0.08, 20.0) succeeds
+}

@@ -33,6 +33,11 @@ $1 == 1 {
 } END { exit !good }' dist/foamy.txt
 grep -q '^The compression chamber foamed 0 times' dist/foamy.txt
 
+# A saturation pressure of 0 means no air.
+dist/rough_road 5 1 0 > dist/airless.txt
+grep -q '^The rebound chamber bubbled 364 times' dist/airless.txt
+grep -q '^The rebound chamber foamed 0 times' dist/airless.txt
+
 # Takes a pattern for the message, and then the arguments.
 expect_refusal() {
   message=$1
@@ -43,8 +48,13 @@ expect_refusal() {
   grep -qx "$message" dist/refused.txt
 }
 
-expect_refusal 'gas.pressure must be positive' -1
-expect_refusal 'air.content must be zero or more' 5 1 -1
+for bar in -1 1e-323 0.009; do
+  expect_refusal 'gas.pressure must be at least 1,000 Pa' $bar
+  expect_refusal 'air.saturation_pressure must be at least 1,000 Pa' 5 1 $bar
+done
+for bar in nan inf -inf; do
+  expect_refusal 'air.saturation_pressure must be finite' 5 1 $bar
+done
 expect_refusal 'usage: .*' 5 1 5bar
 expect_refusal 'usage: .*' 5 1 ''
 expect_refusal 'usage: .*' 5 1 5 5
