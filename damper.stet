@@ -83,6 +83,12 @@ export fn Damper.new(design: Design, position: F64, temperature: F64) -> Damper 
   // The other claims are about this design, and so about the caller's own valves and oil.
   claim if succeeds { identical(result.design, design) }
 
+  // No damper runs on a pressure that was meant as bar.
+  claim if succeeds {
+    design.gas.pressure >= 1000.0
+      and (design.air.content == 0.0 or design.air.saturation_pressure >= 1000.0)
+  }
+
   // It starts as the caller asked.
   claim if succeeds {
     result.reading().time == 0.0
