@@ -26,8 +26,8 @@
 - A design gives the gas's pressure and the volumes as filled, at 20 °C and full extension, with all
   air dissolved. A damper that starts compressed, warm or foamy has a higher pressure.
 - A new damper starts settled: it has one pressure, and both free shares are at their target.
-- The air's content must be finite and zero or more. Its saturation pressure and its two times must be
-  finite and positive, but are ignored when the content is 0.
+- The air's content must be finite and zero or more. Its saturation pressure must be finite and at least 1,000 Pa,
+  and its two times finite and positive, but all three are ignored when the content is 0.
 - The gas and the compression chamber can each be at most 1,000 times the volume that the piston sweeps.
   That much gas holds its pressure to 0.2% over a stroke.
 - Both ends of the stroke can be reached. A position beyond them is refused, since the bump stops

@@ -96,6 +96,7 @@ int main(void) {
 ```
 - Units are SI, temperatures are in °C, and pressures are absolute. A positive force pushes the ends
   apart, and includes the gas's push on the rod.
+- A gas pressure or a saturation pressure under 1,000 Pa is refused by its name, since it was surely meant as bar.
 - The example has no air. Give it some with `design.air`, whose `content` is the volume of air for each volume
   of oil, both at 20 °C and one atmosphere. Each chamber in a reading then has a `free_share` and a `foam_volume`.
 - `damper_Damper_rebound_foaming` and `damper_Damper_compression_foaming` return the intervals in which a chamber
@@ -206,6 +207,7 @@ These hold for any design, steps and adjustments, in floating point as it runs. 
 or a step will be accepted, or that a pressure or a force is accurate. The rules about flow are about its rate at
 an instant. That a step moves as much oil as those rates call for, and in that direction, is only tested.
 - A new damper starts at time 0, at the position and the temperature that were asked for.
+- No damper is made with a gas pressure under 1,000 Pa, or with air and a saturation pressure under that.
 - A refused step leaves the damper exactly as it was.
 - An accepted step ends at the position and the time that were asked for, and the count of substeps
   that it reports is within the limit.
@@ -265,6 +267,6 @@ volume matches its share of that air is only tested.
   and ends, and the size of its peak.
 - That an adjustment leaves a valve's reading alone if its preload stays, that turning away and straight back
   changes nothing, the lag that follows, and which setting a refusal names.
-- The checks on a design, and the C side.
+- The other checks on a design, and the C side.
 
 Nothing has been compared with measurements of a real damper.

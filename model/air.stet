@@ -4,7 +4,7 @@
 pub data Air {
   // The volume of air for each volume of oil, both at 20 °C and one atmosphere.
   content: F64,
-  // The absolute pressure below which air comes out of the oil, in Pa.
+  // The absolute pressure below which air comes out of the oil, in Pa. It's at least 1,000.
   saturation_pressure: F64,
   // The time constant with which it comes out, in s.
   release_time: F64,

@@ -34,7 +34,7 @@ pub data Design {
 pub data Gas {
   // In m³.
   volume: F64,
-  // Absolute, in Pa.
+  // Absolute, in Pa. It's at least 1,000.
   pressure: F64,
   // The n in p V^n: 1 if it's squeezed slowly, and 1.4 for nitrogen that's squeezed quickly.
   exponent: F64,
@@ -113,7 +113,7 @@ pub fn Design.check(self) {
   check_that("gas.volume", @gas.volume, has_enough_gas, "more than the rod displaces")
   check_solvable("compression_volume", @compression_volume, @piston_area() * @stroke)
   check_solvable("gas.volume", @gas.volume, @piston_area() * @stroke)
-  check_positive("gas.pressure", @gas.pressure)
+  check_pascals("gas.pressure", @gas.pressure)
   check_that("gas.exponent", @gas.exponent, @gas.exponent >= 1.0, "at least 1")
 
   check_oil(@oil)
@@ -158,7 +158,7 @@ fn check_air(air: Air) {
   check_not_negative("air.content", air.content)
   if air.content == 0.0 { return }
 
-  check_positive("air.saturation_pressure", air.saturation_pressure)
+  check_pascals("air.saturation_pressure", air.saturation_pressure)
   check_positive("air.release_time", air.release_time)
   check_positive("air.dissolving_time", air.dissolving_time)
 }
@@ -173,6 +173,11 @@ fn check_valve(name: Str, valve: Valve) {
 
 pub fn check_temperature(field: Str, celsius: F64) {
   check_that(field, celsius, celsius > absolute_zero, "above absolute zero")
+}
+
+// A lower pressure was surely meant as bar, and would give believable, wrong results.
+fn check_pascals(field: Str, pressure: F64) {
+  check_that(field, pressure, pressure >= 1000.0, "at least 1,000 Pa")
 }
 
 fn check_positive(field: Str, value: F64) { check_that(field, value, value > 0.0, "positive") }

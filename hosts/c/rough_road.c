@@ -15,6 +15,14 @@ enum { STEPS_PER_SECOND = 1000, STEPS_PER_MINUTE = 60 * STEPS_PER_SECOND };
 // The volume of air that a volume of oil dissolves, for each bar that it's saturated at.
 static const double AIR_PER_BAR = 0.09;
 
+// A bad pressure still gets a good content, so that the library names the number that the user gave.
+static double air_content(double saturation_bar) {
+  if (saturation_bar == 0) return 0;
+
+  double content = AIR_PER_BAR * saturation_bar;
+  return content > 0 && isfinite(content) ? content : AIR_PER_BAR;
+}
+
 // This stands in for the rest of the car: the body's float, the wheel's hop, and washboard.
 static double piston_position(double time) {
   double turns = 2 * M_PI * time;
@@ -100,8 +108,8 @@ int main(int argc, char **argv) {
 
   damper_Design design = damper_example_design();
   design.gas.pressure = gas_bar * 1e5;
-  design.air.content = AIR_PER_BAR * saturation_bar;
   design.air.saturation_pressure = saturation_bar * 1e5;
+  design.air.content = air_content(saturation_bar);
   damper_DamperOrBadInput made = damper_Damper_new(&design, piston_position(0), 20);
   if (made.kind == damper_DamperOrBadInput_failed) {
     damper_Text field = made.failed.field, must_be = made.failed.must_be;
