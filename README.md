@@ -104,7 +104,8 @@ int main(void) {
 - The piston moves at a steady speed within a step, so use steps that are short beside your motion.
 - A step is split into substeps, until no pressure bends from a straight line by more than
   `pressure_tolerance` (1,000 Pa) in any of them. An error in the volume of gas, vapor or foam counts as
-  the pressure that it would make, and 0.001 of a free share counts as at least 1,000 Pa.
+  the pressure that it would make, and 0.001 of a free share counts as at least 1,000 Pa. Missing 0.25% of a peak
+  counts as about that.
   `max_substeps` (1,000) is the subdivision limit. It counts each substep that's tried, and so bounds a
   call's work. Pass your own `damper_Limits` to change them.
 - A damper keeps all its intervals, at 24 bytes each. The slice is good until its next step or adjustment.
@@ -162,7 +163,7 @@ They compare the library with a separate plain model, on drawn designs at up to 
 |-|-|-|-|-|
 | 1,000 Pa, the default | 290 of the 300 in the tests | 2 N | 0.0002 K | 5 µs |
 | | All 300 | 5 N | 0.0002 K | 50 µs |
-| | The worst of 3,000, run once | 6 N | 0.0002 K | 41 µs |
+| | The worst of 3,000, run once | 4 N | 0.0002 K | 41 µs |
 | 10 Pa | All 300 | 0.2 N | 0.000005 K | 2 µs |
 | | The worst of 3,000, run once | 0.5 N | 0.000005 K | 2 µs |
 
@@ -172,10 +173,10 @@ bar, and release and dissolving times from 3 ms up. Their temperatures are all w
 | `pressure_tolerance` | Designs | Force | Free share | Foam's volume | An interval's ends |
 |-|-|-|-|-|-|
 | 1,000 Pa, the default | 280 of the 300 in the tests | 2 N | 0.0005 | 0.02 ml | 5 µs |
-| | All 300 | 5 N | 0.001 | 0.12 ml | 25 µs |
-| | The worst of 3,000, run once | 10 N | 0.0011 | 0.21 ml | 78 µs |
-| 10 Pa | All 300 | 0.2 N | 0.00001 | 0.004 ml | 2 µs |
-| | The worst of 3,000, run once | 0.3 N | 0.00002 | 0.03 ml | 2 µs |
+| | All 300 | 5 N | 0.001 | 0.03 ml | 25 µs |
+| | The worst of 3,000, run once | 9 N | 0.0011 | 0.03 ml | 78 µs |
+| 10 Pa | All 300 | 0.2 N | 0.00001 | 0.001 ml | 2 µs |
+| | The worst of 3,000, run once | 0.3 N | 0.00002 | 0.001 ml | 2 µs |
 
 Another 300, half of them with air, get new settings every 4 ms, in mid-stroke. At the default tolerance, 290 are
 within 2 N, and all are within 8 N and 50 µs. At 10 Pa, all are within 0.2 N and 2 µs.
@@ -186,6 +187,10 @@ share and 0.02 ml, and all of them to 4 N, 0.005 and 0.05 ml.
 
 Another 1,000 have no bleed and a clearance of 0 to 20 µm, and are warming or cooling. Each takes a rest and a move
 of 1 s to 10 days, in one step and in a hundred. 980 agree to 2 N, and all of them to 5 N.
+
+Peaks are compared in bumps of 0.5 mm to 5 cm at up to 4 m/s, in 1 to 5 steps each way against 300 at 10 Pa. In
+1,000 drawn bumps, each chamber's highest peak of vapor, and of foam, is within 1%, or 0.001 ml if that's more. In
+20,000, run once, 4 of 28,412 peaks missed that: by up to 1.1%, or 0.004 ml in a peak of about 0.1 ml.
 
 **Short steps are limited only by rounding,** which can misplace 3 parts in 10^15 of all the oil in each step,
 whatever the gas's volume. In the example at mid-stroke, it takes at least 80 million steps for that to add up to

@@ -11,6 +11,7 @@ pub data Limits {
   // A substep is tried again, shorter, if a pressure bends from a straight line by more than this,
   // in Pa. The volumes of gas, vapor and foam count too, as the pressure that would squeeze them
   // or the oil by as much, and so does a free share, at 1,000 Pa or more for each 0.001.
+  // Missing 0.25% of a peak of vapor or foam counts as about 1,000 Pa.
   pressure_tolerance: F64,
   // The subdivision limit: how many substeps may be tried, counting those that are thrown away.
   max_substeps: Int,

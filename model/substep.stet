@@ -18,6 +18,9 @@ const hidden_oil_weight = 0.1
 // low one, a tolerance that suits the pressures would allow a large error in the foam.
 const least_share_weight = 10e5
 
+// What missing the whole of a peak counts as, in Pa. The default tolerance is then 0.25% of one.
+const peak_weight = 4e5
+
 // Moves the piston steadily to `position`. Returns none if either half has no solution.
 //
 // Pressures settle in well under a millisecond, so an explicit method would need tiny steps even
@@ -224,7 +227,8 @@ fn release_error(design: Design, start: Chamber, middle: Chamber, end: Chamber) 
   in_foam = bend(start.foam_volume, middle.foam_volume, end.foam_volume)
   in_volume = in_foam / softness(design, middle)
   in_share = bend(start.free_share, middle.free_share, end.free_share)
-  max(in_volume, in_share * max(saturation, least_share_weight))
+  in_peak = peak_error(design, middle, start.foam_volume, middle.foam_volume, end.foam_volume)
+  max(max(in_volume, in_peak), in_share * max(saturation, least_share_weight))
 }
 
 // An error that's well within the tolerance could still begin or end a foaming interval. So a
@@ -245,12 +249,26 @@ fn crossing_doubt(air: Air, start: Chamber, middle: Chamber, end: Chamber) -> F6
 fn chamber_error(design: Design, start: Chamber, middle: Chamber, end: Chamber) -> F64 {
   in_pressure = bend(start.pressure, middle.pressure, end.pressure)
   is_steady = start.has_vapor() == middle.has_vapor() and middle.has_vapor() == end.has_vapor()
-  if is_steady { return in_pressure }
+  if is_steady {
+    in_peak = peak_error(design, middle, start.vapor_volume, middle.vapor_volume, end.vapor_volume)
+    return max(in_pressure, in_peak)
+  }
 
   // The pressure is the same for any amount of vapor, so it can't show when the vapor came or went.
   // The slack can, and it counts as the pressure that would squeeze the oil by as much.
   in_slack = bend(start.slack(), middle.slack(), end.slack())
   max(in_pressure, in_slack / middle.volume * design.oil.bulk_modulus)
+}
+
+// An interval's peak is the most that any state had. A volume that bulges above its straight line
+// can peak between states, by up to twice the bulge, as foam does just as the vapor beside it
+// collapses. The pressure hardly shows that, so the bulge counts as a share of the volume. For a
+// mere trace, it counts as the pressure that would squeeze the oil by as much.
+fn peak_error(design: Design, chamber: Chamber, start: F64, middle: F64, end: F64) -> F64 {
+  bulge = middle - (start + end) / 2.0
+  if bulge <= 0.0 { return 0.0 }
+
+  bulge / (middle / peak_weight + chamber.volume / design.oil.bulk_modulus)
 }
 
 fn bend(start: F64, middle: F64, end: F64) -> F64 { (middle - (start + end) / 2.0).abs() }

@@ -346,11 +346,11 @@ test "300 drawn dampers with air in their oil agree with the plain model" {
 
   expect usual.count(e => e.are_within(2.0, 2e-5, 5) and e.foam_is_within(5e-4, 0.02, 5)) >= 280
   for e in usual {
-    expect e.are_within(5.0, 2e-5, 25) and e.foam_is_within(1e-3, 0.12, 25)
+    expect e.are_within(5.0, 2e-5, 25) and e.foam_is_within(1e-3, 0.03, 25)
   }
 
   for e in tight {
-    expect e.are_within(0.2, 5e-7, 2) and e.foam_is_within(1e-5, 0.004, 2)
+    expect e.are_within(0.2, 5e-7, 2) and e.foam_is_within(1e-5, 0.001, 2)
   }
 }
 
@@ -375,6 +375,6 @@ test "300 drawn dampers that are adjusted before each move agree with the plain 
   }
 
   for e in tight {
-    expect e.are_within(0.2, 5e-6, 2) and e.foam_is_within(1e-5, 0.004, 2)
+    expect e.are_within(0.2, 5e-6, 2) and e.foam_is_within(1e-5, 0.001, 2)
   }
 }
