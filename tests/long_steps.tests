@@ -21,6 +21,15 @@ test "a nudge on a tight piston that's warming or cooling has one force, in one 
   expect move_in_steps(edit damper, position, seconds, each(1, 1200)).force.is_near(force, 5.0)
 }
 
+// A far larger sweep found this move, in which the pressure and the slack are both straight.
+test "a long nudge that ends just short of vapor isn't taken to have made some" {
+  design = with_no_bleed(aerated(1.854609, 0.0, 1.0), 0.7358415e-6)
+  var damper = Damper.new(design, 0.08, 5.014028)
+  _ = damper.step(0.080005389291, 1318.712, careful)
+  reading = move_in_steps(edit damper, 0.080070647664, 452.9702, each(1, 1000))
+  expect reading.force.is_near(242.0, 5.0) and damper.rebound_bubbles().is_empty()
+}
+
 // It has no bleed and little or no leak, and the air outside warms or cools it.
 fn draw_tight_design(edit rng: Rng) -> Design {
   air = if rng.below(2) == 0 { none } else { AirVariation.draw(edit rng) }

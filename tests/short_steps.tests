@@ -5,7 +5,7 @@ import math { pi }
 import /damper { Damper, Reading }
 import /model/design { example_design }
 import /model/subdivision { default_limits }
-import ./variations { geometric, move_in_steps, with_no_bleed }
+import ./variations { aerated, geometric, is_within_a_percent, move_in_steps, with_no_bleed }
 
 test "a slow pull against a large volume of gas has one force, in one step or in a million" {
   set_time_limit(120s)
@@ -14,6 +14,16 @@ test "a slow pull against a large volume of gas has one force, in one step or in
   design.gas.volume = 0.25
   var damper = Damper.new(design, 0.08, 20.0)
   expect move_in_steps(edit damper, 0.0797, 1.0, each(1, 1_000_000)).force.is_near(-548.0, 5.0)
+}
+
+test "vapor starts behind a sealed piston in steps that each make only a trace" {
+  var damper = Damper.new(with_no_bleed(aerated(1.0, 0.0, 1.0), 0.0), 0.08, 20.0)
+  ring_area = example_design().ring_area()
+  onset = 0.08 + damper.reading().rebound.reserve / ring_area
+  expect not damper.step(onset - 1e-10, 1.0, default_limits).rebound.has_vapor()
+
+  reading = move_in_steps(edit damper, onset + 1e-10, 1e-3, each(1, 2000))
+  expect is_within_a_percent(reading.rebound.vapor_volume, 1e-10 * ring_area)
 }
 
 fn drop_in(reading: Reading) -> F64 { reading.compression.pressure - reading.rebound.pressure }
