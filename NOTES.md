@@ -21,6 +21,7 @@
    Oil that stays at or above its saturation pressure gets none, however long it rests.
 10. A refused adjustment changes nothing, not even the settings that were good.
 11. Adjusting to the settings already in force changes no answer, then or later.
+12. A steady move or a rest gives the same answer in one step or in very many, within README.md's accuracy.
 
 ## Other rules
 - A design gives the gas's pressure and the volumes as filled, at 20 °C and full extension, with all

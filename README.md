@@ -201,11 +201,12 @@ vapor doesn't start in the other one unless a step makes over 4 parts in 10^12 o
 Just after vapor collapses, the force changes so fast that being 10 µs early can put it 50 N out. With foam,
 it's least accurate just as the foam is squeezed flat, where it can be 24 N out.
 
-While a chamber is within about the tolerance of its vapor pressure or its saturation pressure, an interval can
-be missed, added, joined to the next or drawn out. For example, a foamy damper whose compression chamber boils
-can report a trace of vapor in the other one as it rests. So keep the tolerance well below the gas's pressure
-and the saturation pressure, and if a result matters, run it again with a tighter tolerance and a higher
-`max_substeps`.
+A foaming interval begins or ends only where the pressure crosses by more than its substep's estimated error.
+Even so, while a chamber is within about the tolerance of its vapor pressure or its saturation pressure, an
+interval can be missed, added, joined to the next or drawn out. For example, a foamy damper whose compression
+chamber boils can report a trace of vapor in the other one as it rests. So keep the tolerance well below the
+gas's pressure and the saturation pressure, and if a result matters, run it again with a tighter tolerance and a
+higher `max_substeps`.
 
 ## What's proved
 These hold for any design, steps and adjustments, in floating point as it runs. None of them says that a design
@@ -238,7 +239,7 @@ an instant. That a step moves as much oil as those rates call for, and in that d
 - No step loses an interval or changes one that had ended. One that's going on can only grow.
 - A step looks for vapor at a series of instants, from its start to its end. Each instant that has vapor is in
   an interval, and no interval reaches between two in a row that have none.
-- The last three rules hold for foaming intervals too, where a chamber is below the saturation pressure.
+- The last three rules hold for foaming intervals too, where a chamber is over 0.1 Pa below saturation.
 - A damper that has no foaming interval has no foam at all. With a content of 0, it never has either.
 - No call panics, and each step ends. Running out of memory still aborts the process, and so does asking
   for the message of a number that isn't a `damper_Refusal`.
@@ -246,15 +247,17 @@ an instant. That a step moves as much oil as those rates call for, and in that d
 ## What's checked on every call
 **The oil in the two chambers is within one part in 10^12 of what was poured in** (`damper_mass_tolerance`),
 however long the run, and every number in a reading is finite. Each free share is from 0 to 1 and no foam's
-volume is negative, so neither free nor dissolved air is ever negative. A chamber that's below the saturation
-pressure has some foam. The solver discards a substep that fails any of these checks, and it's proved that
+volume is negative, so neither free nor dissolved air is ever negative. A chamber that's over 0.1 Pa below
+saturation has some foam. The solver discards a substep that fails any of these checks, and it's proved that
 no reading gets around them.
 
 Each kilogram of oil carries the same air, so the air is kept as closely as the oil is. That the foam's
 volume matches its share of that air is only tested.
 
 ## What's only tested
-- That steps get solved at all, and how accurately, as given above.
+- That steps get solved at all, and how accurately, as given above. That includes getting the same answer from
+  one step as from very many.
+- That resting oil which stays at or above saturation gets no foaming interval, and that faint foaming gets just one.
 - That a step which can't meet the tolerance within the limit is refused, and that a refusal gives the
   right reason.
 - The formula for the force.

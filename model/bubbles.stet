@@ -3,7 +3,7 @@
 import ./chambers { Chamber, State }
 
 // A stretch of time during which one chamber had vapor, or else during which it was foaming, which
-// is to be below the saturation pressure.
+// is to be over 0.1 Pa below the saturation pressure.
 pub data Interval {
   // When it began, in s since the damper was made.
   start: F64,
