@@ -186,7 +186,8 @@ with the library's own, a hundred times shorter and at 10 Pa. Of 1,000 drawn des
 share and 0.02 ml, and all of them to 4 N, 0.005 and 0.05 ml.
 
 Another 1,000 have no bleed and a clearance of 0 to 20 µm, and are warming or cooling. Each takes a rest and a move
-of 1 s to 10 days, in one step and in a hundred. 980 agree to 2 N, and all of them to 5 N.
+of 1 s to 10 days, in one step and in a hundred. 980 agree to 2 N, and all of them to 5 N. Of 240,000 similar runs,
+made once, 28 were over 5 N out, and the worst was 24 N.
 
 Peaks are compared in bumps of 0.5 mm to 5 cm at up to 4 m/s, in 1 to 5 steps each way against 300 at 10 Pa. In
 1,000 drawn bumps, each chamber's highest peak of vapor, and of foam, is within 1%, or 0.001 ml if that's more. In
@@ -194,15 +195,14 @@ Peaks are compared in bumps of 0.5 mm to 5 cm at up to 4 m/s, in 1 to 5 steps ea
 
 **Short steps are limited only by rounding,** which can misplace 3 parts in 10^15 of all the oil in each step,
 whatever the gas's volume. In the example at mid-stroke, it takes at least 80 million steps for that to add up to
-1 N, and a move loses its damping if each step is under 10^-15 m. More oil is worse in proportion: with 0.25 m³ in
+1 N, and a move can lose its damping if each step is under 10^-15 m. More oil is worse in proportion: with 0.25 m³ in
 the compression chamber, those limits are 100,000 steps and 10^-12 m. And while the compression chamber boils,
 vapor doesn't start in the other one unless a step makes over 4 parts in 10^12 of the oil's volume.
 
 Just after vapor collapses, the force changes so fast that being 10 µs early can put it 50 N out. With foam,
 it's least accurate just as the foam is squeezed flat, where it can be 24 N out.
 
-A foaming interval begins or ends only where the pressure crosses by more than its substep's estimated error.
-Even so, while a chamber is within about the tolerance of its vapor pressure or its saturation pressure, an
+While a chamber is within about the tolerance of its vapor pressure or its saturation pressure, an
 interval can be missed, added, joined to the next or drawn out. For example, a foamy damper whose compression
 chamber boils can report a trace of vapor in the other one as it rests. So keep the tolerance well below the
 gas's pressure and the saturation pressure, and if a result matters, run it again with a tighter tolerance and a
