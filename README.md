@@ -94,6 +94,11 @@ int main(void) {
   damper_drop_Damper(&made.ok);
 }
 ```
+It prints:
+```text
+4263 N at 20.05 °C
+Bubbles from 0.00015 s to 0.01000 s
+```
 - Units are SI, temperatures are in °C, and pressures are absolute. A positive force pushes the ends
   apart, and includes the gas's push on the rod.
 - A gas pressure or a saturation pressure under 1,000 Pa is refused by its name, since it was surely meant as bar.

@@ -452,3 +452,11 @@ test "1,000 Pa is accepted, and so is any saturation pressure if there's no air"
   expect Damper.new(with_pressures(5e5, 0.45, 1000.0), 0.08, 20.0) succeeds
   expect Damper.new(with_pressures(5e5, 0.0, 5.0), 0.08, 20.0) succeeds
 }
+
+test "a step with several things wrong is refused for its duration, then its limits, then its end" {
+  var damper = Damper.new(example, 0.08, 20.0)
+  no_tolerance = Limits { ..default_limits, pressure_tolerance: 0.0 }
+  expect damper.step(0.2, 0.0, no_tolerance) fails :bad_duration
+  expect damper.step(0.2, 0.01, no_tolerance) fails :bad_limits
+  expect damper.step(0.2, 0.01, default_limits) fails :outside_stroke
+}

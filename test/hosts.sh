@@ -4,14 +4,26 @@ set -eu
 
 stet build --lib c damper.stet -o dist/c
 compile() {
-  cc -O2 -Wall -Wextra -Werror -iquote dist/c "hosts/c/$1.c" dist/c/libdamper.a -lm -o "dist/$1"
+  cc -O2 -Wall -Wextra -Werror -iquote dist/c "$1" dist/c/libdamper.a -lm -o "dist/$(basename "$1" .c)"
 }
 
-compile checks
+compile hosts/c/checks.c
 dist/checks
-compile many_steps
+compile hosts/c/many_steps.c
 dist/many_steps
-compile rough_road
+
+# Prints README.md's first block of code in this language.
+readme_block() {
+  awk -v fence='```'"$1" 'inside && $0 == "```" { exit } inside; $0 == fence { inside = 1 }' README.md
+}
+
+# README.md's C example prints what it shows.
+readme_block c > dist/example.c
+compile dist/example.c
+dist/example > dist/example.txt
+readme_block text | diff - dist/example.txt
+
+compile hosts/c/rough_road.c
 
 # With enough gas, each minute is hotter and softer than the last, and nothing bubbles.
 dist/rough_road 20 3 > dist/healthy.txt
@@ -55,6 +67,8 @@ done
 for bar in nan inf -inf; do
   expect_refusal 'air.saturation_pressure must be finite' 5 1 $bar
 done
+expect_refusal 'usage: .*' 5 0
+expect_refusal 'usage: .*' 5 1.5
 expect_refusal 'usage: .*' 5 1 5bar
 expect_refusal 'usage: .*' 5 1 ''
 expect_refusal 'usage: .*' 5 1 5 5

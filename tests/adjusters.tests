@@ -60,6 +60,23 @@ test "a spring that's too firm for the gas makes the oil bubble" {
   expect is_within_a_percent(vapor.peak_volume, 2.73e-6)
 }
 
+test "there's no highest pressure, even when the adjusters lock the piston" {
+  var damper = Damper.new(example, 0.08, 20.0)
+  damper.adjust(settings(0.0, 10_000.0, 10_000.0))
+  expect_force(edit damper, 0.06, 0.02, -191_872.0)
+  expect damper.reading().rebound.pressure.is_near(1294e5, 1e5)
+}
+
+test "an oversized bleed leaves just the gas's push, whether it's designed so or adjusted to it" {
+  oversized = settings(2.0, 25.0, 40.0)
+  var adjusted = Damper.new(example, 0.08, 20.0)
+  adjusted.adjust(oversized)
+
+  var damper = each(adjusted, Damper.new(example.with_settings(oversized), 0.08, 20.0))
+  expect damper.step(0.09, 0.02, default_limits).force.is_near(344.5, 0.1)
+  expect damper.step(0.08, 0.02, default_limits).force.is_near(338.0, 0.1)
+}
+
 test "the first bad setting is refused by name, and the good ones aren't taken" {
   (bad, field) = each(
     (settings(-1e-3, 60.0, 120.0), "bleed.diameter"),

@@ -4,7 +4,7 @@ import /damper { Damper, Reading }
 import /model/air { Air }
 import /model/design { Design }
 import /model/subdivision { Limits, default_limits }
-import ./variations { aerated, is_within_a_percent, worn }
+import ./variations { aerated, intervals_of, is_within_a_percent, worn }
 
 test "a damper starts settled, and stays so through an hour's rest" {
   var damper = Damper.new(aerated(5.0, 0.9, 10.0), 0.0, 20.0)
@@ -67,6 +67,23 @@ test "with little air, a bump makes foam and vapor together" {
 
   [foaming] = damper.rebound_foaming() else panic("there should be one interval")
   expect foaming.start.is_near(0.0, 1e-4) and foaming.end.is_near(0.0514, 1e-4)
+}
+
+test "hot oil with almost no gas boils and foams in both chambers at once" {
+  var damper = Damper.new(aerated(0.1, 0.001, 1.01325), 0.0, 100.0)
+  expect intervals_of(damper).map(intervals => intervals.size) == [0, 1, 1, 1]
+  expect damper.step(0.01, 0.1, default_limits).force.is_near(-11.0, 5.0)
+
+  for (intervals, peak) in [
+    (damper.rebound_bubbles(), 15.08e-6),
+    (damper.compression_bubbles(), 38.78e-6),
+    (damper.rebound_foaming(), 0.0853e-6),
+    (damper.compression_foaming(), 0.884e-6),
+  ] {
+    [only] = intervals else panic("there should be one interval")
+    expect only.start.is_near(0.0, 10e-6) and only.end == 0.1
+    expect is_within_a_percent(only.peak_volume, peak)
+  }
 }
 
 test "with a content of 0, the air's other numbers change nothing" {

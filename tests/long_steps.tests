@@ -21,6 +21,13 @@ test "a nudge on a tight piston that's warming or cooling has one force, in one 
   expect move_in_steps(edit damper, position, seconds, each(1, 1200)).force.is_near(force, 5.0)
 }
 
+// Only the bend in the oil's swelling shows that this move is too long for one substep.
+test "oil that shrinks behind a tight piston gives one force, in one step or in many" {
+  var damper = Damper.new(with_no_bleed(aerated(2.0, 0.0, 1.0), 2e-6), 0.08, 70.0)
+  _ = damper.step(0.08, 1680.0, default_limits)
+  expect move_in_steps(edit damper, 0.080069, 2100.0, each(1, 1200)).force.is_near(212.0, 5.0)
+}
+
 // A far larger sweep found this move, in which the pressure and the slack are both straight.
 test "a long nudge that ends just short of vapor isn't taken to have made some" {
   design = with_no_bleed(aerated(1.854609, 0.0, 1.0), 0.7358415e-6)

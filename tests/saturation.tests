@@ -35,6 +35,34 @@ test "it foams faintly as it cools to 19 °C, in one interval" {
   }
 }
 
+test "resting oil foams only if it's more than 0.1 Pa below saturation" {
+  (saturation_pressure, foams) = each((500_000.05, false), (500_000.2, true))
+  var design = worn
+  design.air.saturation_pressure = saturation_pressure
+
+  var damper = Damper.new(design, 0.0, 20.0)
+  reading = damper.step(0.0, 3600.0, default_limits)
+  for (chamber, intervals) in [
+    (reading.rebound, damper.rebound_foaming()),
+    (reading.compression, damper.compression_foaming()),
+  ] {
+    if foams {
+      expect intervals is [only] and only.start == 0.0 and only.end == 3600.0
+    } else {
+      expect intervals.is_empty() and chamber.foam_volume == 0.0
+    }
+  }
+}
+
+// README.md quotes these figures.
+test "behind a tight piston, a long step can split faint foaming into several intervals" {
+  (steps, count) = each((1, 3), (18_000, 1))
+  var damper = Damper.new(with_no_bleed(worn, 7.8e-6), 0.0, 40.0)
+  _ = move_in_steps(edit damper, 0.0, 18_000.0, steps)
+  expect damper.rebound_foaming().size == count
+  expect damper.rebound_foaming().all(interval => interval.peak_volume < 0.0003e-6)
+}
+
 test "a pull to full extension foams for a moment, and the rest that follows doesn't" {
   var damper = Damper.new(aerated(2.8, 0.252, 2.8), 0.003, 20.0)
   _ = damper.step(0.0, 0.2, default_limits)

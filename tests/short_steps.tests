@@ -26,6 +26,17 @@ test "vapor starts behind a sealed piston in steps that each make only a trace" 
   expect is_within_a_percent(reading.rebound.vapor_volume, 1e-10 * ring_area)
 }
 
+test "a step that's too short to move the clock still moves the piston, and reports its vapor" {
+  var damper = Damper.new(aerated(5.0, 0.0, 1.0), 0.08, 20.0)
+  _ = damper.step(0.08, 3600.0, default_limits)
+  reading = damper.step(0.081, 1e-14, default_limits)
+  expect reading.force.is_near(958.0, 5.0) and reading.time == 3600.0
+
+  [vapor] = damper.rebound_bubbles() else panic("there should be one interval")
+  expect vapor.start == 3600.0 and vapor.end == 3600.0
+  expect is_within_a_percent(vapor.peak_volume, 1.436e-6)
+}
+
 fn drop_in(reading: Reading) -> F64 { reading.compression.pressure - reading.rebound.pressure }
 
 // A slow leak is a resistance, and the rebound chamber's oil is a spring.
