@@ -89,13 +89,13 @@ pub fn solve(design: Design, fill: F64, start: State, motion: Motion, limits: Li
     is_last = until == motion.duration
     position = if is_last { motion.position } else { motion.position_at(start.position, until) }
     length = min(length, motion.duration - elapsed)
-    piece = substep.attempt(design, fill, state, position, until - elapsed, tolerance) else {
+    attempt = substep.attempt(design, fill, state, position, until - elapsed, tolerance)
+    (piece, headroom) = attempt else {
       length *= most_shrinkage
       continue
     }
 
-    error = piece.error(design, state, tolerance)
-    if error <= tolerance {
+    if headroom >= 1.0 {
       if piece.end.has_run_dry(fill) { fail Refusal.no_solution }
 
       (began, halfway, ended) = motion.times(elapsed, until)
@@ -114,7 +114,7 @@ pub fn solve(design: Design, fill: F64, start: State, motion: Motion, limits: Li
 
     // The error goes as the square of the length. Aiming low saves on substeps that are thrown
     // away.
-    length *= (0.8 * (tolerance / error).sqrt()).clamp(most_shrinkage, most_growth)
+    length *= (0.8 * headroom.sqrt()).clamp(most_shrinkage, most_growth)
   }
 
   fail Refusal.subdivision_limit
