@@ -7,6 +7,7 @@ import ./model/bubbles { Bubbles, Interval, are_in_order, covers, keeps, lie_wit
 import ./model/chambers { Chamber, State }
 import ./model/design { BadInput, Design, Settings, check_temperature }
 import ./model/passages { Bleed, Valve, ValveState }
+import ./model/rest { at_rest }
 import ./model/subdivision { Limits, Motion, Refusal }
 import ./model/trail { joins, reports }
 
@@ -117,7 +118,7 @@ export fn Damper.new(design: Design, position: F64, temperature: F64) -> Damper 
 
   check_temperature("temperature", temperature)
   fill = chambers.filled_mass(design)
-  state = chambers.at_rest(design, fill, position, temperature)
+  state = at_rest(design, fill, position, temperature)
     else fail BadInput { field: "design", must_be: "able to rest at this position and temperature" }
 
   // Hot oil with too little gas behind it boils from the start, and saturated oil foams.

@@ -1,9 +1,10 @@
 // Moves the damper through one substep. estimate.stet judges whether that was short enough.
 
-import ./chambers { Chamber, Stage, State }
+import ./chambers { Chamber, State }
 import ./design { Design }
 import ./estimate
 import ./heat
+import ./stage { Stage, after_flow }
 
 pub data Substep { duration: F64, start: State, middle: State, end: State }
 
@@ -46,7 +47,7 @@ pub fn attempt(
     duration: duration / 2.0,
   }
 
-  middle = try chambers.after_flow(design, fill, start, first_half)
+  middle = try after_flow(design, fill, start, first_half)
   guessed = guess_heat(middle, swept, duration)
   second_half = Stage {
     position,
@@ -60,7 +61,7 @@ pub fn attempt(
     duration,
     start,
     middle,
-    end: try chambers.after_flow(design, fill, middle, second_half),
+    end: try after_flow(design, fill, middle, second_half),
   }
 
   // One that's too long will be thrown away, so its heat isn't worth correcting.
@@ -75,7 +76,7 @@ pub fn attempt(
   temperature = heat.warmed(design, fill, start.temperature, lost + on_foam, duration)
   if temperature == second_half.temperature { return (draft, headroom) }
 
-  end = try chambers.after_flow(design, fill, middle, Stage { ..second_half, temperature })
+  end = try after_flow(design, fill, middle, Stage { ..second_half, temperature })
   corrected = Substep { ..draft, end }
   (corrected, estimate.headroom(design, corrected, pressure_tolerance))
 }
