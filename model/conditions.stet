@@ -9,7 +9,7 @@
 //
 // The cushion would serve as the unknown too, but a large one has too few digits to place the oil.
 
-import ./air { Pace }
+import ./air { Pace, at_once }
 import ./chambers { Chamber, State, flows_between }
 import ./design { Design }
 import ./foam { Mixture, has_no_foam }
@@ -79,9 +79,33 @@ pub fn Conditions.new(design: Design, position: F64, temperature: F64) -> Condit
   }
 }
 
-// The same conditions, for oil in which air comes and goes. Each chamber begins with a mass of oil
-// and a free share, and the rebound chamber's are first.
-pub fn Conditions.with_air(
+// The same conditions, for oil whose air comes and goes for `duration` after the state `near`. As
+// a call, this would make each step about 2% slower, even with no air.
+pub inline fn Conditions.with_air_after(
+  self,
+  design: Design,
+  near: State,
+  duration: F64,
+) -> Conditions {
+  (rebound, compression) = (near.rebound, near.compression)
+  (early_pace, late_pace) = design.air.paces(duration)
+  shares = (
+    early_pace.toward(rebound.free_share, design.air.target(rebound.pressure)),
+    early_pace.toward(compression.free_share, design.air.target(compression.pressure)),
+  )
+
+  @with_air(design, (rebound.oil_mass, compression.oil_mass), shares, late_pace)
+}
+
+// The same conditions, for oil whose air has had all the time that it needs.
+pub fn Conditions.with_settled_air(self, design: Design, fill: F64) -> Conditions {
+  // Each share goes all the way to its target, so it doesn't matter what a chamber began with. One
+  // that began with all the oil gains none from the other, which leaves nothing to mix.
+  @with_air(design, (fill, fill), (0.0, 0.0), at_once)
+}
+
+// Each chamber begins with a mass of oil and a free share, and the rebound chamber's are first.
+fn Conditions.with_air(
   self,
   design: Design,
   masses: (F64, F64),

@@ -28,15 +28,7 @@ pub fn after_flow(design: Design, fill: F64, near: State, stage: Stage) -> State
     if design.air.content == 0.0 or clear is not none { return clear }
   }
 
-  (above, below) = (near.rebound, near.compression)
-  (early_pace, late_pace) = design.air.paces(stage.duration)
-  shares = (
-    early_pace.toward(above.free_share, design.air.target(above.pressure)),
-    early_pace.toward(below.free_share, design.air.target(below.pressure)),
-  )
-
-  foamy = at.with_air(design, (above.oil_mass, below.oil_mass), shares, late_pace)
-  solve_stage(design, fill, near, stage, foamy)
+  solve_stage(design, fill, near, stage, at.with_air_after(design, near, stage.duration))
 }
 
 fn solve_stage(design: Design, fill: F64, near: State, stage: Stage, at: Conditions) -> State? {
@@ -46,7 +38,8 @@ fn solve_stage(design: Design, fill: F64, near: State, stage: Stage, at: Conditi
   // Oil hardly compresses, so about as much crosses as the piston sweeps.
   swept = design.ring_area() * (stage.position - near.position)
   known_mass = stop_at_level(stage.known_mass, near, at)
-  search.solve(design, fill, at, near.room - swept, swept, state => {
+  tolerance = search.stage_tolerance(design, at, swept)
+  search.solve(design, fill, at, near.room - swept, tolerance, state => {
     state.rebound.oil_mass - known_mass - stage.seconds * state.mass_flow()
   })
 }
