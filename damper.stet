@@ -105,10 +105,11 @@ export fn Damper.new(design: Design, position: F64, temperature: F64) -> Damper 
   }
 
   // It starts with a foaming interval only if it starts over 0.1 Pa below saturation.
-  spec brink = design.air.saturation_pressure - 0.1
+  spec foaming_pressure = design.air.saturation_pressure - 0.1
   claim if succeeds {
-    (result.rebound_foaming().is_empty() or result.reading().rebound.pressure < brink)
-      and (result.compression_foaming().is_empty() or result.reading().compression.pressure < brink)
+    (result.rebound_foaming().is_empty() or result.reading().rebound.pressure < foaming_pressure)
+      and (result.compression_foaming().is_empty()
+        or result.reading().compression.pressure < foaming_pressure)
   }
 
   design.check()
@@ -182,20 +183,20 @@ export fn Damper.step(edit self, position: F64, duration: F64, limits: Limits) -
   }
 
   // It reports foaming wherever they were over 0.1 Pa below saturation, and nowhere else.
-  spec brink = (old @design).air.saturation_pressure - 0.1
+  spec foaming_pressure = (old @design).air.saturation_pressure - 0.1
   claim if succeeds and @design.air.content != 0.0 {
     subdivision.solve(@design, @fill, old @state, asked, limits) returns solved
       and reports(
         @rebound_foaming(),
         (old self).rebound_foaming(),
         solved.trail.spans,
-        :rebound_below(brink),
+        :rebound_below(foaming_pressure),
       )
       and reports(
         @compression_foaming(),
         (old self).compression_foaming(),
         solved.trail.spans,
-        :compression_below(brink),
+        :compression_below(foaming_pressure),
       )
   }
 
@@ -251,12 +252,13 @@ export fn Damper.adjust(edit self, settings: Settings) fails BadInput {
   // Bad settings are refused. Good ones are accepted, unless a valve's lift or flow isn't finite.
   spec asked = was.with_settings(settings)
   spec fluid = was.oil.at(before.temperature)
-  spec upper = before.rebound.pressure
-  spec lower = before.compression.pressure
+  spec rebound_pressure = before.rebound.pressure
+  spec compression_pressure = before.compression.pressure
   claim if not settings.are_valid() { fails }
   claim if settings.are_valid()
-      and asked.compression_valve.respond(lower - upper, fluid).is_finite()
-      and asked.rebound_valve.respond(upper - lower, fluid).is_finite() {
+      and asked.compression_valve.respond(compression_pressure - rebound_pressure, fluid)
+        .is_finite()
+      and asked.rebound_valve.respond(rebound_pressure - compression_pressure, fluid).is_finite() {
     succeeds
   }
 
@@ -332,14 +334,20 @@ export fn Damper.reading(self) -> Reading {
   claim (held - @oil_mass()).abs() <= 1e-12 * @oil_mass()
 
   // Each valve is open only if the pressure behind it overcomes its spring.
-  spec upper = result.rebound.pressure
-  spec lower = result.compression.pressure
-  claim @design.compression_valve.permits(result.compression_valve, lower - upper)
-  claim @design.rebound_valve.permits(result.rebound_valve, upper - lower)
+  spec rebound_pressure = result.rebound.pressure
+  spec compression_pressure = result.compression.pressure
+  claim @design.compression_valve.permits(
+    result.compression_valve,
+    compression_pressure - rebound_pressure,
+  )
+  claim @design.rebound_valve.permits(result.rebound_valve, rebound_pressure - compression_pressure)
 
   // Each does open then, by as much as its spring gives.
-  claim @design.compression_valve.yields(result.compression_valve, lower - upper)
-  claim @design.rebound_valve.yields(result.rebound_valve, upper - lower)
+  claim @design.compression_valve.yields(
+    result.compression_valve,
+    compression_pressure - rebound_pressure,
+  )
+  claim @design.rebound_valve.yields(result.rebound_valve, rebound_pressure - compression_pressure)
 
   // Neither lifts past its stop, or lets oil through backward.
   claim 0.0 <= result.compression_valve.lift <= @design.compression_valve.max_lift
@@ -351,11 +359,11 @@ export fn Damper.reading(self) -> Reading {
 
   // The oil bubbles rather than go below its vapor pressure.
   spec vapor_pressure = @design.oil.at(result.temperature).vapor_pressure
-  claim upper >= vapor_pressure and lower >= vapor_pressure
+  claim rebound_pressure >= vapor_pressure and compression_pressure >= vapor_pressure
 
   // It never bubbles above that pressure.
-  claim if result.rebound.vapor_volume > 0.0 { upper == vapor_pressure }
-  claim if result.compression.vapor_volume > 0.0 { lower == vapor_pressure }
+  claim if result.rebound.vapor_volume > 0.0 { rebound_pressure == vapor_pressure }
+  claim if result.compression.vapor_volume > 0.0 { compression_pressure == vapor_pressure }
 
   // Any vapor that a reading shows is in an interval that runs up to the present.
   claim if result.rebound.vapor_volume > 0.0 {
@@ -372,14 +380,14 @@ export fn Damper.reading(self) -> Reading {
 
   // A chamber that's over 0.1 Pa below saturation has foam, and an interval up to the present.
   spec has_air = @design.air.content != 0.0
-  spec brink = @design.air.saturation_pressure - 0.1
-  claim if has_air and upper < brink {
+  spec foaming_pressure = @design.air.saturation_pressure - 0.1
+  claim if has_air and rebound_pressure < foaming_pressure {
     result.rebound.foam_volume > 0.0
       and @rebound_foaming().last() is some(latest)
       and latest.end == result.time
   }
 
-  claim if has_air and lower < brink {
+  claim if has_air and compression_pressure < foaming_pressure {
     result.compression.foam_volume > 0.0
       and @compression_foaming().last() is some(latest)
       and latest.end == result.time

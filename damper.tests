@@ -391,7 +391,7 @@ test "a long rest doesn't drain a full chamber, even if the other one is boiling
   var damper = Damper.new(flat, 0.08, 100.0)
   expect damper.step(0.079, 1.0, default_limits).rebound.vapor_volume == 0.0
 
-  // It settles on the brink of bubbling, and rounding mustn't tip it over.
+  // It settles at the very point of bubbling, and rounding mustn't tip it over.
   _ = damper.step(0.079, each(1.0, 10.0, 60.0, 3600.0), default_limits)
   expect damper.rebound_bubbles() == []
 }

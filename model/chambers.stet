@@ -104,22 +104,22 @@ pub spec fn State.has_cause_for_foam(self, design: Design, was_calm: Bool) -> Bo
 // Neither valve is open without the pressure for it, and no oil is below its vapor pressure, or
 // bubbles above it.
 pub spec fn State.obeys_laws(self, design: Design) -> Bool {
-  (upper, lower) = (@rebound.pressure, @compression.pressure)
+  (rebound_pressure, compression_pressure) = (@rebound.pressure, @compression.pressure)
   vapor_pressure = design.oil.at(@temperature).vapor_pressure
-  design.compression_valve.permits(@compression_valve, lower - upper)
-    and design.rebound_valve.permits(@rebound_valve, upper - lower)
-    and upper >= vapor_pressure
-    and lower >= vapor_pressure
-    and (upper == vapor_pressure or not @rebound.has_vapor())
-    and (lower == vapor_pressure or not @compression.has_vapor())
+  design.compression_valve.permits(@compression_valve, compression_pressure - rebound_pressure)
+    and design.rebound_valve.permits(@rebound_valve, rebound_pressure - compression_pressure)
+    and rebound_pressure >= vapor_pressure
+    and compression_pressure >= vapor_pressure
+    and (rebound_pressure == vapor_pressure or not @rebound.has_vapor())
+    and (compression_pressure == vapor_pressure or not @compression.has_vapor())
 }
 
 // Each valve opens when it has the pressure for it, but not past its stop, and oil goes through it
 // only forward.
 pub spec fn State.has_working_valves(self, design: Design) -> Bool {
-  (upper, lower) = (@rebound.pressure, @compression.pressure)
-  design.compression_valve.yields(@compression_valve, lower - upper)
-    and design.rebound_valve.yields(@rebound_valve, upper - lower)
+  (rebound_pressure, compression_pressure) = (@rebound.pressure, @compression.pressure)
+  design.compression_valve.yields(@compression_valve, compression_pressure - rebound_pressure)
+    and design.rebound_valve.yields(@rebound_valve, rebound_pressure - compression_pressure)
     and design.compression_valve.is_safe(@compression_valve)
     and design.rebound_valve.is_safe(@rebound_valve)
 }

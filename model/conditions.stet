@@ -1,7 +1,7 @@
 // Builds a state from one number.
 //
 // Once the piston's position and the temperature are known, one more number settles everything: the
-// *room* that the compression chamber's oil and foam take. The rest of the space below the piston
+// *room* that the compression chamber's oil and foam take. The rest of the space on that side
 // is the *cushion*, of gas and any vapor. That gives the chamber's pressure and so its oil, and the
 // rest of the oil is in the rebound chamber. So a solver has one unknown, and no error of its can
 // lose oil. That's so with foam too, since the free shares follow from the state before, the oil
@@ -191,10 +191,11 @@ pub fn state_for(design: Design, fill: F64, at: Conditions, room: F64) -> State 
   claim if at.suit(design) and result.is_sound(design, fill) { at.admit(design, result) }
 
   fluid = at.fluid
-  below = compression_contents(design, at, room)
-  compression = chamber(fluid, below, room + below.vapor_volume(), room)
-  above = rebound_contents(at, fill - compression.oil_mass)
-  rebound = chamber(fluid, above, at.rebound_volume, at.rebound_volume - above.vapor_volume())
+  in_compression = compression_contents(design, at, room)
+  compression = chamber(fluid, in_compression, room + in_compression.vapor_volume(), room)
+  in_rebound = rebound_contents(at, fill - compression.oil_mass)
+  rebound =
+    chamber(fluid, in_rebound, at.rebound_volume, at.rebound_volume - in_rebound.vapor_volume())
   flows = flows_between(design, fluid, rebound, compression)
 
   State {

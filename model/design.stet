@@ -130,8 +130,8 @@ pub fn Design.check(self) {
   check_air(@air)
 }
 
-// The volumes below the piston have only so many digits. If they were vast, a step's whole flow
-// could be lost in their rounding.
+// The compression chamber's and the gas's volumes have only so many digits. If they were vast, a
+// step's whole flow could be lost in their rounding.
 fn check_solvable(field: Str, volume: F64, swept: F64) {
   check_that(field, volume, volume <= 1000.0 * swept, "at most 1,000 times what the piston sweeps")
 }

@@ -115,14 +115,14 @@ fn Mixture.with_foam(self, contents: Contents, mass: F64) -> Contents {
 // The pressure at which `mass` of oil and its foam just fill `volume`. The final share is a
 // straight line in the pressure on each of three stretches, and the room shows which one it's on.
 fn Mixture.pressure_in(self, mass: F64, volume: F64) -> F64 {
-  (share, saturation) = (@mixed_share(mass), @air.foaming_pressure())
-  if @room(mass, saturation) > volume {
+  (share, foaming_pressure) = (@mixed_share(mass), @air.foaming_pressure())
+  if @room(mass, foaming_pressure) > volume {
     return @pressure_on_line(mass, volume, share * (1.0 - @late_pace.dissolving), 0.0)
   }
 
-  is_releasing = @room(mass, saturation * (1.0 - share)) < volume
+  is_releasing = @room(mass, foaming_pressure * (1.0 - share)) < volume
   portion = if is_releasing { @late_pace.release } else { @late_pace.dissolving }
-  @pressure_on_line(mass, volume, share + (1.0 - share) * portion, portion / saturation)
+  @pressure_on_line(mass, volume, share + (1.0 - share) * portion, portion / foaming_pressure)
 }
 
 // The same if the free share is `intercept` - `slope` × pressure, which makes it a quadratic.

@@ -21,7 +21,7 @@ pub fn after_flow(design: Design, fill: F64, near: State, stage: Stage) -> State
   claim if result is some(state) and design.is_valid() { state.has_working_valves(design) }
 
   // Clear oil is first solved as if it had no air, so that air changes nothing until it comes out.
-  // That finds nothing if a chamber goes below saturation, since such a state isn't sound.
+  // That finds nothing if a chamber starts foaming, since such a state isn't sound.
   at = Conditions.new(design, stage.position, stage.temperature)
   if design.air.content == 0.0 or near.is_clear() {
     clear = solve_stage(design, fill, near, stage, at)
@@ -48,13 +48,14 @@ fn solve_stage(design: Design, fill: F64, near: State, stage: Stage, at: Conditi
 // A long substep would otherwise pump oil uphill, and make pressure or vapor from nothing.
 fn stop_at_level(known_mass: F64, near: State, at: Conditions) -> F64 {
   // The piston and the heat move the level, and the flow may reach it at any time in the stage.
-  (below, above) = (near.compression, near.rebound)
-  density = below.oil_mass / (near.room - below.foam_volume)
-  foam_per_kilogram = above.foam_volume * above.pressure / (below.pressure * above.oil_mass)
-  first_level = density * above.volume / (1.0 + density * foam_per_kilogram)
-  last_level = at.level(max(below.pressure, at.fluid.vapor_pressure))
+  (rebound, compression) = (near.rebound, near.compression)
+  density = compression.oil_mass / (near.room - compression.foam_volume)
+  foam_per_kilogram =
+    rebound.foam_volume * rebound.pressure / (compression.pressure * rebound.oil_mass)
+  first_level = density * rebound.volume / (1.0 + density * foam_per_kilogram)
+  last_level = at.level(max(compression.pressure, at.fluid.vapor_pressure))
 
-  least = min(above.oil_mass, min(first_level, last_level))
-  most = max(above.oil_mass, max(first_level, last_level))
+  least = min(rebound.oil_mass, min(first_level, last_level))
+  most = max(rebound.oil_mass, max(first_level, last_level))
   known_mass.clamp(least, most)
 }

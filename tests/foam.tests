@@ -18,8 +18,10 @@ test "a damper starts settled, and stays so through an hour's rest" {
     expect is_within_a_percent(reading.compression.foam_volume, 16.53e-6)
   }
 
-  expect damper.rebound_foaming() is [upper] and upper.start == 0.0 and upper.end == 3600.0
-  expect damper.compression_foaming() is [lower] and lower.start == 0.0 and lower.end == 3600.0
+  expect damper.rebound_foaming() is [rebound] and rebound.start == 0.0 and rebound.end == 3600.0
+  expect damper.compression_foaming() is [compression]
+    and compression.start == 0.0
+    and compression.end == 3600.0
 }
 
 // A bump of 4 cm from 0.06 m, and the way back in two steps.
@@ -141,11 +143,14 @@ test "oil that was saturated as filled doesn't foam while it rests at full exten
 test "a chamber's reserve is the room that its oil, foam and gas would take at the vapor pressure" {
   design = aerated(5.0, 0.9, 10.0)
   reading = Damper.new(design, 0.04, 20.0).reading()
-  (above, below) = (reading.rebound, reading.compression)
-  growth = above.pressure / design.oil.at(20.0).vapor_pressure
+  (rebound, compression) = (reading.rebound, reading.compression)
+  growth = rebound.pressure / design.oil.at(20.0).vapor_pressure
   in_gas = reading.gas_volume * (growth.pow(1.0 / 1.4) - 1.0)
-  expect (above.reserve / (above.foam_volume * (growth - 1.0))).is_near(1.0, 1e-4)
-  expect (below.reserve / (below.foam_volume * (growth - 1.0) + in_gas)).is_near(1.0, 1e-4)
+  expect (rebound.reserve / (rebound.foam_volume * (growth - 1.0))).is_near(1.0, 1e-4)
+  expect (compression.reserve / (compression.foam_volume * (growth - 1.0) + in_gas)).is_near(
+    1.0,
+    1e-4,
+  )
 }
 
 test "a stop after a rebound doesn't drain a foamy chamber, even if the other one is boiling" {

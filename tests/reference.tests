@@ -14,8 +14,7 @@ import ./variations { AirVariation, Turn, Variation }
 // One side of the piston. Its free air is in m³ at 20 °C and one atmosphere.
 data Side { oil: F64, free_air: F64, pressure: F64 }
 
-// The upper side is the rod's, and the lower side is the gas's.
-data Model { design: Design, upper: Side, lower: Side, position: F64, celsius: F64 }
+data Model { design: Design, rebound: Side, compression: Side, position: F64, celsius: F64 }
 
 fn Side.new(design: Design, chamber: Chamber) -> Side {
   all_air = design.air.content * chamber.oil_mass / design.oil.density
@@ -23,8 +22,14 @@ fn Side.new(design: Design, chamber: Chamber) -> Side {
 }
 
 fn Model.new(design: Design, start: Reading) -> Model {
-  (upper, lower) = (Side.new(design, start.rebound), Side.new(design, start.compression))
-  Model { design, upper, lower, position: start.position, celsius: start.temperature }.settled()
+  (rebound, compression) = (Side.new(design, start.rebound), Side.new(design, start.compression))
+  Model {
+    design,
+    rebound,
+    compression,
+    position: start.position,
+    celsius: start.temperature,
+  }.settled()
 }
 
 fn disc(diameter: F64) -> F64 { pi * diameter * diameter / 4.0 }
@@ -74,18 +79,18 @@ fn Model.pressure_of(self, take side: Side, gas_volume: F64, space: F64) -> F64 
 fn Model.settled(take self) -> Model {
   d = @design
   space = d.compression_volume + d.gas.volume - disc(d.bore) * @position
-  @upper.pressure = @pressure_of(@upper, 0.0, d.rebound_volume + @ring() * @position)
-  @lower.pressure = @pressure_of(@lower, d.gas.volume, space)
+  @rebound.pressure = @pressure_of(@rebound, 0.0, d.rebound_volume + @ring() * @position)
+  @compression.pressure = @pressure_of(@compression, d.gas.volume, space)
   self
 }
 
 // README.md gives this margin.
-fn Model.saturation(self) -> F64 { @design.air.saturation_pressure - 0.1 }
+fn Model.foaming_pressure(self) -> F64 { @design.air.saturation_pressure - 0.1 }
 
 // The air that comes out of a side's oil each second, less what dissolves.
 fn Model.release(self, side: Side) -> F64 {
   air = @design.air
-  (share, target) = (@share(side), max(1.0 - side.pressure / @saturation(), 0.0))
+  (share, target) = (@share(side), max(1.0 - side.pressure / @foaming_pressure(), 0.0))
   @all_air(side) * (target - share)
     / (if share < target { air.release_time } else { air.dissolving_time })
 }
@@ -111,32 +116,31 @@ fn Model.valve_flow(self, valve: Valve, drop: F64) -> F64 {
 // Where `start` gets to in `seconds`, if it changes at this model's rates.
 fn Model.carry(self, start: Model, speed: F64, seconds: F64) -> Model {
   d = @design
-  (upper, lower) = (@upper.pressure, @lower.pressure)
-  drop = lower - upper
+  drop = @compression.pressure - @rebound.pressure
   edge = pi * d.bore
   bleed_friction = 128.0 * d.bleed.length / (pi * d.bleed.diameter.powi(4))
   leak_friction = 12.0 * d.leak.length / (edge * d.leak.clearance.powi(3))
-  upward = @flow(drop, bleed_friction, [disc(d.bleed.diameter)])
+  into_rebound = @flow(drop, bleed_friction, [disc(d.bleed.diameter)])
     + @flow(drop, leak_friction, [edge * d.leak.clearance])
     + @valve_flow(d.compression_valve, drop)
     - @valve_flow(d.rebound_valve, -drop)
 
-  moved = upward * seconds * @density((upper + lower) / 2.0)
-  source = if moved > 0.0 { @lower } else { @upper }
+  moved = into_rebound * seconds * @density((@rebound.pressure + @compression.pressure) / 2.0)
+  source = if moved > 0.0 { @compression } else { @rebound }
   carried = moved / source.oil * source.free_air
-  watts = upward * drop - d.cooling.conductance * (@celsius - d.cooling.air_temperature)
-  capacity = d.cooling.heat_capacity + d.oil.specific_heat * (@upper.oil + @lower.oil)
+  watts = into_rebound * drop - d.cooling.conductance * (@celsius - d.cooling.air_temperature)
+  capacity = d.cooling.heat_capacity + d.oil.specific_heat * (@rebound.oil + @compression.oil)
   var next = Model {
     design: d,
-    upper: Side {
-      oil: start.upper.oil + moved,
-      free_air: start.upper.free_air + carried + @release(@upper) * seconds,
-      pressure: upper,
+    rebound: Side {
+      oil: start.rebound.oil + moved,
+      free_air: start.rebound.free_air + carried + @release(@rebound) * seconds,
+      pressure: @rebound.pressure,
     },
-    lower: Side {
-      oil: start.lower.oil - moved,
-      free_air: start.lower.free_air - carried + @release(@lower) * seconds,
-      pressure: lower,
+    compression: Side {
+      oil: start.compression.oil - moved,
+      free_air: start.compression.free_air - carried + @release(@compression) * seconds,
+      pressure: @compression.pressure,
     },
     position: start.position + speed * seconds,
     celsius: start.celsius + watts * seconds / capacity,
@@ -145,39 +149,48 @@ fn Model.carry(self, start: Model, speed: F64, seconds: F64) -> Model {
   if d.air.content == 0.0 { return next }
 
   // The foam's loss of volume on each side, apart from what crossed the piston.
-  upper_loss =
-    start.foam(start.upper) + @foam(Side { ..@upper, free_air: carried }) - next.foam(next.upper)
-  lower_loss =
-    start.foam(start.lower) - @foam(Side { ..@lower, free_air: carried }) - next.foam(next.lower)
-  next.celsius += (upper * upper_loss + lower * lower_loss) / capacity
+  rebound_loss = start.foam(start.rebound)
+    + @foam(Side { ..@rebound, free_air: carried })
+    - next.foam(next.rebound)
+  compression_loss = start.foam(start.compression)
+    - @foam(Side { ..@compression, free_air: carried })
+    - next.foam(next.compression)
+  next.celsius += (@rebound.pressure * rebound_loss + @compression.pressure * compression_loss)
+    / capacity
   next.settled()
 }
 
 // What the plain model did in a run: its state after each 4 ms, and after each 1 µs, whether the
-// rod's side was bubbling, whether each side was foaming, and the most foam so far while it was.
+// rebound chamber was bubbling, and whether each chamber was foaming. The peak is the most foam
+// that the rebound chamber had while it was.
 data Run {
   states: List<Model> = [],
   bubbling: List<Bool> = [],
-  upper_foaming: List<Bool> = [],
-  lower_foaming: List<Bool> = [],
-  upper_peak: F64 = 0.0,
+  rebound_foaming: List<Bool> = [],
+  compression_foaming: List<Bool> = [],
+  rebound_peak: F64 = 0.0,
 }
 
 // Goes at one speed for 4 ms.
 fn Model.advance(edit self, speed: F64, edit run: Run) {
-  saturation = if @design.air.content > 0.0 { @saturation() } else { 0.0 }
+  foaming_pressure = if @design.air.content > 0.0 { @foaming_pressure() } else { 0.0 }
   for _ in 0..4000 {
-    if @upper.pressure < saturation { run.upper_peak = max(run.upper_peak, @foam(@upper)) }
+    if @rebound.pressure < foaming_pressure {
+      run.rebound_peak = max(run.rebound_peak, @foam(@rebound))
+    }
 
     // A whole microsecond is unstable for thin oil and a soft valve.
     for _ in 0..2 {
       self = @carry(self, speed, 0.25e-6).carry(self, speed, 0.5e-6)
     }
 
-    if @upper.pressure < saturation { run.upper_peak = max(run.upper_peak, @foam(@upper)) }
-    run.bubbling.push(@upper.pressure == @boiling_pressure())
-    run.upper_foaming.push(@upper.pressure < saturation)
-    run.lower_foaming.push(@lower.pressure < saturation)
+    if @rebound.pressure < foaming_pressure {
+      run.rebound_peak = max(run.rebound_peak, @foam(@rebound))
+    }
+
+    run.bubbling.push(@rebound.pressure == @boiling_pressure())
+    run.rebound_foaming.push(@rebound.pressure < foaming_pressure)
+    run.compression_foaming.push(@compression.pressure < foaming_pressure)
   }
 
   run.states.push(self)
@@ -191,7 +204,7 @@ fn Model.adjust(edit self, settings: Settings) {
 }
 
 fn Model.force(self) -> F64 {
-  on_piston = @lower.pressure * disc(@design.bore) - @upper.pressure * @ring()
+  on_piston = @compression.pressure * disc(@design.bore) - @rebound.pressure * @ring()
   on_piston - 101_325.0 * disc(@design.rod_diameter)
 }
 
@@ -263,7 +276,10 @@ fn Run.compare(self, take damper: Damper, limits: Limits) -> Errors {
     reading = damper.step(model.position, 4e-3, limits)
     errors.newtons = max(errors.newtons, (reading.force - model.force()).abs())
     errors.kelvin = max(errors.kelvin, (reading.temperature - model.celsius).abs())
-    for (chamber, side) in [(reading.rebound, model.upper), (reading.compression, model.lower)] {
+    for (chamber, side) in [
+      (reading.rebound, model.rebound),
+      (reading.compression, model.compression),
+    ] {
       errors.share = max(errors.share, (chamber.free_share - model.share(side)).abs())
       stray_foam = (chamber.foam_volume - model.foam(side)).abs()
       errors.milliliters = max(errors.milliliters, 1e6 * stray_foam)
@@ -271,13 +287,13 @@ fn Run.compare(self, take damper: Damper, limits: Limits) -> Errors {
   }
 
   peak = damper.rebound_foaming().map(interval => interval.peak_volume).max() else 0.0
-  errors.milliliters = max(errors.milliliters, 1e6 * (peak - @upper_peak).abs())
+  errors.milliliters = max(errors.milliliters, 1e6 * (peak - @rebound_peak).abs())
 
   now = damper.reading().time
   errors.micros = longest_mismatch(@bubbling, damper.rebound_bubbles(), now)
   errors.foaming_micros = max(
-    longest_mismatch(@upper_foaming, damper.rebound_foaming(), now),
-    longest_mismatch(@lower_foaming, damper.compression_foaming(), now),
+    longest_mismatch(@rebound_foaming, damper.rebound_foaming(), now),
+    longest_mismatch(@compression_foaming, damper.compression_foaming(), now),
   )
 
   errors

@@ -18,14 +18,16 @@ type Road = List<Move> where it.size <= 12
 // leave.
 fn oil_in(design: Design, reading: Reading) -> F64 {
   (piston, rod) = (pi / 4.0 * design.bore.powi(2), pi / 4.0 * design.rod_diameter.powi(2))
-  upper = design.rebound_volume + (piston - rod) * reading.position
-  lower =
+  rebound_volume = design.rebound_volume + (piston - rod) * reading.position
+  compression_volume =
     design.compression_volume + design.gas.volume - piston * reading.position - reading.gas_volume
   warm_density = design.oil.density / (design.oil.expansion * (reading.temperature - 20.0)).exp()
-  [(upper, reading.rebound), (lower, reading.compression)].sum(((volume, chamber)) => {
-    squeeze = 1.0 + (chamber.pressure - 101_325.0) / design.oil.bulk_modulus
-    warm_density * squeeze * (volume - chamber.vapor_volume - chamber.foam_volume)
-  })
+  [(rebound_volume, reading.rebound), (compression_volume, reading.compression)].sum(
+    ((volume, chamber)) => {
+      squeeze = 1.0 + (chamber.pressure - 101_325.0) / design.oil.bulk_modulus
+      warm_density * squeeze * (volume - chamber.vapor_volume - chamber.foam_volume)
+    }
+  )
 }
 
 // The air that's foam, in m³ at 20 °C and one atmosphere.
@@ -83,9 +85,14 @@ fn expect_reported(intervals: [Interval], volume: F64, now: F64) {
 }
 
 fn expect_valves_obey(design: Design, reading: Reading) {
-  (upper, lower) = (reading.rebound.pressure, reading.compression.pressure)
-  expect_valve_obeys(design.compression_valve, reading.compression_valve, lower, upper)
-  expect_valve_obeys(design.rebound_valve, reading.rebound_valve, upper, lower)
+  (rebound_pressure, compression_pressure) =
+    (reading.rebound.pressure, reading.compression.pressure)
+  expect_valve_obeys(
+    design.compression_valve, reading.compression_valve, compression_pressure, rebound_pressure,
+  )
+  expect_valve_obeys(
+    design.rebound_valve, reading.rebound_valve, rebound_pressure, compression_pressure,
+  )
 }
 
 // Adjusts the damper, and the design that it's judged by.
@@ -151,8 +158,8 @@ test "the rules hold for any damper on any road" (
 
     expect_valves_obey(design, reading)
 
-    (upper, lower) = (reading.rebound.pressure, reading.compression.pressure)
-    expect min(upper, lower) >= design.oil.at(reading.temperature).vapor_pressure
+    least_pressure = min(reading.rebound.pressure, reading.compression.pressure)
+    expect least_pressure >= design.oil.at(reading.temperature).vapor_pressure
     expect_reported(damper.rebound_bubbles(), reading.rebound.vapor_volume, reading.time)
     expect_reported(damper.compression_bubbles(), reading.compression.vapor_volume, reading.time)
   }
