@@ -3,7 +3,7 @@
 
 must not panic
 
-import ./model/bubbles { Bubbles, Interval, are_in_order, covers, keeps, lie_within }
+import ./model/history { Histories, Interval, are_in_order, covers, keeps, lie_within }
 import ./model/chambers { Chamber, State }
 import ./model/design { BadInput, Design, Settings, check_temperature }
 import ./model/passages { Bleed, Valve, ValveState }
@@ -19,7 +19,7 @@ pub type Damper {
   time: F64,
   state: State,
   substeps: Int = 0,
-  bubbles: Bubbles,
+  histories: Histories,
 }
   // The oil is always measured against the design's own fill, so no error builds up in a long run.
   claim identical(@fill, chambers.filled_mass(@design))
@@ -29,10 +29,10 @@ pub type Damper {
   claim @state.is_sound(@design, @fill) and not @state.has_run_dry(@fill)
   claim @state.obeys_laws(@design)
   claim @state.has_working_valves(@design)
-  claim @bubbles.shows(@state, @design.air.foaming_pressure(), @time)
-  claim @bubbles.are_between(0.0, @time)
-  claim @state.is_clear() or @bubbles.has_foamed()
-  claim if @design.air.content == 0.0 { not @bubbles.has_foamed() }
+  claim @histories.shows(@state, @design.air.foaming_pressure(), @time)
+  claim @histories.are_between(0.0, @time)
+  claim @state.is_clear() or @histories.has_foamed()
+  claim if @design.air.content == 0.0 { not @histories.has_foamed() }
 
 // What can be measured in a damper.
 pub data Reading {
@@ -123,9 +123,9 @@ export fn Damper.new(design: Design, position: F64, temperature: F64) -> Damper 
     else fail BadInput { field: "design", must_be: "able to rest at this position and temperature" }
 
   // Hot oil with too little gas behind it boils from the start, and saturated oil foams.
-  var bubbles = Bubbles {}
-  bubbles.observe(design.air.foaming_pressure(), 0.0, state, 0.0, state)
-  Damper { design, fill, time: 0.0, state, bubbles }
+  var histories = Histories {}
+  histories.observe(design.air.foaming_pressure(), 0.0, state, 0.0, state)
+  Damper { design, fill, time: 0.0, state, histories }
 }
 
 // Moves the piston at a steady speed to `position` over `duration` seconds, and returns the damper
@@ -190,13 +190,13 @@ export fn Damper.step(edit self, position: F64, duration: F64, limits: Limits) -
         @rebound_foaming(),
         (old self).rebound_foaming(),
         solved.trail.spans,
-        :rebound_below(foaming_pressure),
+        :rebound_foaming(foaming_pressure),
       )
       and reports(
         @compression_foaming(),
         (old self).compression_foaming(),
         solved.trail.spans,
-        :compression_below(foaming_pressure),
+        :compression_foaming(foaming_pressure),
       )
   }
 
@@ -212,7 +212,7 @@ export fn Damper.step(edit self, position: F64, duration: F64, limits: Limits) -
 
   // Nothing is changed until here, where nothing more can fail.
   prove @time <= end_time
-  @bubbles.append(solution.trail.bubbles, proof_only(@time), proof_only(end_time))
+  @histories.append(solution.trail.histories, proof_only(@time), proof_only(end_time))
   (@time, @state, @substeps) = (end_time, solution.state, solution.substeps)
   @reading()
 }
@@ -247,7 +247,7 @@ export fn Damper.adjust(edit self, settings: Settings) fails BadInput {
     compression_valve: @reading().compression_valve,
   })
 
-  claim identical(@bubbles, old @bubbles)
+  claim identical(@histories, old @histories)
 
   // Bad settings are refused. Good ones are accepted, unless a valve's lift or flow isn't finite.
   spec asked = was.with_settings(settings)
@@ -292,14 +292,14 @@ export fn Damper.settings(self) -> Settings {
 export fn Damper.rebound_bubbles(self) -> [Interval] {
   claim are_in_order(result) and lie_within(result, 0.0, @time)
 
-  @bubbles.rebound.intervals
+  @histories.rebound_vapor.intervals
 }
 
 // The same for the compression chamber, which bubbles only if the gas is below the vapor pressure.
 export fn Damper.compression_bubbles(self) -> [Interval] {
   claim are_in_order(result) and lie_within(result, 0.0, @time)
 
-  @bubbles.compression.intervals
+  @histories.compression_vapor.intervals
 }
 
 // Each interval so far in which the rebound chamber was over 0.1 Pa below saturation, so that air
@@ -309,7 +309,7 @@ export fn Damper.rebound_foaming(self) -> [Interval] {
   claim are_in_order(result) and lie_within(result, 0.0, @time)
   claim if @design.air.content == 0.0 { result.is_empty() }
 
-  @bubbles.rebound_foaming.intervals
+  @histories.rebound_foaming.intervals
 }
 
 // The same for the compression chamber, which foams only if the gas is below that pressure.
@@ -317,7 +317,7 @@ export fn Damper.compression_foaming(self) -> [Interval] {
   claim are_in_order(result) and lie_within(result, 0.0, @time)
   claim if @design.air.content == 0.0 { result.is_empty() }
 
-  @bubbles.compression_foaming.intervals
+  @histories.compression_foaming.intervals
 }
 
 // The oil that was poured in, in kg.

@@ -1,6 +1,6 @@
 // Splits a caller's step into substeps that are short enough to be accurate.
 
-import ./bubbles { partway }
+import ./history { partway }
 import ./chambers { State }
 import ./design { Design }
 import ./substep
@@ -57,8 +57,8 @@ pub fn solve(design: Design, fill: F64, start: State, motion: Motion, limits: Li
       and result.state.obeys_laws(design)
       and identical(result.state.position, motion.position)
       and identical(result.trail.foaming_pressure, foaming_pressure)
-      and result.trail.bubbles.shows(result.state, foaming_pressure, end_time)
-      and result.trail.bubbles.are_between(motion.start_time, end_time)
+      and result.trail.histories.shows(result.state, foaming_pressure, end_time)
+      and result.trail.histories.are_between(motion.start_time, end_time)
       and joins(result.trail.spans, motion.start_time, start, end_time, result.state)
       and 1 <= result.substeps <= limits.max_substeps
   }
@@ -67,10 +67,10 @@ pub fn solve(design: Design, fill: F64, start: State, motion: Motion, limits: Li
 
   // Foam has to have been there, or to come with a foaming interval, and neither comes without air.
   claim if succeeds and start.is_clear() {
-    result.state.is_clear() or result.trail.bubbles.has_foamed()
+    result.state.is_clear() or result.trail.histories.has_foamed()
   }
 
-  claim if succeeds and design.air.content == 0.0 { not result.trail.bubbles.has_foamed() }
+  claim if succeeds and design.air.content == 0.0 { not result.trail.histories.has_foamed() }
 
   claim terminates
 
@@ -78,10 +78,10 @@ pub fn solve(design: Design, fill: F64, start: State, motion: Motion, limits: Li
   var state = start, elapsed = 0.0, length = motion.duration
   var trail = Trail.new(design.air.foaming_pressure())
   for tried in 0..limits.max_substeps {
-    invariant trail.bubbles.are_between(motion.start_time, motion.start_time + elapsed)
+    invariant trail.histories.are_between(motion.start_time, motion.start_time + elapsed)
     invariant joins(trail.spans, motion.start_time, start, motion.start_time + elapsed, state)
     invariant state.has_foam_below(foaming_pressure)
-    invariant if start.is_clear() { state.is_clear() or trail.bubbles.has_foamed() }
+    invariant if start.is_clear() { state.is_clear() or trail.histories.has_foamed() }
 
     until = min(elapsed + length, motion.duration)
     if not until > elapsed { fail Refusal.no_solution }
@@ -100,10 +100,10 @@ pub fn solve(design: Design, fill: F64, start: State, motion: Motion, limits: Li
 
       (began, halfway, ended) = motion.times(elapsed, until)
       trail.add(began, state, halfway, piece.middle)
-      prove trail.bubbles.are_between(motion.start_time, halfway)
+      prove trail.histories.are_between(motion.start_time, halfway)
       trail.add(halfway, piece.middle, ended, piece.end)
       prove joins(trail.spans, motion.start_time, start, ended, piece.end)
-      prove trail.bubbles.are_between(motion.start_time, ended)
+      prove trail.histories.are_between(motion.start_time, ended)
 
       if is_last {
         return Solution { state: piece.end, substeps: tried + 1, trail }

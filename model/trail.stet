@@ -1,7 +1,7 @@
 // The states that the solver went through in a step, and what it means for intervals to be true to
 // them. Only proofs keep the states.
 
-import ./bubbles { Bubbles, Interval, covers }
+import ./history { Histories, Interval, covers }
 import ./chambers { State }
 
 // Two states that the solver found one after the other, and their times.
@@ -9,43 +9,48 @@ pub data Span { start: F64, before: State, end: F64, after: State }
 
 pub type Trail {
   pub readonly foaming_pressure: F64,
-  pub readonly bubbles: Bubbles = Bubbles {},
+  pub readonly histories: Histories = Histories {},
   pub readonly spans: ProofOnly<List<Span>> = proof_only([]),
 }
-  claim reports(@bubbles.rebound.intervals, [], @spans, :rebound_vapor)
-  claim reports(@bubbles.compression.intervals, [], @spans, :compression_vapor)
-  claim reports(@bubbles.rebound_foaming.intervals, [], @spans, :rebound_below(@foaming_pressure))
+  claim reports(@histories.rebound_vapor.intervals, [], @spans, :rebound_vapor)
+  claim reports(@histories.compression_vapor.intervals, [], @spans, :compression_vapor)
   claim reports(
-    @bubbles.compression_foaming.intervals,
+    @histories.rebound_foaming.intervals,
     [],
     @spans,
-    :compression_below(@foaming_pressure),
+    :rebound_foaming(@foaming_pressure),
+  )
+  claim reports(
+    @histories.compression_foaming.intervals,
+    [],
+    @spans,
+    :compression_foaming(@foaming_pressure),
   )
 
 pub fn Trail.new(foaming_pressure: F64) -> Trail { Trail { foaming_pressure } }
 
 pub fn Trail.add(edit self, start: F64, before: State, end: F64, after: State) {
   spec span = Span { start, before, end, after }
-  proved require start <= end and @bubbles.are_between(0.0, start)
+  proved require start <= end and @histories.are_between(0.0, start)
   proved require before.has_foam_below(@foaming_pressure)
     and after.has_foam_below(@foaming_pressure)
   claim identical(@spans, old @spans + [span])
-  claim @bubbles.shows(after, @foaming_pressure, end)
-  claim @bubbles.has_foamed()
-    == ((old @bubbles).has_foamed()
+  claim @histories.shows(after, @foaming_pressure, end)
+  claim @histories.has_foamed()
+    == ((old @histories).has_foamed()
       or before.is_below(@foaming_pressure)
       or after.is_below(@foaming_pressure))
   claim every since: F64 {
-    if since <= start and (old @bubbles).are_between(since, start) {
-      @bubbles.are_between(since, end)
+    if since <= start and (old @histories).are_between(since, start) {
+      @histories.are_between(since, end)
     }
   }
 
   proof one_more_span(@spans, span, :rebound_vapor)
   proof one_more_span(@spans, span, :compression_vapor)
-  proof one_more_span(@spans, span, :rebound_below(@foaming_pressure))
-  proof one_more_span(@spans, span, :compression_below(@foaming_pressure))
-  @bubbles.observe(@foaming_pressure, start, before, end, after)
+  proof one_more_span(@spans, span, :rebound_foaming(@foaming_pressure))
+  proof one_more_span(@spans, span, :compression_foaming(@foaming_pressure))
+  @histories.observe(@foaming_pressure, start, before, end, after)
   @spans = proof_only(@spans + [span])
 }
 
@@ -62,40 +67,40 @@ pub spec fn joins(spans: [Span], start: F64, first: State, end: F64, last: State
     }
 }
 
-// What one list of intervals records: vapor in a chamber, or its being below some pressure. Either
-// is called bubbling here.
-pub type Watch = rebound_vapor | compression_vapor | rebound_below(F64) | compression_below(F64)
+// What one list of intervals watches for: vapor in a chamber, or its being below this foaming
+// pressure.
+pub type Watch = rebound_vapor | compression_vapor | rebound_foaming(F64) | compression_foaming(F64)
 
-spec fn is_bubbling(state: State, watch: Watch) -> Bool {
+spec fn is_present(state: State, watch: Watch) -> Bool {
   match watch {
     :rebound_vapor => state.rebound.vapor_volume > 0.0
     :compression_vapor => state.compression.vapor_volume > 0.0
-    :rebound_below(pressure) => state.rebound.pressure < pressure
-    :compression_below(pressure) => state.compression.pressure < pressure
+    :rebound_foaming(foaming_pressure) => state.rebound.pressure < foaming_pressure
+    :compression_foaming(foaming_pressure) => state.compression.pressure < foaming_pressure
   }
 }
 
-// There was bubbling in the state just before `time`, or in the one just after it.
-spec fn Span.may_bubble(self, watch: Watch, time: F64) -> Bool {
-  @start <= time <= @end and (is_bubbling(@before, watch) or is_bubbling(@after, watch))
+// What's watched for was present in the state just before `time`, or in the one just after it.
+spec fn Span.may_report(self, watch: Watch, time: F64) -> Bool {
+  @start <= time <= @end and (is_present(@before, watch) or is_present(@after, watch))
 }
 
-// There was bubbling in a state at `time`, or in those on both sides of it.
-spec fn Span.must_bubble(self, watch: Watch, time: F64) -> Bool {
-  is_bubbling(@after, watch)
-    and (time == @end or (is_bubbling(@before, watch) and @start <= time <= @end))
+// What's watched for was present in a state at `time`, or in those on both sides of it.
+spec fn Span.must_report(self, watch: Watch, time: F64) -> Bool {
+  is_present(@after, watch)
+    and (time == @end or (is_present(@before, watch) and @start <= time <= @end))
 }
 
-spec fn may_bubble(spans: [Span], watch: Watch, time: F64) -> Bool {
-  any span in spans { span.may_bubble(watch, time) }
+spec fn may_report(spans: [Span], watch: Watch, time: F64) -> Bool {
+  any span in spans { span.may_report(watch, time) }
 }
 
-spec fn must_bubble(spans: [Span], watch: Watch, time: F64) -> Bool {
-  any span in spans { span.must_bubble(watch, time) }
+spec fn must_report(spans: [Span], watch: Watch, time: F64) -> Bool {
+  any span in spans { span.must_report(watch, time) }
 }
 
-// Beyond the `earlier` intervals, bubbling is reported wherever the spans have it, and nowhere
-// else.
+// Beyond the `earlier` intervals, what's watched for is reported wherever the spans have it, and
+// nowhere else.
 pub spec fn reports(
   intervals: [Interval],
   earlier: [Interval],
@@ -103,21 +108,21 @@ pub spec fn reports(
   watch: Watch,
 ) -> Bool {
   (every time: F64 {
-    if must_bubble(spans, watch, time) { covers(intervals, time) }
+    if must_report(spans, watch, time) { covers(intervals, time) }
   })
     and (every time: F64 {
-      if covers(intervals, time) { covers(earlier, time) or may_bubble(spans, watch, time) }
+      if covers(intervals, time) { covers(earlier, time) or may_report(spans, watch, time) }
     })
 }
 
 proof fn one_more_span(spans: [Span], span: Span, watch: Watch) {
   claim every time: F64 {
-    may_bubble(spans + [span], watch, time)
-      == (may_bubble(spans, watch, time) or span.may_bubble(watch, time))
+    may_report(spans + [span], watch, time)
+      == (may_report(spans, watch, time) or span.may_report(watch, time))
   }
 
   claim every time: F64 {
-    must_bubble(spans + [span], watch, time)
-      == (must_bubble(spans, watch, time) or span.must_bubble(watch, time))
+    must_report(spans + [span], watch, time)
+      == (must_report(spans, watch, time) or span.must_report(watch, time))
   }
 }

@@ -4,7 +4,7 @@
 import math { pi }
 import random { Rng }
 import /damper { Damper, Reading }
-import /model/bubbles { Interval }
+import /model/history { Interval }
 import /model/chambers { Chamber }
 import /model/design { Cooling, Design, Gas, Settings, example_design }
 import /model/passages { Valve }

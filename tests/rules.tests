@@ -2,7 +2,7 @@
 
 import math { pi }
 import /damper { Damper, Reading }
-import /model/bubbles { Interval }
+import /model/history { Interval }
 import /model/air { Air }
 import /model/design { Design, Settings, example_design }
 import /model/passages { Valve, ValveState }

@@ -3,7 +3,7 @@
 import random { Rng }
 import /damper { Damper, Reading }
 import /model/air { Air }
-import /model/bubbles { Interval }
+import /model/history { Interval }
 import /model/design { Cooling, Design, Gas, Settings, example_design }
 import /model/oil { Oil }
 import /model/passages { Bleed, Leak, Valve }

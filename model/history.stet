@@ -51,14 +51,14 @@ pub spec fn keeps(intervals: [Interval], earlier: [Interval], then: F64) -> Bool
 type Sign {
   is_present: Bool,
   // How far the chamber is from a change, by a measure that passes smoothly through it.
-  margin: F64,
+  distance: F64,
   volume: F64,
 }
 
 fn Sign.of_vapor(chamber: Chamber) -> Sign {
   Sign {
     is_present: chamber.has_vapor(),
-    margin: chamber.slack().abs(),
+    distance: chamber.slack().abs(),
     volume: chamber.vapor_volume,
   }
 }
@@ -66,7 +66,7 @@ fn Sign.of_vapor(chamber: Chamber) -> Sign {
 fn Sign.of_foaming(chamber: Chamber, foaming_pressure: F64) -> Sign {
   Sign {
     is_present: chamber.pressure < foaming_pressure,
-    margin: (chamber.pressure - foaming_pressure).abs(),
+    distance: (chamber.pressure - foaming_pressure).abs(),
     volume: chamber.foam_volume,
   }
 }
@@ -161,10 +161,10 @@ fn History.observe(edit self, start: F64, before: Sign, end: F64, after: Sign) {
   }
 }
 
-// The time at which the margin is zero, and the volume then, if both follow straight lines. The
+// The time at which the distance is zero, and the volume then, if both follow straight lines. The
 // volume matters for foam, which outlasts its interval, and can be largest at either end of it.
 fn crossing(start: F64, before: Sign, end: F64, after: Sign) -> (F64, F64) {
-  share = before.margin / (before.margin + after.margin)
+  share = before.distance / (before.distance + after.distance)
   (partway(start, end, share), before.volume + (after.volume - before.volume) * share)
 }
 
@@ -176,33 +176,33 @@ pub fn partway(start: F64, end: F64, share: F64) -> F64 {
 }
 
 // The vapor intervals of each chamber, and its foaming intervals.
-pub data Bubbles {
-  rebound: History = History {},
-  compression: History = History {},
+pub data Histories {
+  rebound_vapor: History = History {},
+  compression_vapor: History = History {},
   rebound_foaming: History = History {},
   compression_foaming: History = History {},
 }
 
-pub spec fn Bubbles.shows(self, state: State, foaming_pressure: F64, now: F64) -> Bool {
-  @rebound.shows(state.rebound.vapor_volume > 0.0, now)
-    and @compression.shows(state.compression.vapor_volume > 0.0, now)
+pub spec fn Histories.shows(self, state: State, foaming_pressure: F64, now: F64) -> Bool {
+  @rebound_vapor.shows(state.rebound.vapor_volume > 0.0, now)
+    and @compression_vapor.shows(state.compression.vapor_volume > 0.0, now)
     and @rebound_foaming.shows(state.rebound.pressure < foaming_pressure, now)
     and @compression_foaming.shows(state.compression.pressure < foaming_pressure, now)
 }
 
-pub spec fn Bubbles.are_between(self, start: F64, end: F64) -> Bool {
-  lie_within(@rebound.intervals, start, end)
-    and lie_within(@compression.intervals, start, end)
+pub spec fn Histories.are_between(self, start: F64, end: F64) -> Bool {
+  lie_within(@rebound_vapor.intervals, start, end)
+    and lie_within(@compression_vapor.intervals, start, end)
     and lie_within(@rebound_foaming.intervals, start, end)
     and lie_within(@compression_foaming.intervals, start, end)
 }
 
-pub spec fn Bubbles.has_foamed(self) -> Bool {
+pub spec fn Histories.has_foamed(self) -> Bool {
   not (@rebound_foaming.intervals.is_empty() and @compression_foaming.intervals.is_empty())
 }
 
 // Records the span between two states that the solver found one after the other.
-pub fn Bubbles.observe(
+pub fn Histories.observe(
   edit self,
   foaming_pressure: F64,
   start: F64,
@@ -221,8 +221,8 @@ pub fn Bubbles.observe(
     if since <= start and (old self).are_between(since, start) { @are_between(since, end) }
   }
 
-  @rebound.observe(start, Sign.of_vapor(before.rebound), end, Sign.of_vapor(after.rebound))
-  @compression.observe(
+  @rebound_vapor.observe(start, Sign.of_vapor(before.rebound), end, Sign.of_vapor(after.rebound))
+  @compression_vapor.observe(
     start,
     Sign.of_vapor(before.compression),
     end,
@@ -245,17 +245,17 @@ pub fn Bubbles.observe(
 }
 
 // Adds what one step found, between `then` and `now`.
-pub fn Bubbles.append(edit self, later: Bubbles, then: ProofOnly<F64>, now: ProofOnly<F64>) {
+pub fn Histories.append(edit self, later: Histories, then: ProofOnly<F64>, now: ProofOnly<F64>) {
   proved require 0.0 <= then <= now and @are_between(0.0, then) and later.are_between(then, now)
   claim @are_between(0.0, now)
   claim @has_foamed() == ((old self).has_foamed() or later.has_foamed())
-  claim @rebound.unites(old @rebound, later.rebound)
-  claim @compression.unites(old @compression, later.compression)
+  claim @rebound_vapor.unites(old @rebound_vapor, later.rebound_vapor)
+  claim @compression_vapor.unites(old @compression_vapor, later.compression_vapor)
   claim @rebound_foaming.unites(old @rebound_foaming, later.rebound_foaming)
   claim @compression_foaming.unites(old @compression_foaming, later.compression_foaming)
 
-  @rebound.append(later.rebound, then, now)
-  @compression.append(later.compression, then, now)
+  @rebound_vapor.append(later.rebound_vapor, then, now)
+  @compression_vapor.append(later.compression_vapor, then, now)
   @rebound_foaming.append(later.rebound_foaming, then, now)
   @compression_foaming.append(later.compression_foaming, then, now)
 }
