@@ -1,10 +1,11 @@
 import math { pi }
-import ./model/design { Cooling, Gas, example_design }
+import ./model/design { Cooling, Gas }
 import ./model/oil { Oil }
-import ./model/passages { Bleed, Leak, Valve }
+import ./model/passages { Leak }
 import ./model/subdivision { default_limits }
+import ./tests/designs { aerated, example, insulated, sealed, with_gas }
+import ./tests/helpers { drop_in }
 
-const example = example_design()
 const rod_area = pi * 0.007 * 0.007
 const ring_area = pi * 0.023 * 0.023 - rod_area
 
@@ -30,7 +31,7 @@ test "the rod and the warm oil take their room from the gas" {
 }
 
 test "hot oil boils at rest if the gas has leaked away" {
-  flat = Design { ..example, gas: Gas { ..example.gas, pressure: 1e4 } }
+  flat = with_gas(1e4)
   reading = Damper.new(flat, 0.0, 100.0).reading()
   expect reading.compression.pressure.is_near(30e3, 1e-6)
   expect reading.compression.vapor_volume > 0.0
@@ -56,19 +57,6 @@ test "a damper whose oil has shrunk until the pistons meet is refused" {
   expect Damper.new(tight, 0.16, -30.0) fails BadInput { field: "design", .. }
 }
 
-const insulated = Design { ..example, cooling: Cooling { ..example.cooling, conductance: 0.0 } }
-
-// The example with no way past its piston.
-const sealed = Design {
-  ..insulated,
-  bleed: Bleed { diameter: 0.0, length: 0.0 },
-  leak: Leak { clearance: 0.0, length: 0.0 },
-  compression_valve: Valve { ..example.compression_valve, ports: 0 },
-  rebound_valve: Valve { ..example.rebound_valve, ports: 0 },
-}
-
-fn Reading.drop(self) -> F64 { @compression.pressure - @rebound.pressure }
-
 // Moves a fresh damper 2 cm from the middle of its stroke, in one step.
 fn after_steady_move(design: Design, speed: F64, temperature: F64 = 20.0) -> Reading {
   var damper = Damper.new(design, 0.08, temperature)
@@ -80,7 +68,7 @@ test "at a steady speed, a plain hole resists as Bernoulli says" {
   holed = Design { ..sealed, bleed: Bleed { diameter: 3e-3, length: 0.0 } }
   jet_speed = speed * ring_area / (0.7 * pi * 1.5e-3 * 1.5e-3)
   expected = 850.0 / 2.0 * jet_speed * jet_speed.abs()
-  expect (after_steady_move(holed, speed).drop() / expected).is_near(1.0, 0.003)
+  expect (drop_in(after_steady_move(holed, speed)) / expected).is_near(1.0, 0.003)
 }
 
 test "a vast gas volume, standing in for a constant pressure, is refused and not solved wrongly" {
@@ -98,7 +86,7 @@ test "the pressure lags the piston by the time that it takes to squeeze the oil"
   var damper = Damper.new(leaky, 0.08, 40.0)
   limits = Limits { ..default_limits, pressure_tolerance: 5.0 }
   for lags in [1.0, 2.0, 3.0] {
-    drop = damper.step(0.08 + speed * lag * lags, lag, limits).drop()
+    drop = drop_in(damper.step(0.08 + speed * lag * lags, lag, limits))
     expect (drop / (resistance * speed * ring_area)).is_near(1.0 - (-lags).exp(), 0.005)
   }
 }
@@ -204,7 +192,7 @@ test "a long rest after a nudge makes no heat of its own" {
   var damper = Damper.new(design, 0.08, 20.0)
 
   // The pressure builds up early in the nudge, so the work is a little less than this.
-  most_work = damper.step(position, 0.01, limits).drop() * ring_area * (position - 0.08)
+  most_work = drop_in(damper.step(position, 0.01, limits)) * ring_area * (position - 0.08)
   _ = damper.step(position, each(1.0, 3600.0, 1e12), limits)
   expect 0.95 * most_work < damper.heat_gained() < 1.001 * most_work
 }
@@ -213,7 +201,7 @@ test "a jolt that only squeezes the oil becomes heat in the rest that follows" {
   limits = Limits { ..default_limits, pressure_tolerance: each(1000.0, 1e5) }
   var damper = Damper.new(insulated, 0.08, 20.0)
   travel = each(1e-6, -1e-6)
-  work = damper.step(0.08 + travel, 1e-8, limits).drop() / 2.0 * ring_area * travel
+  work = drop_in(damper.step(0.08 + travel, 1e-8, limits)) / 2.0 * ring_area * travel
   _ = damper.step(0.08 + travel, 3600.0, limits)
   expect (damper.heat_gained() / work).is_near(1.0, 0.01)
 }
@@ -224,10 +212,10 @@ test "a crawl whose pressure is within the tolerance makes as much heat as it ta
 
   // It starts from rest, or just after a nudge in either direction, which leaves the oil sprung.
   start = damper.step(each(0.08, 0.0799, 0.0801), 0.01, limits)
-  sprung = start.drop().powi(2) * start.rebound.volume / (2.0 * 1.2e9)
+  sprung = drop_in(start).powi(2) * start.rebound.volume / (2.0 * 1.2e9)
   before = damper.heat_gained()
 
-  work = damper.step(0.04, each(10.0, 200.0), limits).drop() * ring_area * (0.04 - start.position)
+  work = drop_in(damper.step(0.04, each(10.0, 200.0), limits)) * ring_area * (0.04 - start.position)
   expect ((damper.heat_gained() - before) / (sprung + work)).is_near(1.0, 0.01)
 }
 
@@ -238,7 +226,7 @@ test "a rest after a bump pumps no oil uphill, for the valves to trap" {
   bump = damper.step(0.081, 0.01, limits)
 
   // The solver levels the oil with the gas's earlier pressure, which falls by 0.35% of the drop.
-  expect damper.step(0.081, each(0.01, 3600.0), limits).drop() >= -0.004 * bump.drop()
+  expect drop_in(damper.step(0.081, each(0.01, 3600.0), limits)) >= -0.004 * drop_in(bump)
 }
 
 test "a valve that's open when the piston turns back still passes its last oil" {
@@ -265,7 +253,8 @@ test "a resting damper cools as Newton says, in one step or in many" {
 
 test "a hot damper is softer, in both directions" {
   speed = each(0.05, 0.5, -0.05, -0.5)
-  drops = [0.0, 40.0, 80.0, 120.0].map(celsius => after_steady_move(example, speed, celsius).drop())
+  drops =
+    [0.0, 40.0, 80.0, 120.0].map(celsius => drop_in(after_steady_move(example, speed, celsius)))
   for i in 1..drops.size { expect 0.0 < drops[i] / drops[i - 1] < 0.98 }
 }
 
@@ -278,11 +267,8 @@ test "a damper that's worked hard warms up and fades" {
   for i in 2..work.size { expect work[i] < work[i - 1] }
 }
 
-// The example after most of its gas has leaked away.
-const worn = Design { ..example, gas: Gas { ..example.gas, pressure: 3e5 } }
-
 test "enough gas keeps the oil from bubbling, and too little gives an interval in each bump" {
-  var healthy = Damper.new(example, 0.08, 20.0), tired = Damper.new(worn, 0.08, 20.0)
+  var healthy = Damper.new(example, 0.08, 20.0), tired = Damper.new(with_gas(3e5), 0.08, 20.0)
   for _ in 0..3 {
     _ = healthy.cycle(0.03, 4.0, 100)
     _ = tired.cycle(0.03, 4.0, 100)
@@ -319,22 +305,25 @@ test "a sealed chamber bubbles just while it's too large for its oil, however th
 
 test "bubbles that come and go inside one step are reported" {
   // At this speed the gas is too weak only at first, until the rod has squeezed it.
-  var damper = Damper.new(Design { ..worn, gas: Gas { ..worn.gas, volume: 40e-6 } }, 0.0, 20.0)
+  var damper = Damper.new(
+    Design { ..example, gas: Gas { ..example.gas, pressure: 3e5, volume: 40e-6 } },
+    0.0,
+    20.0,
+  )
   reading = damper.step(0.16, 1.0, default_limits)
   expect reading.rebound.vapor_volume == 0.0
   expect damper.rebound_bubbles() is [interval] and 0.0 < interval.start < interval.end < 0.9
 }
 
 test "after bubbling, there's no rebound damping until the vapor has collapsed" {
-  var damper = Damper.new(worn, 0.08, 20.0)
+  var damper = Damper.new(with_gas(3e5), 0.08, 20.0)
   _ = damper.step(0.12, 0.04, default_limits)
   expect damper.step(0.11, 0.01, default_limits).force > 0.0
   expect damper.step(0.08, 0.03, default_limits).force < -3000.0
 }
 
 test "a hard bump on bubbling oil has the same force in one step as in many" {
-  var coarse =
-    Damper.new(Design { ..example, gas: Gas { ..example.gas, pressure: 10e5 } }, 0.0, 20.0)
+  var coarse = Damper.new(with_gas(10e5), 0.0, 20.0)
   expect coarse.step(0.04, 0.02, default_limits).rebound.has_vapor()
 
   var fine = copy coarse
@@ -346,8 +335,7 @@ test "a hard bump on bubbling oil has the same force in one step as in many" {
 }
 
 test "oil that boils from the start is reported until it has cooled" {
-  var damper =
-    Damper.new(Design { ..example, gas: Gas { ..example.gas, pressure: 1e4 } }, 0.0, 100.0)
+  var damper = Damper.new(with_gas(1e4), 0.0, 100.0)
   expect damper.compression_bubbles() is [first] and first.start == 0.0 and first.end == 0.0
 
   reading = damper.step(0.0, 600.0, Limits { ..default_limits, pressure_tolerance: 10.0 })
@@ -406,7 +394,7 @@ test "a rebound chamber whose oil is warming and swelling doesn't bubble, though
 }
 
 test "a stop after a rebound makes no bubbles, whatever the tolerance" {
-  flat = Design { ..example, gas: Gas { ..example.gas, pressure: each(5e3, 2e4, 1e5) } }
+  flat = with_gas(each(5e3, 2e4, 1e5))
   limits = Limits { ..default_limits, pressure_tolerance: each(1000.0, 1e5, 1e7) }
   var damper = Damper.new(flat, 0.08, 20.0)
   _ = damper.step(0.079, each(0.01, 0.1, 1.0), limits)
@@ -415,7 +403,7 @@ test "a stop after a rebound makes no bubbles, whatever the tolerance" {
 }
 
 test "a step that's refused after it has found bubbles records none" {
-  start = Damper.new(worn, 0.08, 20.0)
+  start = Damper.new(with_gas(3e5), 0.08, 20.0)
   var solved = copy start, refused = copy start
   needed = solved.step(0.12, 0.04, default_limits).substeps
   expect solved.rebound_bubbles().size == 1
@@ -425,32 +413,24 @@ test "a step that's refused after it has found bubbles records none" {
   expect refused == start
 }
 
-// The example, with these pressures in Pa.
-fn with_pressures(gas: F64, content: F64, saturation: F64) -> Design {
-  var design = example
-  (design.gas.pressure, design.air.content, design.air.saturation_pressure) =
-    (gas, content, saturation)
-  design
-}
-
 test "a pressure that was typed in bar is refused by its name" {
   pascals = each(5.0, 20.0, 999.0)
-  expect Damper.new(with_pressures(pascals, 0.0, 5e5), 0.08, 20.0) fails BadInput {
+  expect Damper.new(aerated(pascals, 0.0, 5e5), 0.08, 20.0) fails BadInput {
     field: "gas.pressure",
     must_be: "at least 1,000 Pa",
   }
 
-  expect Damper.new(with_pressures(5e5, 0.45, pascals), 0.08, 20.0) fails BadInput {
+  expect Damper.new(aerated(5e5, 0.45, pascals), 0.08, 20.0) fails BadInput {
     field: "air.saturation_pressure",
     must_be: "at least 1,000 Pa",
   }
 }
 
 test "1,000 Pa is accepted, and so is any saturation pressure if there's no air" {
-  boiling = Damper.new(with_pressures(1000.0, 0.0, 5e5), 0.0, 60.0)
+  boiling = Damper.new(aerated(1000.0, 0.0, 5e5), 0.0, 60.0)
   expect boiling.compression_bubbles() is [only] and only.start == 0.0
-  expect Damper.new(with_pressures(5e5, 0.45, 1000.0), 0.08, 20.0) succeeds
-  expect Damper.new(with_pressures(5e5, 0.0, 5.0), 0.08, 20.0) succeeds
+  expect Damper.new(aerated(5e5, 0.45, 1000.0), 0.08, 20.0) succeeds
+  expect Damper.new(aerated(5e5, 0.0, 5.0), 0.08, 20.0) succeeds
 }
 
 test "a step with several things wrong is refused for its duration, then its limits, then its end" {

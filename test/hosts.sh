@@ -34,16 +34,16 @@ awk '$1 ~ /^[0-9]+$/ {
 
 # With too little, it bubbles. One of these only grazes the vapor pressure, at 26.726 s, and a
 # tighter tolerance finds 363, as tests/road.tests checks.
-dist/rough_road 5 1 > dist/worn.txt
-grep -q '^The rebound chamber bubbled 364 times' dist/worn.txt
+dist/rough_road 5 1 > dist/low_on_gas.txt
+grep -q '^The rebound chamber bubbled 364 times' dist/low_on_gas.txt
 
 # With air in the oil, it foams instead, and absorbs less.
-dist/rough_road 5 1 5 > dist/foamy.txt
+dist/rough_road 5 1 5 > dist/worn.txt
 awk 'function near(found, expected, allowed) { return (found - expected) ^ 2 <= allowed ^ 2 }
 $1 == 1 {
   good = near($2, 35.6, 0.2) && near($6, 349, 3.49) && $7 == 0 && near($8, 0.433, 0.00433) && near($9, 587, 5)
-} END { exit !good }' dist/foamy.txt
-grep -q '^The compression chamber foamed 0 times' dist/foamy.txt
+} END { exit !good }' dist/worn.txt
+grep -q '^The compression chamber foamed 0 times' dist/worn.txt
 
 # A saturation pressure of 0 means no air.
 dist/rough_road 5 1 0 > dist/airless.txt

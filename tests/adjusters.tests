@@ -1,12 +1,12 @@
 // Turning the adjusters, in cases whose answers are known.
 
 import /damper { Damper, Reading }
-import /model/design { BadInput, example_design }
+import /model/design { BadInput }
 import /model/passages { ValveState }
 import /model/subdivision { default_limits }
-import ./variations { aerated, is_within_a_percent, settings }
+import ./designs { aerated, example, settings }
+import ./helpers { is_within_a_percent }
 
-const example = example_design()
 const standard = settings(2e-3, 25.0, 40.0)
 
 fn expect_force(edit damper: Damper, position: F64, duration: F64, newtons: F64) {
@@ -93,7 +93,7 @@ test "the first bad setting is refused by name, and the good ones aren't taken" 
 }
 
 test "intervals that are going on carry on through an adjustment" {
-  var damper = Damper.new(aerated(5.0, 0.001, 1.01325), 0.06, 20.0)
+  var damper = Damper.new(aerated(5e5, 0.001, 101_325.0), 0.06, 20.0)
   _ = damper.step(0.08, 0.02, default_limits)
   damper.adjust(settings(1e-3, 60.0, 120.0))
   _ = damper.step(0.10, 0.02, default_limits)

@@ -3,7 +3,8 @@
 import /damper { Damper, Reading }
 import /model/design { Design }
 import /model/subdivision { Limits }
-import ./variations { AirVariation, Turn, Variation, geometric }
+import ./draws { AirVariation, Turn, Variation, geometric }
+import ./helpers { careful }
 
 // A move of 1 µm to 2 cm, or else a rest, that takes from 10 ms to a day. The adjusters may be
 // turned first.
@@ -30,8 +31,6 @@ fn relaxed(design: Design, reading: Reading) -> Reading {
 fn damping_force(design: Design, reading: Reading) -> F64 {
   reading.force - relaxed(design, reading).force
 }
-
-const careful = Limits { pressure_tolerance: 10.0, max_substeps: 100_000 }
 
 // Adds up force times distance, in careful steps that each change the force by little.
 fn absorbed_work(design: Design, celsius: F64, road: Road) -> F64 {

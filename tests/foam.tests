@@ -4,10 +4,11 @@ import /damper { Damper, Reading }
 import /model/air { Air }
 import /model/design { Design }
 import /model/subdivision { Limits, default_limits }
-import ./variations { aerated, intervals_of, is_within_a_percent, worn }
+import ./designs { aerated, low_on_gas, worn }
+import ./helpers { intervals_of, is_within_a_percent }
 
 test "a damper starts settled, and stays so through an hour's rest" {
-  var damper = Damper.new(aerated(5.0, 0.9, 10.0), 0.0, 20.0)
+  var damper = Damper.new(aerated(5e5, 0.9, 10e5), 0.0, 20.0)
   for reading in [damper.reading(), damper.step(0.0, 3600.0, default_limits)] {
     for chamber in [reading.rebound, reading.compression] {
       expect chamber.pressure.is_near(616_808.0, 10.0)
@@ -53,12 +54,12 @@ test "one bump makes foam, which costs damping and then spreads to the other cha
   expect damper.compression_foaming().is_empty()
   expect damper.rebound_bubbles().is_empty() and damper.compression_bubbles().is_empty()
 
-  var airless = Damper.new(aerated(5.0, 0.0, 5.0), 0.06, 20.0)
+  var airless = Damper.new(aerated(5e5, 0.0, 5e5), 0.06, 20.0)
   expect bump(edit airless)[1].force.is_near(994.0, 5.0)
 }
 
 test "with little air, a bump makes foam and vapor together" {
-  var damper = Damper.new(aerated(5.0, 0.001, 1.01325), 0.06, 20.0)
+  var damper = Damper.new(aerated(5e5, 0.001, 101_325.0), 0.06, 20.0)
   [top, turned, back] = bump(edit damper)
   expect top.force.is_near(1420.0, 5.0) and top.rebound.foam_volume > 0.0
   expect turned.force.is_near(994.0, 5.0) and back.force.is_near(-3294.0, 5.0)
@@ -72,7 +73,7 @@ test "with little air, a bump makes foam and vapor together" {
 }
 
 test "hot oil with almost no gas boils and foams in both chambers at once" {
-  var damper = Damper.new(aerated(0.1, 0.001, 1.01325), 0.0, 100.0)
+  var damper = Damper.new(aerated(1e4, 0.001, 101_325.0), 0.0, 100.0)
   expect intervals_of(damper).map(intervals => intervals.size) == [0, 1, 1, 1]
   expect damper.step(0.01, 0.1, default_limits).force.is_near(-11.0, 5.0)
 
@@ -91,7 +92,7 @@ test "hot oil with almost no gas boils and foams in both chambers at once" {
 test "with a content of 0, the air's other numbers change nothing" {
   x = each(0.0, -1.0, 1e7, F64.nan(), F64.infinity())
   air = Air { content: 0.0, saturation_pressure: x, release_time: x, dissolving_time: x }
-  var usual = Damper.new(aerated(5.0, 0.0, 1.01325), 0.06, 20.0)
+  var usual = Damper.new(low_on_gas, 0.06, 20.0)
   var odd = Damper.new(Design { ..worn, air }, 0.06, 20.0)
   readings = bump(edit odd)
   expect readings == bump(edit usual) and odd.rebound_bubbles() == usual.rebound_bubbles()
@@ -111,7 +112,7 @@ test "a refused step leaves no foam and no interval, and can be tried again" {
 
 test "foam that's squeezed warms the oil, and takes that heat back as it grows" {
   // The air has no time to dissolve, and the bleed loses almost nothing in a crawl.
-  var design = aerated(5.0, 0.9, 10.0)
+  var design = aerated(5e5, 0.9, 10e5)
   design.air.release_time = 1e30
   design.air.dissolving_time = 1e30
   design.cooling.conductance = 0.0
@@ -132,7 +133,7 @@ test "foam that's squeezed warms the oil, and takes that heat back as it grows" 
 
 test "oil that was saturated as filled doesn't foam while it rests at full extension" {
   bar = F64(each(1..=500)) / 10.0
-  var damper = Damper.new(aerated(bar, 0.09 * bar, bar), 0.0, 20.0)
+  var damper = Damper.new(aerated(bar * 1e5, 0.09 * bar, bar * 1e5), 0.0, 20.0)
   for seconds in [1e-3, 1.0, 3600.0] {
     expect damper.step(0.0, seconds, default_limits).rebound.foam_volume == 0.0
   }
@@ -141,7 +142,7 @@ test "oil that was saturated as filled doesn't foam while it rests at full exten
 }
 
 test "a chamber's reserve is the room that its oil, foam and gas would take at the vapor pressure" {
-  design = aerated(5.0, 0.9, 10.0)
+  design = aerated(5e5, 0.9, 10e5)
   reading = Damper.new(design, 0.04, 20.0).reading()
   (rebound, compression) = (reading.rebound, reading.compression)
   growth = rebound.pressure / design.oil.at(20.0).vapor_pressure
@@ -154,7 +155,7 @@ test "a chamber's reserve is the room that its oil, foam and gas would take at t
 }
 
 test "a stop after a rebound doesn't drain a foamy chamber, even if the other one is boiling" {
-  var design = aerated(0.1, each(0.02, 0.05, 0.08), 9.0)
+  var design = aerated(1e4, each(0.02, 0.05, 0.08), 9e5)
   design.bleed.diameter = each(2e-3, 4e-3)
   design.cooling.conductance = 0.0
 
@@ -165,7 +166,7 @@ test "a stop after a rebound doesn't drain a foamy chamber, even if the other on
 }
 
 test "a step in which a foamy damper runs out of oil has no solution, and changes nothing" {
-  var design = aerated(5.0, 0.001, 10.0)
+  var design = aerated(5e5, 0.001, 10e5)
   design.compression_volume = 242e-6
   design.cooling.conductance = 0.0
 

@@ -4,33 +4,32 @@ import random { Rng }
 import /damper { Damper }
 import /model/design { Design }
 import /model/subdivision { Limits, default_limits }
-import ./variations {
-  AirVariation, Variation, aerated, careful, draw_geometric, highest_peak, intervals_of,
-  move_in_steps, with_no_bleed,
-}
+import ./designs { with_gas, with_no_bleed }
+import ./draws { AirVariation, Variation, draw_geometric }
+import ./helpers { careful, highest_peak, intervals_of, move_in_steps }
 
 test "a nudge on a tight piston that's warming or cooling has one force, in one step or in many" {
-  (gas_bar, clearance, celsius, rest, position, seconds, force) = each(
-    (2.0, 0.0, -4.0, 1020.0, 0.080029, 1313.0, -602.0),
-    (5.0, 0.0, 80.0, 1500.0, 0.079982, 1200.0, 314.0),
-    (20.0, 2e-6, 6.0, 840.0, 0.080018, 180.0, -251.0),
+  (gas_pressure, clearance, celsius, rest, position, seconds, force) = each(
+    (2e5, 0.0, -4.0, 1020.0, 0.080029, 1313.0, -602.0),
+    (5e5, 0.0, 80.0, 1500.0, 0.079982, 1200.0, 314.0),
+    (20e5, 2e-6, 6.0, 840.0, 0.080018, 180.0, -251.0),
   )
 
-  var damper = Damper.new(with_no_bleed(aerated(gas_bar, 0.0, 1.0), clearance), 0.08, celsius)
+  var damper = Damper.new(with_no_bleed(with_gas(gas_pressure), clearance), 0.08, celsius)
   _ = damper.step(0.08, rest, default_limits)
   expect move_in_steps(edit damper, position, seconds, each(1, 1200)).force.is_near(force, 5.0)
 }
 
 // Only the bend in the oil's swelling shows that this move is too long for one substep.
 test "oil that shrinks behind a tight piston gives one force, in one step or in many" {
-  var damper = Damper.new(with_no_bleed(aerated(2.0, 0.0, 1.0), 2e-6), 0.08, 70.0)
+  var damper = Damper.new(with_no_bleed(with_gas(2e5), 2e-6), 0.08, 70.0)
   _ = damper.step(0.08, 1680.0, default_limits)
   expect move_in_steps(edit damper, 0.080069, 2100.0, each(1, 1200)).force.is_near(212.0, 5.0)
 }
 
 // A far larger sweep found this move, in which the pressure and the slack are both straight.
 test "a long nudge that ends just short of vapor isn't taken to have made some" {
-  design = with_no_bleed(aerated(1.854609, 0.0, 1.0), 0.7358415e-6)
+  design = with_no_bleed(with_gas(185_460.9), 0.7358415e-6)
   var damper = Damper.new(design, 0.08, 5.014028)
   _ = damper.step(0.080005389291, 1318.712, careful)
   reading = move_in_steps(edit damper, 0.080070647664, 452.9702, each(1, 1000))

@@ -2,16 +2,15 @@
 
 import random { Rng }
 import /damper { Damper }
-import /model/design { Design, example_design }
+import /model/design { Design }
 import /model/subdivision { default_limits }
-import ./variations {
-  AirVariation, Variation, aerated, careful, draw_geometric, highest_peak, intervals_of,
-  is_within_a_percent, move_in_steps,
-}
+import ./designs { aerated, example }
+import ./draws { AirVariation, Variation, draw_geometric }
+import ./helpers { careful, highest_peak, intervals_of, is_within_a_percent, move_in_steps }
 
 test "a sharp bump's foam peaks just as its vapor collapses, however the steps fall" {
   (steps_in, steps_out) = each((1, 1), (3, 5), (300, 500))
-  var damper = Damper.new(aerated(2.0, 0.01, 1.01325), 0.06, 20.0)
+  var damper = Damper.new(aerated(2e5, 0.01, 101_325.0), 0.06, 20.0)
   _ = move_in_steps(edit damper, 0.065, 2.5e-3, steps_in)
   _ = move_in_steps(edit damper, 0.06, 5e-3, steps_out)
 
@@ -20,7 +19,7 @@ test "a sharp bump's foam peaks just as its vapor collapses, however the steps f
 }
 
 test "the bump in README.md's C example has one interval of vapor, with the right peak" {
-  var design = example_design()
+  var design = example
   design.bleed.diameter = 1.5e-3
   design.compression_valve.stiffness = 400e3
 
@@ -60,7 +59,10 @@ fn draw_design(edit rng: Rng) -> Design {
   match rng.below(4) {
     0 => Variation.draw(edit rng).design()
     1 => Variation.draw(edit rng).design_with(AirVariation.draw(edit rng))
-    else => aerated(draw_geometric(edit rng, 0.5, 5.0), draw_geometric(edit rng, 1e-3, 0.1), 1.0)
+    else => {
+      gas_bar = draw_geometric(edit rng, 0.5, 5.0)
+      aerated(gas_bar * 1e5, draw_geometric(edit rng, 1e-3, 0.1), 1e5)
+    }
   }
 }
 

@@ -4,12 +4,14 @@
 import math { pi }
 import random { Rng }
 import /damper { Damper, Reading }
-import /model/history { Interval }
 import /model/chambers { Chamber }
-import /model/design { Cooling, Design, Gas, Settings, example_design }
+import /model/design { Cooling, Design, Gas, Settings }
+import /model/history { Interval }
 import /model/passages { Valve }
 import /model/subdivision { Limits, default_limits }
-import ./variations { AirVariation, Turn, Variation }
+import ./designs { example, settings }
+import ./draws { AirVariation, Turn, Variation }
+import ./helpers { careful, highest_peak }
 
 // One side of the piston. Its free air is in m³ at 20 °C and one atmosphere.
 data Side { oil: F64, free_air: F64, pressure: F64 }
@@ -220,7 +222,6 @@ test "force, temperature and bubbles agree with the plain model" {
     (Limits { pressure_tolerance: 100.0, max_substeps: 10_000 }, 0.5, 1e-4),
   )
 
-  example = example_design()
   design = Design {
     ..example,
     gas: Gas { ..example.gas, pressure: each(40e5, 20e5, 3e5) },
@@ -274,6 +275,7 @@ fn Run.compare(self, take damper: Damper, limits: Limits) -> Errors {
   for model in @states {
     damper.adjust(model.design.settings())
     reading = damper.step(model.position, 4e-3, limits)
+    expect reading.substeps <= 10_000
     errors.newtons = max(errors.newtons, (reading.force - model.force()).abs())
     errors.kelvin = max(errors.kelvin, (reading.temperature - model.celsius).abs())
     for (chamber, side) in [
@@ -286,7 +288,7 @@ fn Run.compare(self, take damper: Damper, limits: Limits) -> Errors {
     }
   }
 
-  peak = damper.rebound_foaming().map(interval => interval.peak_volume).max() else 0.0
+  peak = highest_peak(damper.rebound_foaming())
   errors.milliliters = max(errors.milliliters, 1e6 * (peak - @rebound_peak).abs())
 
   now = damper.reading().time
@@ -311,9 +313,7 @@ fn longest_mismatch(expected: [Bool], intervals: [Interval], now: F64) -> Int {
   longest
 }
 
-const tight_limits = Limits { pressure_tolerance: 10.0, max_substeps: 10_000 }
-
-// Makes four moves at up to 1.5 m/s, and returns the errors at the default and the tight limits.
+// Makes four moves at up to 1.5 m/s, and returns the errors at the default and the careful limits.
 fn errors_on_drawn_road(
   design: Design,
   celsius: F64,
@@ -327,7 +327,7 @@ fn errors_on_drawn_road(
     model.advance(3.0 * rng.float() - 1.5, edit run)
   }
 
-  (run.compare(damper, default_limits), run.compare(damper, tight_limits))
+  (run.compare(damper, default_limits), run.compare(damper, careful))
 }
 
 // The tolerance bounds each substep's error, and not a run's. So this tests how the errors are

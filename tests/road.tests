@@ -2,11 +2,9 @@
 
 import math { tau }
 import /damper { Damper }
-import /model/design { example_design }
 import /model/subdivision { Limits, default_limits }
-import ./variations { aerated, intervals_of, is_within_a_percent, settings, worn }
-
-const low_on_gas = aerated(5.0, 0.0, 1.01325)
+import ./designs { aerated, example, low_on_gas, settings, with_gas, worn }
+import ./helpers { intervals_of, is_within_a_percent }
 
 fn road_at(millis: Int) -> F64 {
   turns = tau * (F64(millis) / 1000.0)
@@ -36,8 +34,8 @@ test "at 5 bar, the first minute has 363 vapor intervals at a tolerance of 10 Pa
 test "a healthy damper never foams, and its air changes nothing" {
   set_time_limit(120s)
 
-  var damper = Damper.new(aerated(20.0, 0.09, 1.01325), 0.08, 20.0)
-  var airless = Damper.new(aerated(20.0, 0.0, 1.01325), 0.08, 20.0)
+  var damper = Damper.new(aerated(20e5, 0.09, 101_325.0), 0.08, 20.0)
+  var airless = Damper.new(with_gas(20e5), 0.08, 20.0)
   for millis in 1..=60_000 {
     reading = damper.step(road_at(millis), 1e-3, default_limits)
     expect reading.force.is_near(airless.step(road_at(millis), 1e-3, default_limits).force, 0.01)
@@ -93,12 +91,12 @@ test "the work that a foaming damper absorbs becomes heat, whether its air is sl
 }
 
 test "a damper that's adjusted before its first step runs like one that was designed so" {
-  var damper = Damper.new(example_design(), 0.08, 20.0)
+  var damper = Damper.new(example, 0.08, 20.0)
   expect damper.settings() == settings(2e-3, 25.0, 40.0)
   damper.adjust(settings(1e-3, 60.0, 120.0))
   expect damper.settings() == settings(1e-3, 60.0, 120.0)
 
-  var design = example_design()
+  var design = example
   design.bleed.diameter = 1e-3
   design.compression_valve.preload = 60.0
   design.rebound_valve.preload = 120.0

@@ -2,14 +2,13 @@
 
 import math { pi }
 import /damper { Damper, Reading }
+import /model/design { Design, Settings }
 import /model/history { Interval }
-import /model/air { Air }
-import /model/design { Design, Settings, example_design }
 import /model/passages { Valve, ValveState }
 import /model/subdivision { Limits, default_limits }
-import ./variations {
-  AirVariation, Turn, Variation, geometric, intervals_of, linear, settings, worn,
-}
+import ./designs { example, settings, worn }
+import ./draws { AirVariation, Turn, Variation, geometric, linear }
+import ./helpers { intervals_of }
 
 data Move { turn: Turn?, to: u8, duration: u8, max_substeps: u8? }
 type Road = List<Move> where it.size <= 12
@@ -234,7 +233,7 @@ fn Reading.is_finite(self) -> Bool {
 
 test "absurd numbers are refused, or give finite results that keep the oil" {
   x = each(5e-324, 1e-300, 1e-30, 1e30, 1e300, F64.max_value())
-  var design = each(example_design(), worn), temperature = 20.0, duration = 0.01
+  var design = each(example, worn), temperature = 20.0, duration = 0.01
   match each(0..20) {
     0 => design.rod_diameter = x
     1 => design.rebound_volume = x
@@ -276,7 +275,7 @@ test "absurd numbers are refused, or give finite results that keep the oil" {
 test "absurd settings in mid-stroke leave finite readings, and can be turned back" {
   x = each(0.0, 5e-324, 1e-300, 1e-100, 1e-30, 2.0, 1e30, 1e100, 1e300, F64.max_value())
   absurd = each(settings(x, 25.0, 40.0), settings(2e-3, x, 40.0), settings(2e-3, 25.0, x))
-  var damper = Damper.new(each(example_design(), worn), 0.08, 20.0)
+  var damper = Damper.new(each(example, worn), 0.08, 20.0)
   _ = damper.step(each(0.07, 0.08, 0.09), 0.01, default_limits)
 
   damper.adjust(absurd)
@@ -304,7 +303,7 @@ fn drop_in_crawl(design: Design, steps: Int) -> F64 {
 
 test "a part that's made ever more ideal leaves the damping right, until it's refused" {
   (power, steps) = (each(0..=15), each(1, 50, 5000))
-  var design = example_design()
+  var design = example
   match each(0..4) {
     0 => design.gas.volume *= 10.0.powi(power)
     1 => design.compression_volume *= 10.0.powi(power)
@@ -317,5 +316,5 @@ test "a part that's made ever more ideal leaves the damping right, until it's re
     return
   }
 
-  expect drop.is_near(drop_in_crawl(example_design(), 50), default_limits.pressure_tolerance)
+  expect drop.is_near(drop_in_crawl(example, 50), default_limits.pressure_tolerance)
 }

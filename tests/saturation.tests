@@ -6,9 +6,9 @@ import random { Rng }
 import /damper { Damper }
 import /model/design { Design }
 import /model/subdivision { Limits, default_limits }
-import ./variations {
-  AirVariation, aerated, draw_geometric, is_within_a_percent, move_in_steps, with_no_bleed, worn,
-}
+import ./designs { aerated, with_no_bleed, worn }
+import ./draws { AirVariation, draw_geometric }
+import ./helpers { is_within_a_percent, move_in_steps }
 
 fn worn_after_cooling_to(air_celsius: F64) -> Damper {
   var design = worn
@@ -64,7 +64,7 @@ test "behind a tight piston, a long step can split faint foaming into several in
 }
 
 test "a pull to full extension foams for a moment, and the rest that follows doesn't" {
-  var damper = Damper.new(aerated(2.8, 0.252, 2.8), 0.003, 20.0)
+  var damper = Damper.new(aerated(2.8e5, 0.252, 2.8e5), 0.003, 20.0)
   _ = damper.step(0.0, 0.2, default_limits)
   _ = move_in_steps(edit damper, 0.0, 7000.0, 2000)
 

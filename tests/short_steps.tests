@@ -2,23 +2,24 @@
 // in hosts/c/many_steps.c.
 
 import math { pi }
-import /damper { Damper, Reading }
-import /model/design { example_design }
+import /damper { Damper }
 import /model/subdivision { default_limits }
-import ./variations { aerated, geometric, is_within_a_percent, move_in_steps, with_no_bleed }
+import ./designs { example, low_on_gas, with_gas, with_no_bleed }
+import ./draws { geometric }
+import ./helpers { drop_in, is_within_a_percent, move_in_steps }
 
 test "a slow pull against a large volume of gas has one force, in one step or in a million" {
   set_time_limit(120s)
 
-  var design = with_no_bleed(example_design(), 20e-6)
+  var design = with_no_bleed(example, 20e-6)
   design.gas.volume = 0.25
   var damper = Damper.new(design, 0.08, 20.0)
   expect move_in_steps(edit damper, 0.0797, 1.0, each(1, 1_000_000)).force.is_near(-548.0, 5.0)
 }
 
 test "vapor starts behind a sealed piston in steps that each make only a trace" {
-  var damper = Damper.new(with_no_bleed(aerated(1.0, 0.0, 1.0), 0.0), 0.08, 20.0)
-  ring_area = example_design().ring_area()
+  var damper = Damper.new(with_no_bleed(with_gas(1e5), 0.0), 0.08, 20.0)
+  ring_area = example.ring_area()
   onset = 0.08 + damper.reading().rebound.reserve / ring_area
   expect not damper.step(onset - 1e-10, 1.0, default_limits).rebound.has_vapor()
 
@@ -27,7 +28,7 @@ test "vapor starts behind a sealed piston in steps that each make only a trace" 
 }
 
 test "a step that's too short to move the clock still moves the piston, and reports its vapor" {
-  var damper = Damper.new(aerated(5.0, 0.0, 1.0), 0.08, 20.0)
+  var damper = Damper.new(low_on_gas, 0.08, 20.0)
   _ = damper.step(0.08, 3600.0, default_limits)
   reading = damper.step(0.081, 1e-14, default_limits)
   expect reading.force.is_near(958.0, 5.0) and reading.time == 3600.0
@@ -37,8 +38,6 @@ test "a step that's too short to move the clock still moves the piston, and repo
   expect is_within_a_percent(vapor.peak_volume, 1.436e-6)
 }
 
-fn drop_in(reading: Reading) -> F64 { reading.compression.pressure - reading.rebound.pressure }
-
 // A slow leak is a resistance, and the rebound chamber's oil is a spring.
 test "in steps of any shortness, the pressure builds up and leaks away as the hand formula says" (
   gas: u8,
@@ -47,7 +46,7 @@ test "in steps of any shortness, the pressure builds up and leaks away as the ha
   duration: u8,
   stride: u8,
 ) {
-  var design = with_no_bleed(example_design(), geometric(leak, 1e-6, 20e-6))
+  var design = with_no_bleed(example, geometric(leak, 1e-6, 20e-6))
   design.compression_volume = each(290e-6, geometric(oil, 290e-6, 0.25))
   design.gas.volume = geometric(gas, design.compression_volume / 2.0, 0.25)
   design.cooling.conductance = 0.0

@@ -4,9 +4,8 @@
 import random { Rng }
 import /damper { Damper }
 import /model/subdivision { Limits, default_limits }
-import ./variations { AirVariation, Variation, geometric }
-
-const careful = Limits { pressure_tolerance: 10.0, max_substeps: 100_000 }
+import ./draws { AirVariation, Variation, geometric }
+import ./helpers { careful }
 
 // Returns whether the move is accepted without being subdivided.
 fn check_move(

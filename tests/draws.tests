@@ -1,13 +1,12 @@
-// Insulated dampers of many kinds, for the other tests to draw from.
+// Dampers, air and settings of many kinds, for tests to draw from. README.md quotes the results of
+// some fixed draws, so a change to a range or to the order of the picks changes its figures.
 
 import random { Rng }
-import /damper { Damper, Reading }
 import /model/air { Air }
-import /model/history { Interval }
-import /model/design { Cooling, Design, Gas, Settings, example_design }
+import /model/design { Cooling, Design, Gas, Settings }
 import /model/oil { Oil }
 import /model/passages { Bleed, Leak, Valve }
-import /model/subdivision { Limits, default_limits }
+import ./designs { example }
 
 // Each number picks a size from a wide range.
 pub data Variation {
@@ -33,10 +32,8 @@ pub fn draw_geometric(edit rng: Rng, low: F64, high: F64) -> F64 {
   low * (high / low).pow(rng.float())
 }
 
-pub const careful = Limits { pressure_tolerance: 10.0, max_substeps: 100_000 }
-
+// It's insulated, and has no air.
 pub fn Variation.design(self) -> Design {
-  example = example_design()
   (preload, stiffness) = (linear(@preload, 0.0, 200.0), geometric(@stiffness, 1e3, 1e7))
   Design {
     ..example,
@@ -76,46 +73,6 @@ pub fn Variation.design_with(self, air: AirVariation?) -> Design {
   Design { ..design, air: air.map(drawn => drawn.air()) else design.air }
 }
 
-// The example with this much gas and air. The pressures are in bar.
-pub fn aerated(gas_bar: F64, content: F64, saturation_bar: F64) -> Design {
-  example = example_design()
-  Design {
-    ..example,
-    gas: Gas { ..example.gas, pressure: gas_bar * 1e5 },
-    air: Air { ..example.air, content, saturation_pressure: saturation_bar * 1e5 },
-  }
-}
-
-// Most of its gas has leaked away, and its oil is saturated at what's left.
-pub const worn = aerated(5.0, 0.45, 5.0)
-
-// Below the valves' pressures, oil can only leak through this clearance.
-pub fn with_no_bleed(take design: Design, clearance: F64) -> Design {
-  design.bleed.diameter = 0.0
-  design.leak.clearance = clearance
-  design
-}
-
-// Goes steadily to `position` in `seconds`, in equal steps.
-pub fn move_in_steps(
-  edit damper: Damper,
-  position: F64,
-  seconds: F64,
-  steps: Int,
-  limits: Limits = default_limits,
-) -> Reading {
-  (start, duration) = (damper.reading().position, seconds / F64(steps))
-  for i in 1..steps {
-    _ = damper.step(start + (position - start) * F64(i) / F64(steps), duration, limits)
-  }
-
-  damper.step(position, duration, limits)
-}
-
-pub fn settings(bleed_diameter: F64, compression_preload: F64, rebound_preload: F64) -> Settings {
-  Settings { bleed_diameter, compression_preload, rebound_preload }
-}
-
 // A turn of the adjusters, to anywhere in the ranges that the designs have.
 pub data Turn { bleed: u8, compression: u8, rebound: u8 }
 
@@ -130,21 +87,4 @@ pub fn Turn.settings(self) -> Settings {
     compression_preload: linear(@compression, 0.0, 200.0),
     rebound_preload: linear(@rebound, 0.0, 400.0),
   }
-}
-
-pub fn intervals_of(damper: Damper) -> List<List<Interval>> {
-  [
-    damper.rebound_bubbles(),
-    damper.compression_bubbles(),
-    damper.rebound_foaming(),
-    damper.compression_foaming(),
-  ]
-}
-
-pub fn highest_peak(intervals: [Interval]) -> F64 {
-  intervals.map(interval => interval.peak_volume).max() else 0.0
-}
-
-pub fn is_within_a_percent(found: F64, expected: F64) -> Bool {
-  found.is_near(expected, 0.01 * expected.abs())
 }

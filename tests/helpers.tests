@@ -1,0 +1,43 @@
+// Ways to move a damper and to measure it, which the tests share.
+
+import /damper { Damper, Reading }
+import /model/history { Interval }
+import /model/subdivision { Limits, default_limits }
+
+pub const careful = Limits { pressure_tolerance: 10.0, max_substeps: 100_000 }
+
+// Goes steadily to `position` in `seconds`, in equal steps.
+pub fn move_in_steps(
+  edit damper: Damper,
+  position: F64,
+  seconds: F64,
+  steps: Int,
+  limits: Limits = default_limits,
+) -> Reading {
+  (start, duration) = (damper.reading().position, seconds / F64(steps))
+  for i in 1..steps {
+    _ = damper.step(start + (position - start) * F64(i) / F64(steps), duration, limits)
+  }
+
+  damper.step(position, duration, limits)
+}
+
+// How much higher the pressure is in the compression chamber than in the rebound chamber.
+pub fn drop_in(reading: Reading) -> F64 { reading.compression.pressure - reading.rebound.pressure }
+
+pub fn intervals_of(damper: Damper) -> List<List<Interval>> {
+  [
+    damper.rebound_bubbles(),
+    damper.compression_bubbles(),
+    damper.rebound_foaming(),
+    damper.compression_foaming(),
+  ]
+}
+
+pub fn highest_peak(intervals: [Interval]) -> F64 {
+  intervals.map(interval => interval.peak_volume).max() else 0.0
+}
+
+pub fn is_within_a_percent(found: F64, expected: F64) -> Bool {
+  found.is_near(expected, 0.01 * expected.abs())
+}
