@@ -4,7 +4,7 @@ import ./model/oil { Oil }
 import ./model/passages { Leak }
 import ./model/subdivision { default_limits }
 import ./tests/designs { aerated, example, insulated, sealed, with_gas }
-import ./tests/helpers { drop_in }
+import ./tests/helpers { drop_in, move_in_steps }
 
 const rod_area = pi * 0.007 * 0.007
 const ring_area = pi * 0.023 * 0.023 - rod_area
@@ -235,17 +235,13 @@ test "a valve that's open when the piston turns back still passes its last oil" 
   expect coarse.step(0.081, 0.1, default_limits).compression_valve.flow > 0.0
 
   var fine = copy coarse
-  for i in 1..=1000 {
-    _ = fine.step(0.081 - 65e-6 * F64(i) / 1000.0, 1e-5, default_limits)
-  }
-
-  expect coarse.step(0.081 - 65e-6, 0.01, default_limits).force.is_near(fine.reading().force, 2.0)
+  expected = move_in_steps(edit fine, 0.081 - 65e-6, 0.01, 1000).force
+  expect coarse.step(0.081 - 65e-6, 0.01, default_limits).force.is_near(expected, 2.0)
 }
 
 test "a resting damper cools as Newton says, in one step or in many" {
-  steps = each(1, 60)
   var damper = Damper.new(example, 0.08, 120.0)
-  for _ in 0..steps { _ = damper.step(0.08, 600.0 / F64(steps), default_limits) }
+  _ = move_in_steps(edit damper, 0.08, 600.0, each(1, 60))
 
   expected = 20.0 + 100.0 * (-4.0 * 600.0 / (700.0 + 1900.0 * damper.oil_mass())).exp()
   expect damper.reading().temperature.is_near(expected, 1e-6)
@@ -287,13 +283,8 @@ test "enough gas keeps the oil from bubbling, and too little gives an interval i
 test "a sealed chamber bubbles just while it's too large for its oil, however the steps fall" {
   steps = each(1, 2, 7, 100)
   var damper = Damper.new(Design { ..sealed, gas: Gas { ..example.gas, volume: 0.25 } }, 0.08, 20.0)
-  for i in 1..=steps {
-    _ = damper.step(0.08 + 1e-3 * F64(i) / F64(steps), 0.01 / F64(steps), default_limits)
-  }
-
-  for i in 1..=steps {
-    _ = damper.step(0.081 - 1e-3 * F64(i) / F64(steps), 0.01 / F64(steps), default_limits)
-  }
+  _ = move_in_steps(edit damper, 0.081, 0.01, steps)
+  _ = move_in_steps(edit damper, 0.08, 0.01, steps)
 
   // The oil expands by this much as it loses its 20 bar, and the piston then leaves it behind.
   slack = (30e-6 + ring_area * 0.08) * 20e5 / 1.2e9
@@ -305,11 +296,10 @@ test "a sealed chamber bubbles just while it's too large for its oil, however th
 
 test "bubbles that come and go inside one step are reported" {
   // At this speed the gas is too weak only at first, until the rod has squeezed it.
-  var damper = Damper.new(
-    Design { ..example, gas: Gas { ..example.gas, pressure: 3e5, volume: 40e-6 } },
-    0.0,
-    20.0,
-  )
+  var design = with_gas(3e5)
+  design.gas.volume = 40e-6
+
+  var damper = Damper.new(design, 0.0, 20.0)
   reading = damper.step(0.16, 1.0, default_limits)
   expect reading.rebound.vapor_volume == 0.0
   expect damper.rebound_bubbles() is [interval] and 0.0 < interval.start < interval.end < 0.9
@@ -327,11 +317,8 @@ test "a hard bump on bubbling oil has the same force in one step as in many" {
   expect coarse.step(0.04, 0.02, default_limits).rebound.has_vapor()
 
   var fine = copy coarse
-  for i in 1..=1000 {
-    _ = fine.step(0.04 + 0.11 * F64(i) / 1000.0, 27.06e-6, default_limits)
-  }
-
-  expect coarse.step(0.15, 27.06e-3, default_limits).force.is_near(fine.reading().force, 2.0)
+  expected = move_in_steps(edit fine, 0.15, 27.06e-3, 1000).force
+  expect coarse.step(0.15, 27.06e-3, default_limits).force.is_near(expected, 2.0)
 }
 
 test "oil that boils from the start is reported until it has cooled" {
@@ -363,7 +350,7 @@ test "vapor that collapses early in a long rest ends its interval then, and give
   var coarse = Damper.new(flat, 0.08, 20.0)
   _ = coarse.step(0.1, 0.02, default_limits)
   var fine = copy coarse
-  for _ in 0..2000 { _ = fine.step(0.1, 1e-3, default_limits) }
+  _ = move_in_steps(edit fine, 0.1, 2.0, 2000)
 
   // The looser tolerance is more than the gas's pressure, so it can't time the last trace of vapor.
   (pressure_tolerance, seconds_allowed) = each((1000.0, 1e-3), (1e5, 0.05))

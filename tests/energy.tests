@@ -32,28 +32,48 @@ fn damping_force(design: Design, reading: Reading) -> F64 {
   reading.force - relaxed(design, reading).force
 }
 
-// Adds up force times distance, in careful steps that each change the force by little.
+// How finely to add up work. One stride may change the force by this `share` of it plus these
+// `newtons`, and the `longest` is this share of the move.
+data Strides { share: F64, newtons: F64, longest: F64 }
+
+// Moves the damper in careful strides, and adds up force times distance.
+fn work_along(
+  edit damper: Damper,
+  travel: F64,
+  seconds: F64,
+  strides: Strides,
+  force_in: fn(Reading) -> F64,
+) -> F64 {
+  start = damper.reading().position
+  var force = force_in(damper.reading()), work = 0.0
+
+  // These are shares of the move.
+  var done = 0.0, stride = 1e-4
+  while done < 1.0 {
+    until = min(done + stride, 1.0)
+    var trial = copy damper
+    next_force = force_in(trial.step(start + travel * until, seconds * (until - done), careful))
+    if not next_force.is_near(force, strides.share * force.abs() + strides.newtons) {
+      stride /= 2.0
+      continue
+    }
+
+    work += (force + next_force) / 2.0 * travel * (until - done)
+    (damper, force, done, stride) = (trial, next_force, until, min(1.2 * stride, strides.longest))
+  }
+
+  work
+}
+
+// The work of the damping force along the whole road.
 fn absorbed_work(design: Design, celsius: F64, road: Road) -> F64 {
-  var damper = Damper.new(design, 0.08, celsius), force = 0.0, work = 0.0
+  strides = Strides { share: 0.1, newtons: 0.01, longest: 0.02 }
+  var damper = Damper.new(design, 0.08, celsius), work = 0.0
   for move in road {
     if move.turn is some(turn) { damper.adjust(turn.settings()) }
-    start = damper.reading().position
-
-    // These are shares of the move.
-    var done = 0.0, stride = 1e-4
-    while done < 1.0 {
-      until = min(done + stride, 1.0)
-      var trial = copy damper
-      reading = trial.step(start + move.travel() * until, move.seconds() * (until - done), careful)
-      next_force = damping_force(design, reading)
-      if not next_force.is_near(force, 0.1 * force.abs() + 0.01) {
-        stride /= 2.0
-        continue
-      }
-
-      work += (force + next_force) / 2.0 * move.travel() * (until - done)
-      (damper, force, done, stride) = (trial, next_force, until, min(1.2 * stride, 0.02))
-    }
+    work += work_along(edit damper, move.travel(), move.seconds(), strides, reading => {
+      damping_force(design, reading)
+    })
   }
 
   work
@@ -108,25 +128,12 @@ test "work becomes heat in any damper, for any length of step and any tolerance"
   expect work >= -careful.pressure_tolerance * swept
 }
 
-// Adds up the whole force times distance, in careful steps that each change the force by little.
-// They start from the damper under test, so that they squeeze the same foam as it does.
+// The work of the whole force in one move. It starts from a copy of the damper under test, so that
+// it squeezes the same foam.
 fn work_to_move(take damper: Damper, position: F64, seconds: F64) -> F64 {
-  start = damper.reading().position
-  var done = 0.0, stride = 1e-4, work = 0.0
-  while done < 1.0 {
-    (until, before) = (min(done + stride, 1.0), damper.reading())
-    var trial = copy damper
-    after = trial.step(start + (position - start) * until, seconds * (until - done), careful)
-    if not after.force.is_near(before.force, 0.02 * before.force.abs() + 0.1) {
-      stride /= 2.0
-      continue
-    }
-
-    work += (before.force + after.force) / 2.0 * (after.position - before.position)
-    (damper, done, stride) = (trial, until, min(1.2 * stride, 0.01))
-  }
-
-  work
+  strides = Strides { share: 0.02, newtons: 0.1, longest: 0.01 }
+  travel = position - damper.reading().position
+  work_along(edit damper, travel, seconds, strides, reading => reading.force)
 }
 
 // Foam has no one relaxed state to compare with, so this goes out and back to where it started.

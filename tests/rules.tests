@@ -8,7 +8,7 @@ import /model/passages { Valve, ValveState }
 import /model/subdivision { Limits, default_limits }
 import ./designs { example, settings, worn }
 import ./draws { AirVariation, Turn, Variation, geometric, linear }
-import ./helpers { intervals_of }
+import ./helpers { drop_in, intervals_of, move_in_steps }
 
 data Move { turn: Turn?, to: u8, duration: u8, max_substeps: u8? }
 type Road = List<Move> where it.size <= 12
@@ -294,11 +294,7 @@ test "absurd settings in mid-stroke leave finite readings, and can be turned bac
 // The difference of pressure across the piston, after a crawl of 0.5 mm from full extension.
 fn drop_in_crawl(design: Design, steps: Int) -> F64 {
   var damper = Damper.new(design, 0.0, 20.0)
-  for i in 1..=steps {
-    _ = damper.step(0.5e-3 * F64(i) / F64(steps), 0.05 / F64(steps), default_limits)
-  }
-
-  damper.reading().compression.pressure - damper.reading().rebound.pressure
+  drop_in(move_in_steps(edit damper, 0.5e-3, 0.05, steps))
 }
 
 test "a part that's made ever more ideal leaves the damping right, until it's refused" {

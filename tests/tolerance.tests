@@ -5,7 +5,7 @@ import random { Rng }
 import /damper { Damper }
 import /model/subdivision { Limits, default_limits }
 import ./draws { AirVariation, Variation, geometric }
-import ./helpers { careful }
+import ./helpers { careful, move_in_steps }
 
 // Returns whether the move is accepted without being subdivided.
 fn check_move(
@@ -84,11 +84,7 @@ fn gap_on_drawn_road(take coarse: Damper, edit rng: Rng) -> Gap {
     start = coarse.reading().position
     travel = F64(rng.below(3) - 1) * geometric(u8(rng.below(256)), 1e-4, 0.1)
     (end, duration) = ((start + travel).clamp(0.0, 0.16), geometric(u8(rng.below(256)), 0.03, 1e3))
-    for i in 1..100 {
-      _ = fine.step(start + (end - start) * F64(i) / 100.0, duration / 100.0, careful)
-    }
-
-    expected = fine.step(end, duration / 100.0, careful)
+    expected = move_in_steps(edit fine, end, duration, 100, careful)
     found = coarse.step(end, duration, default_limits)
     gap.newtons = max(gap.newtons, (found.force - expected.force).abs())
     for (a, b) in [(found.rebound, expected.rebound), (found.compression, expected.compression)] {

@@ -4,21 +4,15 @@
 #include <string.h>
 
 #include "damper.h"
-#include "expect.h"
+#include "helpers.h"
 
 static bool text_is(damper_Text text, const char *expected) {
   return text.size == strlen(expected) && memcmp(text.data, expected, text.size) == 0;
 }
 
-static damper_Damper make(const damper_Design *design) {
-  damper_DamperOrBadInput made = damper_Damper_new(design, design->stroke / 2, 20);
-  EXPECT(made.kind == damper_DamperOrBadInput_ok);
-  return made.ok;
-}
-
 static void a_resting_damper_pushes_its_rod_out(void) {
   damper_Design design = damper_example_design();
-  damper_Damper damper = make(&design);
+  damper_Damper damper = make(&design, 0.08, 20);
   damper_Reading reading = damper_Damper_reading(&damper);
   EXPECT(reading.position == 0.08 && reading.temperature == 20);
   EXPECT(fabs(reading.force - 337.9) < 0.1);
@@ -37,7 +31,7 @@ static void a_bad_design_is_refused_by_name(void) {
 
 static void a_refused_step_changes_no_byte_and_can_be_tried_again(void) {
   damper_Design design = damper_example_design();
-  damper_Damper damper = make(&design), before;
+  damper_Damper damper = make(&design, 0.08, 20), before;
   memcpy(&before, &damper, sizeof damper);
 
   damper_Limits tight = damper_default_limits;
@@ -61,7 +55,7 @@ static void a_refused_step_changes_no_byte_and_can_be_tried_again(void) {
 static void bubbles_come_back_as_intervals(void) {
   damper_Design design = damper_example_design();
   design.gas.pressure = 3e5;
-  damper_Damper damper = make(&design);
+  damper_Damper damper = make(&design, 0.08, 20);
   for (int i = 0; i < 1000; i++) {
     double position = i % 2 == 0 ? 0.12 : 0.08;
     damper_ReadingOrRefusal step = damper_Damper_step(&damper, position, 0.05, &damper_default_limits);
@@ -83,23 +77,22 @@ static void foam_comes_back_in_readings_and_intervals(void) {
   design.gas.pressure = 5e5;
   design.air.content = 0.45;
   design.air.saturation_pressure = 5e5;
-  damper_DamperOrBadInput made = damper_Damper_new(&design, 0.06, 20);
-  EXPECT(made.kind == damper_DamperOrBadInput_ok);
+  damper_Damper damper = make(&design, 0.06, 20);
 
-  damper_ReadingOrRefusal step = damper_Damper_step(&made.ok, 0.1, 0.04, &damper_default_limits);
+  damper_ReadingOrRefusal step = damper_Damper_step(&damper, 0.1, 0.04, &damper_default_limits);
   EXPECT(step.kind == damper_ReadingOrRefusal_ok);
   EXPECT(fabs(step.ok.rebound.free_share / 0.0339 - 1) < 0.01);
   EXPECT(fabs(step.ok.rebound.foam_volume / 27.0e-6 - 1) < 0.01);
 
-  damper_IntervalSlice foaming = damper_Damper_rebound_foaming(&made.ok);
-  EXPECT(foaming.size == 1 && damper_Damper_compression_foaming(&made.ok).size == 0);
+  damper_IntervalSlice foaming = damper_Damper_rebound_foaming(&damper);
+  EXPECT(foaming.size == 1 && damper_Damper_compression_foaming(&damper).size == 0);
   EXPECT(foaming.data[0].end == 0.04 && foaming.data[0].peak_volume == step.ok.rebound.foam_volume);
-  damper_drop_Damper(&made.ok);
+  damper_drop_Damper(&damper);
 }
 
 static void an_adjustment_is_taken_whole_or_changes_no_byte(void) {
   damper_Design design = damper_example_design();
-  damper_Damper damper = make(&design), before;
+  damper_Damper damper = make(&design, 0.08, 20), before;
   memcpy(&before, &damper, sizeof damper);
   damper_Settings now = damper_Damper_settings(&damper);
   EXPECT(now.bleed_diameter == 2e-3 && now.compression_preload == 25 && now.rebound_preload == 40);
@@ -125,7 +118,7 @@ static void an_adjustment_is_taken_whole_or_changes_no_byte(void) {
 static void no_oil_is_lost_in_a_quarter_of_an_hour_of_bubbling(void) {
   damper_Design design = damper_example_design();
   design.gas.pressure = 2e5;
-  damper_Damper damper = make(&design);
+  damper_Damper damper = make(&design, 0.08, 20);
   double poured = damper_Damper_oil_mass(&damper);
   for (int i = 1; i <= 90000; i++) {
     double position = 0.08 + 0.03 * sin(0.2 * i);

@@ -3,13 +3,7 @@
 #include <stdio.h>
 
 #include "damper.h"
-#include "expect.h"
-
-static damper_Damper make(const damper_Design *design, double position, double celsius) {
-  damper_DamperOrBadInput made = damper_Damper_new(design, position, celsius);
-  EXPECT(made.kind == damper_DamperOrBadInput_ok);
-  return made.ok;
-}
+#include "helpers.h"
 
 // Goes steadily to `position` in equal steps, and returns the force.
 static double move(damper_Damper *damper, double position, double seconds, int steps) {
