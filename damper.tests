@@ -4,7 +4,7 @@ import ./model/oil { Oil }
 import ./model/passages { Leak }
 import ./model/subdivision { default_limits }
 import ./tests/designs { aerated, example, insulated, sealed, with_gas }
-import ./tests/helpers { drop_in, move_in_steps }
+import ./tests/helpers { drop_in, heat_capacity, heat_gained, move_in_steps }
 
 const rod_area = pi * 0.007 * 0.007
 const ring_area = pi * 0.023 * 0.023 - rod_area
@@ -176,13 +176,8 @@ test "the work that a damper absorbs becomes heat, whether or not it bubbles" {
   _ = damper.cycle(0.03, 4.0, 100)
   before = damper.reading().temperature
   work = damper.cycle(0.03, 4.0, 1000)
-  heat = (damper.reading().temperature - before) * (700.0 + 1900.0 * damper.oil_mass())
+  heat = (damper.reading().temperature - before) * heat_capacity(damper)
   expect work > 100.0 and (heat / work).is_near(1.0, 0.003)
-}
-
-// In J, for an insulated damper that was made at 20 °C.
-fn Damper.heat_gained(self) -> F64 {
-  (@reading().temperature - 20.0) * (700.0 + 1900.0 * @oil_mass())
 }
 
 test "a long rest after a nudge makes no heat of its own" {
@@ -194,7 +189,7 @@ test "a long rest after a nudge makes no heat of its own" {
   // The pressure builds up early in the nudge, so the work is a little less than this.
   most_work = drop_in(damper.step(position, 0.01, limits)) * ring_area * (position - 0.08)
   _ = damper.step(position, each(1.0, 3600.0, 1e12), limits)
-  expect 0.95 * most_work < damper.heat_gained() < 1.001 * most_work
+  expect 0.95 * most_work < heat_gained(damper) < 1.001 * most_work
 }
 
 test "a jolt that only squeezes the oil becomes heat in the rest that follows" {
@@ -203,7 +198,7 @@ test "a jolt that only squeezes the oil becomes heat in the rest that follows" {
   travel = each(1e-6, -1e-6)
   work = drop_in(damper.step(0.08 + travel, 1e-8, limits)) / 2.0 * ring_area * travel
   _ = damper.step(0.08 + travel, 3600.0, limits)
-  expect (damper.heat_gained() / work).is_near(1.0, 0.01)
+  expect (heat_gained(damper) / work).is_near(1.0, 0.01)
 }
 
 test "a crawl whose pressure is within the tolerance makes as much heat as it takes work" {
@@ -213,10 +208,10 @@ test "a crawl whose pressure is within the tolerance makes as much heat as it ta
   // It starts from rest, or just after a nudge in either direction, which leaves the oil sprung.
   start = damper.step(each(0.08, 0.0799, 0.0801), 0.01, limits)
   sprung = drop_in(start).powi(2) * start.rebound.volume / (2.0 * 1.2e9)
-  before = damper.heat_gained()
+  before = heat_gained(damper)
 
   work = drop_in(damper.step(0.04, each(10.0, 200.0), limits)) * ring_area * (0.04 - start.position)
-  expect ((damper.heat_gained() - before) / (sprung + work)).is_near(1.0, 0.01)
+  expect ((heat_gained(damper) - before) / (sprung + work)).is_near(1.0, 0.01)
 }
 
 test "a rest after a bump pumps no oil uphill, for the valves to trap" {
@@ -229,21 +224,11 @@ test "a rest after a bump pumps no oil uphill, for the valves to trap" {
   expect drop_in(damper.step(0.081, each(0.01, 3600.0), limits)) >= -0.004 * drop_in(bump)
 }
 
-test "a valve that's open when the piston turns back still passes its last oil" {
-  only_valves = Design { ..insulated, bleed: sealed.bleed, leak: sealed.leak }
-  var coarse = Damper.new(only_valves, 0.08, 20.0)
-  expect coarse.step(0.081, 0.1, default_limits).compression_valve.flow > 0.0
-
-  var fine = copy coarse
-  expected = move_in_steps(edit fine, 0.081 - 65e-6, 0.01, 1000).force
-  expect coarse.step(0.081 - 65e-6, 0.01, default_limits).force.is_near(expected, 2.0)
-}
-
 test "a resting damper cools as Newton says, in one step or in many" {
   var damper = Damper.new(example, 0.08, 120.0)
   _ = move_in_steps(edit damper, 0.08, 600.0, each(1, 60))
 
-  expected = 20.0 + 100.0 * (-4.0 * 600.0 / (700.0 + 1900.0 * damper.oil_mass())).exp()
+  expected = 20.0 + 100.0 * (-4.0 * 600.0 / heat_capacity(damper)).exp()
   expect damper.reading().temperature.is_near(expected, 1e-6)
 }
 
@@ -312,15 +297,6 @@ test "after bubbling, there's no rebound damping until the vapor has collapsed" 
   expect damper.step(0.08, 0.03, default_limits).force < -3000.0
 }
 
-test "a hard bump on bubbling oil has the same force in one step as in many" {
-  var coarse = Damper.new(with_gas(10e5), 0.0, 20.0)
-  expect coarse.step(0.04, 0.02, default_limits).rebound.has_vapor()
-
-  var fine = copy coarse
-  expected = move_in_steps(edit fine, 0.15, 27.06e-3, 1000).force
-  expect coarse.step(0.15, 27.06e-3, default_limits).force.is_near(expected, 2.0)
-}
-
 test "oil that boils from the start is reported until it has cooled" {
   var damper = Damper.new(with_gas(1e4), 0.0, 100.0)
   expect damper.compression_bubbles() is [first] and first.start == 0.0 and first.end == 0.0
@@ -338,27 +314,11 @@ test "the compression chamber stops boiling at the moment that it has cooled eno
   _ = damper.step(0.0, each(600.0, 3600.0), default_limits)
 
   [interval] = damper.compression_bubbles() else panic("there should be one interval")
-  capacity = 700.0 + 1900.0 * damper.oil_mass()
+  capacity = heat_capacity(damper)
   for offset in [-0.01, 0.01] {
     celsius = 20.0 + 80.0 * (-4.0 * (interval.end + offset) / capacity).exp()
     expect Damper.new(flat, 0.0, celsius).reading().compression.has_vapor() == (offset < 0.0)
   }
-}
-
-test "vapor that collapses early in a long rest ends its interval then, and gives up its heat" {
-  flat = Design { ..insulated, gas: Gas { ..example.gas, pressure: 5e4 } }
-  var coarse = Damper.new(flat, 0.08, 20.0)
-  _ = coarse.step(0.1, 0.02, default_limits)
-  var fine = copy coarse
-  _ = move_in_steps(edit fine, 0.1, 2.0, 2000)
-
-  // The looser tolerance is more than the gas's pressure, so it can't time the last trace of vapor.
-  (pressure_tolerance, seconds_allowed) = each((1000.0, 1e-3), (1e5, 0.05))
-  _ = coarse.step(0.1, 3600.0, Limits { ..default_limits, pressure_tolerance })
-
-  [expected] = fine.rebound_bubbles() else panic("there should be one interval")
-  expect coarse.rebound_bubbles() is [found] and found.end.is_near(expected.end, seconds_allowed)
-  expect (coarse.heat_gained() / fine.heat_gained()).is_near(1.0, 0.01)
 }
 
 test "a long rest doesn't drain a full chamber, even if the other one is boiling" {

@@ -6,7 +6,7 @@ import /model/air { Air }
 import /model/design { Cooling, Design, Gas, Settings }
 import /model/oil { Oil }
 import /model/passages { Bleed, Leak, Valve }
-import ./designs { example }
+import ./designs { example, with_no_bleed }
 
 // Each number picks a size from a wide range.
 pub data Variation {
@@ -87,4 +87,14 @@ pub fn Turn.settings(self) -> Settings {
     compression_preload: linear(@compression, 0.0, 200.0),
     rebound_preload: linear(@rebound, 0.0, 400.0),
   }
+}
+
+// It has no bleed and little or no leak, and the air outside warms or cools it.
+pub fn draw_tight_design(edit rng: Rng) -> Design {
+  air = if rng.below(2) == 0 { none } else { AirVariation.draw(edit rng) }
+  clearance = F64(rng.below(2)) * draw_geometric(edit rng, 0.3e-6, 20e-6)
+  var design = with_no_bleed(Variation.draw(edit rng).design_with(air), clearance)
+  design.cooling.conductance = 4.0
+  if rng.below(4) == 0 { design.gas.volume = draw_geometric(edit rng, 1e-4, 0.25) }
+  design
 }

@@ -4,7 +4,7 @@ import /damper { Damper, Reading }
 import /model/design { Design }
 import /model/subdivision { Limits }
 import ./draws { AirVariation, Turn, Variation, geometric }
-import ./helpers { careful }
+import ./helpers { careful, heat_capacity }
 
 // A move of 1 µm to 2 cm, or else a rest, that takes from 10 ms to a day. The adjusters may be
 // turned first.
@@ -105,8 +105,7 @@ fn energy_gained(design: Design, celsius: F64, road: Road, pressure_tolerance: F
   }
 
   rested = damper.step(damper.reading().position, 1e12, limits)
-  (rested.temperature - celsius) * (700.0 + 1900.0 * damper.oil_mass())
-    + trapped_energy(design, rested)
+  (rested.temperature - celsius) * heat_capacity(damper) + trapped_energy(design, rested)
 }
 
 test "work becomes heat in any damper, for any length of step and any tolerance" (

@@ -5,7 +5,7 @@ import /model/air { Air }
 import /model/design { Design }
 import /model/subdivision { Limits, default_limits }
 import ./designs { aerated, low_on_gas, worn }
-import ./helpers { intervals_of, is_within_a_percent }
+import ./helpers { heat_capacity, intervals_of, is_within_a_percent }
 
 test "a damper starts settled, and stays so through an hour's rest" {
   var damper = Damper.new(aerated(5e5, 0.9, 10e5), 0.0, 20.0)
@@ -126,19 +126,9 @@ test "foam that's squeezed warms the oil, and takes that heat back as it grows" 
   (first, last) = (start.compression.pressure, squeezed.compression.pressure)
   work = first * foam_volume * (last / first).ln()
 
-  capacity = 700.0 + 1900.0 * damper.oil_mass()
+  capacity = heat_capacity(damper)
   expect is_within_a_percent((squeezed.temperature - 20.0) * capacity, work)
   expect (damper.step(0.0, 1e6, default_limits).temperature - 20.0).abs() * capacity < 0.01 * work
-}
-
-test "oil that was saturated as filled doesn't foam while it rests at full extension" {
-  bar = F64(each(1..=500)) / 10.0
-  var damper = Damper.new(aerated(bar * 1e5, 0.09 * bar, bar * 1e5), 0.0, 20.0)
-  for seconds in [1e-3, 1.0, 3600.0] {
-    expect damper.step(0.0, seconds, default_limits).rebound.foam_volume == 0.0
-  }
-
-  expect damper.rebound_foaming() == [] and damper.compression_foaming() == []
 }
 
 test "a chamber's reserve is the room that its oil, foam and gas would take at the vapor pressure" {

@@ -41,3 +41,11 @@ pub fn highest_peak(intervals: [Interval]) -> F64 {
 pub fn is_within_a_percent(found: F64, expected: F64) -> Bool {
   found.is_near(expected, 0.01 * expected.abs())
 }
+
+// Of the example's metal and this damper's oil, in J/K.
+pub fn heat_capacity(damper: Damper) -> F64 { 700.0 + 1900.0 * damper.oil_mass() }
+
+// In J, for an insulated damper that was made at 20 °C.
+pub fn heat_gained(damper: Damper) -> F64 {
+  (damper.reading().temperature - 20.0) * heat_capacity(damper)
+}

@@ -4,7 +4,7 @@ import math { tau }
 import /damper { Damper }
 import /model/subdivision { Limits, default_limits }
 import ./designs { aerated, example, low_on_gas, settings, with_gas, worn }
-import ./helpers { intervals_of, is_within_a_percent }
+import ./helpers { heat_capacity, intervals_of, is_within_a_percent }
 
 fn road_at(millis: Int) -> F64 {
   turns = tau * (F64(millis) / 1000.0)
@@ -87,7 +87,7 @@ test "the work that a foaming damper absorbs becomes heat, whether its air is sl
   work = drive(edit damper, 10)
   warming = damper.step(damper.reading().position, 300.0, default_limits).temperature - 20.0
   expect is_within_a_percent(work, joules) and is_within_a_percent(warming, kelvin)
-  expect (warming * (700.0 + 1900.0 * damper.oil_mass()) / work).is_near(1.0, 0.002)
+  expect (warming * heat_capacity(damper) / work).is_near(1.0, 0.002)
 }
 
 test "a damper that's adjusted before its first step runs like one that was designed so" {

@@ -1,5 +1,5 @@
-// Oil that comes to rest at its saturation pressure, or just below it. The first two cases are also
-// in hosts/c/many_steps.c, in steps of 10 ms.
+// Oil that comes to rest at its saturation pressure, or just below it. The two cases of cooling are
+// also in hosts/c/many_steps.c, in steps of 10 ms.
 
 import math { pi }
 import random { Rng }
@@ -9,6 +9,16 @@ import /model/subdivision { Limits, default_limits }
 import ./designs { aerated, with_no_bleed, worn }
 import ./draws { AirVariation, draw_geometric }
 import ./helpers { is_within_a_percent, move_in_steps }
+
+test "oil that was saturated as filled doesn't foam while it rests at full extension" {
+  bar = F64(each(1..=500)) / 10.0
+  var damper = Damper.new(aerated(bar * 1e5, 0.09 * bar, bar * 1e5), 0.0, 20.0)
+  for seconds in [1e-3, 1.0, 3600.0] {
+    expect damper.step(0.0, seconds, default_limits).rebound.foam_volume == 0.0
+  }
+
+  expect damper.rebound_foaming() == [] and damper.compression_foaming() == []
+}
 
 fn worn_after_cooling_to(air_celsius: F64) -> Damper {
   var design = worn

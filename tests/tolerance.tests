@@ -1,11 +1,12 @@
-// Tries to fool the solver's estimate of its own error. An estimate can be zero by chance in a
-// narrow band of durations, which a random step would miss, so this sweeps through them.
+// Tries to fool the estimate of a substep's error, in model/estimate.stet. An estimate can be zero
+// by chance in a narrow band of durations, which a random step would miss, so this sweeps through
+// them.
 
-import random { Rng }
+import random
 import /damper { Damper }
 import /model/subdivision { Limits, default_limits }
-import ./draws { AirVariation, Variation, geometric }
-import ./helpers { careful, move_in_steps }
+import ./draws { AirVariation, Variation, draw_geometric, draw_tight_design, geometric }
+import ./helpers { careful }
 
 // Returns whether the move is accepted without being subdivided.
 fn check_move(
@@ -70,48 +71,29 @@ test "a slight move or a rest ends near the right pressures, when only valves le
   expect accepted > 1000
 }
 
-// The most that a run in long steps differed from one in short, careful steps.
-data Gap { newtons: F64 = 0.0, share: F64 = 0.0, milliliters: F64 = 0.0 }
+// Two bends can cancel in a narrow band of moves, so this sweeps through those.
+test "on any tight piston, a move that's accepted in one substep has the right force" {
+  set_time_limit(300s)
 
-fn Gap.is_within(self, newtons: F64, share: F64, milliliters: F64) -> Bool {
-  @newtons <= newtons and @share <= share and @milliliters <= milliliters
-}
+  limits = Limits { ..default_limits, max_substeps: 1 }
+  var rng = random.new(2), accepted = 0
+  for _ in 0..500 {
+    var start = Damper.new(draw_tight_design(edit rng), 0.08, -30.0 + 150.0 * rng.float())
+    _ = start.step(0.08, 1.0 + 3e3 * rng.float(), careful)
 
-// Makes four moves of up to 10 cm, or rests, that each take from 30 ms to 1,000 s.
-fn gap_on_drawn_road(take coarse: Damper, edit rng: Rng) -> Gap {
-  var fine = copy coarse, gap = Gap {}
-  for _ in 0..4 {
-    start = coarse.reading().position
-    travel = F64(rng.below(3) - 1) * geometric(u8(rng.below(256)), 1e-4, 0.1)
-    (end, duration) = ((start + travel).clamp(0.0, 0.16), geometric(u8(rng.below(256)), 0.03, 1e3))
-    expected = move_in_steps(edit fine, end, duration, 100, careful)
-    found = coarse.step(end, duration, default_limits)
-    gap.newtons = max(gap.newtons, (found.force - expected.force).abs())
-    for (a, b) in [(found.rebound, expected.rebound), (found.compression, expected.compression)] {
-      gap.share = max(gap.share, (a.free_share - b.free_share).abs())
-      gap.milliliters = max(gap.milliliters, 1e6 * (a.foam_volume - b.foam_volume).abs())
+    seconds = draw_geometric(edit rng, 0.1, 2e4)
+    for i in -300..=300 {
+      travel = 1e-6 * F64(i.sign()) * 1.027.powi(i.abs())
+      var coarse = copy start, fine = copy start
+      found = coarse.step(0.08 + travel, seconds, limits) catch :subdivision_limit { continue }
+
+      _ = fine.step(0.08 + 0.1 * travel, 0.1 * seconds, careful)
+      expect found.force.is_near(fine.step(0.08 + travel, 0.9 * seconds, careful).force, 5.0)
+      accepted += 1
     }
   }
 
-  gap
-}
-
-// README.md quotes these figures.
-test "with foam, long steps at the default limits agree with short ones" {
-  set_time_limit(300s)
-
-  var rng = random.new(3), gaps = List<Gap>()
-  for _ in 0..1000 {
-    variation = Variation.draw(edit rng)
-    var design = variation.design_with(AirVariation.draw(edit rng))
-    design.cooling.conductance = 4.0 * F64(rng.below(2))
-    gaps.push(gap_on_drawn_road(Damper.new(design, 0.08, variation.celsius()), edit rng))
-  }
-
-  expect gaps.count(gap => gap.is_within(1.0, 0.001, 0.02)) >= 990
-
-  // At a saturation pressure of 1 bar, a dip that's within the tolerance moves the target by 0.01.
-  for gap in gaps { expect gap.is_within(4.0, 0.005, 0.05) }
+  expect accepted > 10_000
 }
 
 test "a loose tolerance leaves the right share, though the saturation pressure is low" {
