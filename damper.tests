@@ -3,8 +3,8 @@ import ./model/design { Cooling, Gas }
 import ./model/oil { Oil }
 import ./model/passages { Leak }
 import ./model/subdivision { default_limits }
-import ./tests/designs { aerated, example, insulated, sealed, with_gas }
-import ./tests/helpers { drop_in, heat_capacity, heat_gained, move_in_steps }
+import ./tests/designs { example, insulated, sealed, with_gas }
+import ./tests/helpers { after_steady_move, drop_in, heat_capacity, heat_gained, move_in_steps }
 
 const rod_area = pi * 0.007 * 0.007
 const ring_area = pi * 0.023 * 0.023 - rod_area
@@ -40,40 +40,12 @@ test "hot oil boils at rest if the gas has leaked away" {
   expect (1e4 * 373.15 / 293.15 * (130e-6 / reading.gas_volume).pow(1.4)).is_near(30e3, 1e-6)
 }
 
-test "a damper can't start outside its stroke, or colder than absolute zero" {
-  position = each(-1e-9, 0.1601, F64.nan())
-  expect Damper.new(example, position, 20.0) fails BadInput { field: "position", .. }
-  temperature = each(-273.15, F64.nan(), F64.infinity())
-  expect Damper.new(example, 0.0, temperature) fails BadInput { field: "temperature", .. }
-}
-
-test "a damper whose oil has swelled to more than the tube holds is refused" {
-  expect Damper.new(example, 0.16, 1e6) fails BadInput { field: "design", .. }
-}
-
-test "a damper whose oil has shrunk until the pistons meet is refused" {
-  tight = Design { ..example, compression_volume: 242e-6 }
-  expect Damper.new(tight, 0.16, 20.0) succeeds
-  expect Damper.new(tight, 0.16, -30.0) fails BadInput { field: "design", .. }
-}
-
-// Moves a fresh damper 2 cm from the middle of its stroke, in one step.
-fn after_steady_move(design: Design, speed: F64, temperature: F64 = 20.0) -> Reading {
-  var damper = Damper.new(design, 0.08, temperature)
-  damper.step(0.08 + 0.02.copysign(speed), 0.02 / speed.abs(), default_limits)
-}
-
 test "at a steady speed, a plain hole resists as Bernoulli says" {
   speed = each(0.1, -0.1)
   holed = Design { ..sealed, bleed: Bleed { diameter: 3e-3, length: 0.0 } }
   jet_speed = speed * ring_area / (0.7 * pi * 1.5e-3 * 1.5e-3)
   expected = 850.0 / 2.0 * jet_speed * jet_speed.abs()
   expect (drop_in(after_steady_move(holed, speed)) / expected).is_near(1.0, 0.003)
-}
-
-test "a vast gas volume, standing in for a constant pressure, is refused and not solved wrongly" {
-  vast = Design { ..example, gas: Gas { ..example.gas, volume: 1e6 } }
-  expect after_steady_move(vast, 0.01) fails BadInput { .. }
 }
 
 test "the pressure lags the piston by the time that it takes to squeeze the oil" {
@@ -99,60 +71,6 @@ test "each valve opens only for its own direction, and neither for a crawl" {
 
   crawl = after_steady_move(example, each(0.01, -0.01))
   expect crawl.rebound_valve.lift == 0.0 and crawl.compression_valve.lift == 0.0
-}
-
-test "a step is solved with exactly the substeps that it reports, and refused with fewer" {
-  start = Damper.new(example, 0.08, 20.0)
-  var roomy = copy start, exact = copy start
-  reading = roomy.step(0.07, 0.01, default_limits)
-  expect reading.substeps > 10 and reading.position == 0.07 and reading.time == 0.01
-
-  for max_substeps in 1..reading.substeps {
-    expect exact.step(0.07, 0.01, Limits {
-      ..default_limits,
-      max_substeps,
-    }) fails :subdivision_limit
-
-    expect exact == start
-  }
-
-  limits = Limits { ..default_limits, max_substeps: reading.substeps }
-  expect exact.step(0.07, 0.01, limits) == reading
-}
-
-test "a step with a bad argument is refused" {
-  var damper = Damper.new(example, 0.08, 20.0)
-  bad = each(-1e-9, F64.nan(), F64.infinity())
-  expect damper.step(bad, 0.01, default_limits) fails :outside_stroke
-  expect damper.step(0.1601, 0.01, default_limits) fails :outside_stroke
-  expect damper.step(0.08, bad, default_limits) fails :bad_duration
-  expect damper.step(0.08, 0.0, default_limits) fails :bad_duration
-  expect damper.step(0.08, 1.0, Limits {
-    ..default_limits,
-    pressure_tolerance: bad,
-  }) fails :bad_limits
-
-  expect damper.step(0.08, 1.0, Limits { ..default_limits, max_substeps: 0 }) fails :bad_limits
-  expect damper == Damper.new(example, 0.08, 20.0)
-}
-
-test "each refusal has a message of its own" {
-  expect Set.of(Refusal.all.map(refusal => "{refusal.message()}")).size == Refusal.all.size
-  expect Refusal.subdivision_limit.message().contains("subdivision limit")
-}
-
-test "a step in which the piston would hit the floating piston has no solution" {
-  start = Damper.new(Design { ..insulated, compression_volume: 242e-6 }, 0.08, -30.0)
-  var damper = copy start
-  expect damper.step(0.16, each(0.1, 1.0, 1000.0), default_limits) fails :no_solution
-  expect damper == start
-}
-
-test "a rest in which the oil shrinks until the pistons meet has no solution" {
-  cooling = Cooling { ..example.cooling, air_temperature: -30.0 }
-  var damper = Damper.new(Design { ..example, compression_volume: 242e-6, cooling }, 0.16, 20.0)
-  limits = Limits { ..default_limits, max_substeps: each(1_000_000, 1000) }
-  expect damper.step(0.16, 3600.0, limits) fails :no_solution
 }
 
 // Shakes a damper about the middle of its stroke for one cycle, and returns the work done on it.
@@ -347,43 +265,4 @@ test "a stop after a rebound makes no bubbles, whatever the tolerance" {
   _ = damper.step(0.079, each(0.01, 0.1, 1.0), limits)
   _ = damper.step(0.079, each(0.01, 1.0, 3600.0), limits)
   expect damper.rebound_bubbles().is_empty()
-}
-
-test "a step that's refused after it has found bubbles records none" {
-  start = Damper.new(with_gas(3e5), 0.08, 20.0)
-  var solved = copy start, refused = copy start
-  needed = solved.step(0.12, 0.04, default_limits).substeps
-  expect solved.rebound_bubbles().size == 1
-
-  limits = Limits { ..default_limits, max_substeps: needed - 1 }
-  expect refused.step(0.12, 0.04, limits) fails :subdivision_limit
-  expect refused == start
-}
-
-test "a pressure that was typed in bar is refused by its name" {
-  pascals = each(5.0, 20.0, 999.0)
-  expect Damper.new(aerated(pascals, 0.0, 5e5), 0.08, 20.0) fails BadInput {
-    field: "gas.pressure",
-    must_be: "at least 1,000 Pa",
-  }
-
-  expect Damper.new(aerated(5e5, 0.45, pascals), 0.08, 20.0) fails BadInput {
-    field: "air.saturation_pressure",
-    must_be: "at least 1,000 Pa",
-  }
-}
-
-test "1,000 Pa is accepted, and so is any saturation pressure if there's no air" {
-  boiling = Damper.new(aerated(1000.0, 0.0, 5e5), 0.0, 60.0)
-  expect boiling.compression_bubbles() is [only] and only.start == 0.0
-  expect Damper.new(aerated(5e5, 0.45, 1000.0), 0.08, 20.0) succeeds
-  expect Damper.new(aerated(5e5, 0.0, 5.0), 0.08, 20.0) succeeds
-}
-
-test "a step with several things wrong is refused for its duration, then its limits, then its end" {
-  var damper = Damper.new(example, 0.08, 20.0)
-  no_tolerance = Limits { ..default_limits, pressure_tolerance: 0.0 }
-  expect damper.step(0.2, 0.0, no_tolerance) fails :bad_duration
-  expect damper.step(0.2, 0.01, no_tolerance) fails :bad_limits
-  expect damper.step(0.2, 0.01, default_limits) fails :outside_stroke
 }

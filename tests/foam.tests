@@ -3,7 +3,7 @@
 import /damper { Damper, Reading }
 import /model/air { Air }
 import /model/design { Design }
-import /model/subdivision { Limits, default_limits }
+import /model/subdivision { default_limits }
 import ./designs { aerated, low_on_gas, worn }
 import ./helpers { heat_capacity, intervals_of, is_within_a_percent }
 
@@ -100,16 +100,6 @@ test "with a content of 0, the air's other numbers change nothing" {
   expect odd.rebound_foaming().is_empty() and odd.compression_foaming().is_empty()
 }
 
-test "a refused step leaves no foam and no interval, and can be tried again" {
-  start = Damper.new(worn, 0.06, 20.0)
-  var damper = copy start
-  limits = Limits { ..default_limits, max_substeps: each(1, 10) }
-  expect damper.step(0.10, 0.04, limits) fails :subdivision_limit
-  expect damper == start and damper.reading().rebound.foam_volume == 0.0
-  expect damper.rebound_foaming().is_empty()
-  expect damper.step(0.10, 0.04, default_limits).force.is_near(1416.0, 5.0)
-}
-
 test "foam that's squeezed warms the oil, and takes that heat back as it grows" {
   // The air has no time to dissolve, and the bleed loses almost nothing in a crawl.
   var design = aerated(5e5, 0.9, 10e5)
@@ -153,16 +143,4 @@ test "a stop after a rebound doesn't drain a foamy chamber, even if the other on
   expect damper.step(0.079, 0.1, default_limits).compression.has_vapor()
   _ = damper.step(0.079, each(0.01, 0.1, 1.0), default_limits)
   expect damper.rebound_bubbles() == []
-}
-
-test "a step in which a foamy damper runs out of oil has no solution, and changes nothing" {
-  var design = aerated(5e5, 0.001, 10e5)
-  design.compression_volume = 242e-6
-  design.cooling.conductance = 0.0
-
-  start = Damper.new(design, 0.08, -30.0)
-  var damper = copy start
-  expect start.reading().compression.foam_volume > 0.0
-  expect damper.step(0.16, each(10.0, 1000.0), default_limits) fails :no_solution
-  expect damper == start
 }

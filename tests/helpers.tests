@@ -1,6 +1,7 @@
 // Ways to move a damper and to measure it, which the tests share.
 
 import /damper { Damper, Reading }
+import /model/design { Design }
 import /model/history { Interval }
 import /model/subdivision { Limits, default_limits }
 
@@ -48,4 +49,10 @@ pub fn heat_capacity(damper: Damper) -> F64 { 700.0 + 1900.0 * damper.oil_mass()
 // In J, for an insulated damper that was made at 20 °C.
 pub fn heat_gained(damper: Damper) -> F64 {
   (damper.reading().temperature - 20.0) * heat_capacity(damper)
+}
+
+// Moves a fresh damper 2 cm from the middle of its stroke, in one step.
+pub fn after_steady_move(design: Design, speed: F64, temperature: F64 = 20.0) -> Reading {
+  var damper = Damper.new(design, 0.08, temperature)
+  damper.step(0.08 + 0.02.copysign(speed), 0.02 / speed.abs(), default_limits)
 }

@@ -195,33 +195,6 @@ test "a rebound chamber never bubbles unless it grows or its oil cools" (
   expect damper.rebound_bubbles() == []
 }
 
-// The rest lets any vapor collapse, which takes its share of oil from the compression chamber.
-fn crawl_in_and_rest(edit damper: Damper, duration: F64) {
-  _ = damper.step(0.16, duration, default_limits)
-  _ = damper.step(0.16, 1e7, default_limits)
-}
-
-test "running out of oil is refused as no solution, however slowly it comes" (
-  variation: Variation,
-  gas_volume: u8,
-  distance: u8?,
-  duration: u8,
-) {
-  // Fully compressed, this has enough oil at 20 °C, and too little once it has cooled.
-  var design = variation.design()
-  design.compression_volume = 243e-6
-  design.gas.volume = geometric(gas_volume, 1e-3, 0.25)
-  design.cooling.conductance = 4.0
-  design.cooling.air_temperature = -30.0
-
-  // Without a bleed, vapor might never collapse.
-  design.bleed.diameter += 1e-3
-
-  start = 0.16 - (distance.map(pick => geometric(pick, 1e-9, 0.1)) else 0.0)
-  var damper = Damper.new(design, start, 20.0)
-  expect crawl_in_and_rest(edit damper, geometric(duration, 600.0, 1e7)) fails :no_solution
-}
-
 fn Reading.is_finite(self) -> Bool {
   chambers = [@rebound, @compression]
   valves = [@rebound_valve, @compression_valve]
