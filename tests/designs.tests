@@ -1,5 +1,6 @@
 // The designs and settings that the tests share. Pressures are in Pa.
 
+import math { pi }
 import /model/air { Air }
 import /model/design { Cooling, Design, Gas, Settings, example_design }
 import /model/passages { Bleed, Leak, Valve }
@@ -41,3 +42,7 @@ pub const sealed = Design {
 pub fn settings(bleed_diameter: F64, compression_preload: F64, rebound_preload: F64) -> Settings {
   Settings { bleed_diameter, compression_preload, rebound_preload }
 }
+
+// The example's areas, by hand.
+pub const rod_area = pi * 0.007 * 0.007
+pub const ring_area = pi * 0.023 * 0.023 - rod_area

@@ -1,10 +1,80 @@
-// Tries the rule that work becomes heat on generated dampers, roads and tolerances.
+// The work that a damper absorbs becomes heat: first in known cases, and then on generated dampers,
+// roads and tolerances.
 
 import /damper { Damper, Reading }
-import /model/design { Design }
-import /model/subdivision { Limits }
+import /model/design { Design, Gas }
+import /model/passages { Bleed }
+import /model/subdivision { Limits, default_limits }
+import ./designs { aerated, example, insulated, ring_area }
 import ./draws { AirVariation, Turn, Variation, geometric }
-import ./helpers { careful, heat_capacity }
+import ./helpers { careful, drop_in, heat_capacity, heat_gained, is_within_a_percent, shake }
+
+test "the work that a damper absorbs becomes heat, whether or not it bubbles" {
+  gas = Gas { ..example.gas, pressure: each(20e5, 3e5) }
+  var damper = Damper.new(Design { ..insulated, gas }, 0.08, 20.0)
+
+  // The first cycle starts from rest, so it also leaves some energy in the oil's springiness.
+  _ = shake(edit damper, 0.03, 4.0, 100)
+  before = damper.reading().temperature
+  work = shake(edit damper, 0.03, 4.0, 1000)
+  heat = (damper.reading().temperature - before) * heat_capacity(damper)
+  expect work > 100.0 and (heat / work).is_near(1.0, 0.003)
+}
+
+test "a long rest after a nudge makes no heat of its own" {
+  (diameter, position, pressure_tolerance) = each((2e-3, 0.0799, 1e5), (5e-3, 0.07995, 1000.0))
+  limits = Limits { ..default_limits, pressure_tolerance }
+  design = Design { ..insulated, bleed: Bleed { ..example.bleed, diameter } }
+  var damper = Damper.new(design, 0.08, 20.0)
+
+  // The pressure builds up early in the nudge, so the work is a little less than this.
+  most_work = drop_in(damper.step(position, 0.01, limits)) * ring_area * (position - 0.08)
+  _ = damper.step(position, each(1.0, 3600.0, 1e12), limits)
+  expect 0.95 * most_work < heat_gained(damper) < 1.001 * most_work
+}
+
+test "a jolt that only squeezes the oil becomes heat in the rest that follows" {
+  limits = Limits { ..default_limits, pressure_tolerance: each(1000.0, 1e5) }
+  var damper = Damper.new(insulated, 0.08, 20.0)
+  travel = each(1e-6, -1e-6)
+  work = drop_in(damper.step(0.08 + travel, 1e-8, limits)) / 2.0 * ring_area * travel
+  _ = damper.step(0.08 + travel, 3600.0, limits)
+  expect (heat_gained(damper) / work).is_near(1.0, 0.01)
+}
+
+test "a crawl whose pressure is within the tolerance makes as much heat as it takes work" {
+  limits = Limits { ..default_limits, pressure_tolerance: each(1000.0, 1e5) }
+  var damper = Damper.new(insulated, 0.08, 20.0)
+
+  // It starts from rest, or just after a nudge in either direction, which leaves the oil sprung.
+  start = damper.step(each(0.08, 0.0799, 0.0801), 0.01, limits)
+  sprung = drop_in(start).powi(2) * start.rebound.volume / (2.0 * 1.2e9)
+  before = heat_gained(damper)
+
+  work = drop_in(damper.step(0.04, each(10.0, 200.0), limits)) * ring_area * (0.04 - start.position)
+  expect ((heat_gained(damper) - before) / (sprung + work)).is_near(1.0, 0.01)
+}
+
+test "foam that's squeezed warms the oil, and takes that heat back as it grows" {
+  // The air has no time to dissolve, and the bleed loses almost nothing in a crawl.
+  var design = aerated(5e5, 0.9, 10e5)
+  design.air.release_time = 1e30
+  design.air.dissolving_time = 1e30
+  design.cooling.conductance = 0.0
+
+  var damper = Damper.new(design, 0.0, 20.0)
+  start = damper.reading()
+  squeezed = damper.step(0.16, 1e6, default_limits)
+
+  // The work on an ideal gas at one temperature.
+  foam_volume = start.rebound.foam_volume + start.compression.foam_volume
+  (first, last) = (start.compression.pressure, squeezed.compression.pressure)
+  work = first * foam_volume * (last / first).ln()
+
+  capacity = heat_capacity(damper)
+  expect is_within_a_percent((squeezed.temperature - 20.0) * capacity, work)
+  expect (damper.step(0.0, 1e6, default_limits).temperature - 20.0).abs() * capacity < 0.01 * work
+}
 
 // A move of 1 µm to 2 cm, or else a rest, that takes from 10 ms to a day. The adjusters may be
 // turned first.

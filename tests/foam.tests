@@ -5,7 +5,7 @@ import /model/air { Air }
 import /model/design { Design }
 import /model/subdivision { default_limits }
 import ./designs { aerated, low_on_gas, worn }
-import ./helpers { heat_capacity, intervals_of, is_within_a_percent }
+import ./helpers { intervals_of, is_within_a_percent }
 
 test "a damper starts settled, and stays so through an hour's rest" {
   var damper = Damper.new(aerated(5e5, 0.9, 10e5), 0.0, 20.0)
@@ -98,27 +98,6 @@ test "with a content of 0, the air's other numbers change nothing" {
   expect readings == bump(edit usual) and odd.rebound_bubbles() == usual.rebound_bubbles()
   expect readings.all(r => r.rebound.foam_volume == 0.0 and r.rebound.free_share == 0.0)
   expect odd.rebound_foaming().is_empty() and odd.compression_foaming().is_empty()
-}
-
-test "foam that's squeezed warms the oil, and takes that heat back as it grows" {
-  // The air has no time to dissolve, and the bleed loses almost nothing in a crawl.
-  var design = aerated(5e5, 0.9, 10e5)
-  design.air.release_time = 1e30
-  design.air.dissolving_time = 1e30
-  design.cooling.conductance = 0.0
-
-  var damper = Damper.new(design, 0.0, 20.0)
-  start = damper.reading()
-  squeezed = damper.step(0.16, 1e6, default_limits)
-
-  // The work on an ideal gas at one temperature.
-  foam_volume = start.rebound.foam_volume + start.compression.foam_volume
-  (first, last) = (start.compression.pressure, squeezed.compression.pressure)
-  work = first * foam_volume * (last / first).ln()
-
-  capacity = heat_capacity(damper)
-  expect is_within_a_percent((squeezed.temperature - 20.0) * capacity, work)
-  expect (damper.step(0.0, 1e6, default_limits).temperature - 20.0).abs() * capacity < 0.01 * work
 }
 
 test "a chamber's reserve is the room that its oil, foam and gas would take at the vapor pressure" {

@@ -1,5 +1,6 @@
 // Ways to move a damper and to measure it, which the tests share.
 
+import math { pi }
 import /damper { Damper, Reading }
 import /model/design { Design }
 import /model/history { Interval }
@@ -55,4 +56,17 @@ pub fn heat_gained(damper: Damper) -> F64 {
 pub fn after_steady_move(design: Design, speed: F64, temperature: F64 = 20.0) -> Reading {
   var damper = Damper.new(design, 0.08, temperature)
   damper.step(0.08 + 0.02.copysign(speed), 0.02 / speed.abs(), default_limits)
+}
+
+// Shakes a damper about the middle of its stroke for one cycle, and returns the work done on it.
+pub fn shake(edit damper: Damper, amplitude: F64, hertz: F64, steps: Int) -> F64 {
+  var before = damper.reading(), work = 0.0
+  for i in 1..=steps {
+    position = 0.08 + amplitude * (2.0 * pi * F64(i) / F64(steps)).sin()
+    after = damper.step(position, 1.0 / (hertz * F64(steps)), default_limits)
+    work += (before.force + after.force) / 2.0 * (after.position - before.position)
+    before = after
+  }
+
+  work
 }

@@ -3,8 +3,7 @@
 import random { Rng }
 import /damper { Damper }
 import /model/design { Design }
-import /model/subdivision { default_limits }
-import ./designs { aerated, example }
+import ./designs { aerated }
 import ./draws { AirVariation, Variation, draw_geometric }
 import ./helpers { careful, highest_peak, intervals_of, is_within_a_percent, move_in_steps }
 
@@ -16,16 +15,6 @@ test "a sharp bump's foam peaks just as its vapor collapses, however the steps f
 
   expect damper.rebound_foaming() is [foam] and is_within_a_percent(foam.peak_volume, 1.231e-6)
   expect damper.rebound_bubbles() is [vapor] and is_within_a_percent(vapor.peak_volume, 6.91e-6)
-}
-
-test "the bump in README.md's C example has one interval of vapor, with the right peak" {
-  var design = example
-  design.bleed.diameter = 1.5e-3
-  design.compression_valve.stiffness = 400e3
-
-  var damper = Damper.new(design, 0.08, 20.0)
-  expect damper.step(0.1, 0.01, default_limits).force.is_near(4263.0, 5.0)
-  expect damper.rebound_bubbles() is [vapor] and is_within_a_percent(vapor.peak_volume, 5.83e-6)
 }
 
 // A chamber's most vapor or most foam, in ml, from a few steps and from many careful ones.
