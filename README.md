@@ -1,7 +1,11 @@
 # Inside a Shock Absorber
-A library, called from C, that steps the oil chambers, valves and gas cushion of a monotube damper.
-Your program supplies the design and the piston's motion. The library returns the force, the oil's
-temperature and foam, and the intervals in which the oil bubbles or foams.
+This library shows a suspension designer why a shock absorber goes soft on a long, rough road. It simulates the
+oil chambers, valves and gas cushion of a monotube damper, and you call it from C.
+
+Your program supplies the design and the piston's motion, one step at a time. The library returns the force, the
+oil's temperature and foam, and the intervals of time in which the oil bubbles or foams. Oil *bubbles* when its
+pressure falls so low that it turns to vapor. It *foams* when it's below its saturation pressure, so that the air
+that was dissolved in it comes out. The share of that air which has come out is the *free share*.
 
 ```
           rebound chamber   piston   compression chamber      gas
@@ -12,6 +16,8 @@ temperature and foam, and the intervals in which the oil bubbles or foams.
 ```
 
 ## Try it
+You need `stet` and a C compiler. From this folder, these commands build the library, and drive a damper that's low
+on gas over a rough road.
 ```sh
 stet release damper.stet --lib c -o dist/c
 cc -O2 -iquote dist/c hosts/c/rough_road.c dist/c/libdamper.a -lm -o dist/rough_road
@@ -59,7 +65,7 @@ that began in that minute. Foam keeps vapor from forming, but lingers, and costs
 first minute. Some of that comes back as the heat raises the pressure.
 
 ## Call it
-Compile this as above. dist/c/damper.h describes each field.
+This program changes the example design, makes a damper, and takes one step. dist/c/damper.h describes each field.
 ```c
 #include <stdio.h>
 #include "damper.h"
@@ -94,11 +100,17 @@ int main(void) {
   damper_drop_Damper(&made.ok);
 }
 ```
-It prints:
+Save it as dist/bump.c, and run it:
+```sh
+cc -O2 -iquote dist/c dist/bump.c dist/c/libdamper.a -lm -o dist/bump
+dist/bump
+```
 ```text
 4263 N at 20.05 °C
 Bubbles from 0.00015 s to 0.01000 s
 ```
+The bump is so hard that the rebound chamber bubbles almost at once, and is still bubbling when the step ends.
+
 - Units are SI, temperatures are in °C, and pressures are absolute. A positive force pushes the ends
   apart, and includes the gas's push on the rod.
 - A gas pressure or a saturation pressure under 1,000 Pa is refused by its name, since it was surely meant as bar.
@@ -111,14 +123,14 @@ Bubbles from 0.00015 s to 0.01000 s
   `pressure_tolerance` (1,000 Pa) in any of them. An error in the volume of gas, vapor or foam counts as
   the pressure that it would make, and 0.001 of a free share counts as at least 1,000 Pa. Missing 0.25% of a peak
   counts as about that.
-  `max_substeps` (1,000) is the subdivision limit. It counts each substep that's tried, and so bounds a
+- `max_substeps` (1,000) is the subdivision limit. It counts each substep that's tried, and so bounds a
   call's work. Pass your own `damper_Limits` to change them.
 - A damper keeps all its intervals, at 24 bytes each. The slice is good until its next step or adjustment.
 - Don't use two copies of one `damper_Damper`, or one from two threads. Separate dampers share nothing.
 
 ## Turn the adjusters
 Before the first step or between any two, you can set the bleed's diameter and each valve's preload.
-The damper keeps its heat, its foam, its clock and its intervals.
+The damper keeps its heat, its foam, its clock and its intervals. This fits in the program above, before its step.
 ```c
 // These start as the design's. Give new values, in m and N, and not changes.
 damper_Settings settings = damper_Damper_settings(&made.ok);
@@ -160,63 +172,65 @@ and both preloads at 10,000 N, the example reaches about 1,000 bar on the road. 
 the piston is accepted, in a design or in an adjustment: a bleed of 2, meant as 2 mm, gives no damping and no
 warning. Every interval that the solver finds is reported, however faint.
 
-## How accurate it is
-The tolerance limits each substep's error, and not a run's, so these are measurements and not promises.
-They compare the library with a separate plain model, on drawn designs at up to 1.5 m/s.
+## How far to trust it
+These figures are for the default limits. They're measurements and not promises, since the tolerance limits each
+substep's error, and not a run's.
+- **A force is usually within 2 N, and seldom over 5 N out.** It has been 24 N out just as foam is squeezed flat, and
+  also in a long step behind a tight piston. Just after vapor collapses, the force changes so fast that being 10 µs
+  early can put it 50 N out.
+- **An interval's ends are usually within 5 µs** at the speeds of a road, and the worst was 78 µs out. Don't trust
+  an interval in which the pressure only grazes the vapor pressure or the saturation pressure.
+- **A peak of vapor or foam is within 1%,** or 0.001 ml if that's more, with rare exceptions. The worst were 1.1% out,
+  and 0.004 ml out in a peak of about 0.1 ml.
 
-| `pressure_tolerance` | Designs | Force | Temperature | An interval's ends |
-|-|-|-|-|-|
-| 1,000 Pa, the default | 290 of the 300 in the tests | 2 N | 0.0002 K | 5 µs |
-| | All 300 | 5 N | 0.0002 K | 50 µs |
-| | The worst of 3,000, run once | 4 N | 0.0002 K | 41 µs |
-| 10 Pa | All 300 | 0.2 N | 0.000005 K | 2 µs |
-| | The worst of 3,000, run once | 0.5 N | 0.000005 K | 2 µs |
+**If you're in doubt, or a result matters, run it again** with a tighter `pressure_tolerance`, such as 10 Pa, and a
+higher `max_substeps`, and see whether it changes. Always keep the tolerance well below the gas's pressure and the
+saturation pressure.
 
-Those have no air. The next ones have saturation pressures of 0.5 to 50 bar, a content of 0.001 to 0.2 for each
-bar, and release and dissolving times from 3 ms up. Their temperatures are all within 0.00003 K.
+### Faint intervals
+While a chamber is within about the tolerance of its vapor pressure or its saturation pressure, an interval can be
+missed, added, joined to the next or drawn out. Look at an interval's peak before you count it.
+- A foamy damper whose compression chamber boils can report a trace of vapor in the other one as it rests.
+- With the bleed open, faint foaming gets just one interval. Behind a tight piston, long steps can split it. For
+  example, take 5 bar of gas, a content of 0.45 saturated at 5 bar, no bleed and a clearance of 7.8 µm, and rest for
+  5 hours from position 0 and 40 °C. The rebound chamber gets three intervals in one step, and one in steps of 1 s.
+  All of them are under 0.0003 ml.
 
-| `pressure_tolerance` | Designs | Force | Free share | Foam's volume | An interval's ends |
-|-|-|-|-|-|-|
-| 1,000 Pa, the default | 280 of the 300 in the tests | 2 N | 0.0005 | 0.02 ml | 5 µs |
-| | All 300 | 5 N | 0.001 | 0.03 ml | 25 µs |
-| | The worst of 3,000, run once | 9 N | 0.0011 | 0.03 ml | 78 µs |
-| 10 Pa | All 300 | 0.2 N | 0.00001 | 0.001 ml | 2 µs |
-| | The worst of 3,000, run once | 0.3 N | 0.00002 | 0.001 ml | 2 µs |
-
-Another 300, half of them with air, get new settings every 4 ms, in mid-stroke. At the default tolerance, 290 are
-within 2 N, and all are within 8 N and 50 µs. At 10 Pa, all are within 0.2 N and 2 µs.
-
-The plain model is too slow to watch foam clear. So steps of 30 ms to 1,000 s at the default limits are compared
-with the library's own, a hundred times shorter and at 10 Pa. Of 1,000 drawn designs, 990 agree to 1 N, 0.001 of a
-share and 0.02 ml, and all of them to 4 N, 0.005 and 0.05 ml.
-
-Another 1,000 have no bleed and a clearance of 0 to 20 µm, and are warming or cooling. Each takes a rest and a move
-of 1 s to 10 days, in one step and in a hundred. 980 agree to 2 N, and all of them to 5 N. Of 240,000 similar runs,
-made once, 28 were over 5 N out, and the worst was 24 N.
-
-Peaks are compared in bumps of 0.5 mm to 5 cm at up to 4 m/s, in 1 to 5 steps each way against 300 at 10 Pa. In
-1,000 drawn bumps, each chamber's highest peak of vapor, and of foam, is within 1%, or 0.001 ml if that's more. In
-20,000, run once, 4 of 28,412 peaks missed that: by up to 1.1%, or 0.004 ml in a peak of about 0.1 ml.
-
-**Short steps are limited only by rounding,** which can misplace 3 parts in 10^15 of all the oil in each step,
+### Very short steps
+Short steps are limited only by rounding, which can misplace 3 parts in 10^15 of all the oil in each step,
 whatever the gas's volume. In the example at mid-stroke, it takes at least 80 million steps for that to add up to
 1 N, and a move can lose its damping if each step is under 10^-15 m. More oil is worse in proportion: with 0.25 m³ in
 the compression chamber, those limits are 100,000 steps and 10^-12 m. And while the compression chamber boils,
 vapor doesn't start in the other one unless a step makes over 4 parts in 10^12 of the oil's volume.
 
-Just after vapor collapses, the force changes so fast that being 10 µs early can put it 50 N out. With foam,
-it's least accurate just as the foam is squeezed flat, where it can be 24 N out.
+### Where the figures come from
+The tests compare the library with a separate plain model, on designs that are drawn at random and moved at up to
+1.5 m/s. There are 300 with no air, 300 with air, and 300 that get new settings every 4 ms. The air has a saturation
+pressure of 0.5 to 50 bar, a content of 0.001 to 0.2 for each bar, and release and dissolving times from 3 ms up.
+A larger run, of 3,000 with no air and 3,000 with air, was made once.
 
-While a chamber is within about the tolerance of its vapor pressure or its saturation pressure, an
-interval can be missed, added, joined to the next or drawn out. For example, a foamy damper whose compression
-chamber boils can report a trace of vapor in the other one as it rests. So keep the tolerance well below the
-gas's pressure and the saturation pressure, and if a result matters, run it again with a tighter tolerance and a
-higher `max_substeps`.
+| Error in | At least 280 of each 300 | All 900 | The larger run | Any of them at 10 Pa |
+|-|-|-|-|-|
+| A force | 2 N | 8 N | 9 N | 0.5 N |
+| An interval's ends | 5 µs | 50 µs | 78 µs | 2 µs |
+| The temperature | 0.0002 K | 0.0002 K | 0.0002 K | 0.000005 K, or 0.00003 K with air |
+| A free share | 0.0005 | 0.001 | 0.0011 | 0.00002 |
+| A volume of foam | 0.02 ml | 0.03 ml | 0.03 ml | 0.001 ml |
+
+The plain model is too slow for long steps. So those, and peaks, are compared with the library's own answers in a
+hundred steps or more at 10 Pa, on 1,000 drawn designs of each kind.
+
+| Kind of run | Most of the 1,000 | All of them | A larger run, made once |
+|-|-|-|-|
+| Steps of 30 ms to 1,000 s, with air | 990 are within 1 N, 0.001 of a share and 0.02 ml. | They're within 4 N, 0.005 and 0.05 ml. | There was none. |
+| A rest and a move of 1 s to 10 days, while warming or cooling, with no bleed and a clearance of 0 to 20 µm | 980 are within 2 N. | They're within 5 N. | 28 of 240,000 were over 5 N out, and the worst was 24 N. |
+| Bumps of 0.5 mm to 5 cm at up to 4 m/s, in 1 to 5 steps each way | | Each chamber's highest peaks are within 1%, or 0.001 ml. | 4 of 28,412 peaks missed that. |
 
 ## What's proved
-These hold for any design, steps and adjustments, in floating point as it runs. None of them says that a design
-or a step will be accepted, or that a pressure or a force is accurate. The rules about flow are about its rate at
-an instant. That a step moves as much oil as those rates call for, and in that direction, is only tested.
+`stet prove` checks these rules. They hold for any design, steps and adjustments, in floating point as it runs.
+None of them says that a design or a step will be accepted, or that a pressure or a force is accurate. The rules
+about flow are about its rate at an instant. That a step moves as much oil as those rates call for, and in that
+direction, is only tested.
 - A new damper starts at time 0, at the position and the temperature that were asked for.
 - No damper is made with a gas pressure under 1,000 Pa, or with air and a saturation pressure under that.
 - A refused step leaves the damper exactly as it was.
@@ -232,7 +246,7 @@ an instant. That a step moves as much oil as those rates call for, and in that d
   absurd that its lift or flow would then not be finite.
 - In each reading, a valve is shut and passes nothing unless the pressure is higher at its inlet, and
   overcomes the preload that's in force. The two valves are never both open.
-- Once its spring is overcome, a valve lifts by the law in the table, and never past its stop. Its flow
+- Once its spring is overcome, a valve lifts by the law in the model's table, and never past its stop. Its flow
   is never backward.
 - The formula for the total flow through the piston never gives one from the lower pressure to the higher.
 - The valve's formula gives a flow above zero for a lift of at least 0.1 µm, over the wide ranges of
@@ -260,26 +274,27 @@ Each kilogram of oil carries the same air, so the air is kept as closely as the 
 volume matches its share of that air is only tested.
 
 ## What's only tested
-- That steps get solved at all, and how accurately, as given above. That includes getting the same answer from
-  one step as from very many.
-- That resting oil which stays at or above saturation gets no foaming interval, and that faint foaming gets just one.
-- That a step which can't meet the tolerance within the limit is refused, and that a refusal gives the
-  right reason.
-- The formula for the force.
-- That the damper never drives the car, and that the work that it absorbs becomes heat. This is tried on
+`stet test --scripts` tries these on known cases and drawn designs, and runs the C programs.
+- Steps get solved, and as accurately as given above. One step gives the same answer as very many.
+- Resting oil that stays at or above saturation gets no foaming interval. With the bleed open, faint foaming gets
+  just one.
+- A step that can't meet the tolerance within the limit is refused, and a refusal gives the right reason.
+- The force follows from the pressures by the right formula.
+- The damper never drives the car, and the work that it absorbs becomes heat. This is tried on
   generated designs, steps of 10 ms to a day, and tolerances of 10 Pa to 10 bar. The heat is within 2% of
   the work, plus three times the tolerance times the volume that the piston swept. With foam, it's tried on
   round trips.
-- That the total of free air never grows while neither chamber is below the saturation pressure, beyond
+- The total of free air never grows while neither chamber is below the saturation pressure, beyond
   rounding of one part in 10^12.
-- The laws of air and foam, against the plain model and known cases, and that a new damper starts settled.
-- That air changes nothing in a damper that stays well above the saturation pressure.
-- The other laws in the table, against hand formulas: steady force, lag, the gas spring, cooling and fading.
-- The formula for the oil that was poured in, and that each chamber's mass matches its pressure and volume.
-- That a step looks often enough to find bubbles that come and go inside it, just when an interval begins
+- Air and foam follow their laws, as the plain model and known cases show, and a new damper starts settled.
+- Air changes nothing in a damper that stays well above the saturation pressure.
+- The other laws in the model's table agree with hand formulas for steady force, lag, the gas spring, cooling
+  and fading.
+- The figure for the oil that was poured in is right, and each chamber's mass matches its pressure and volume.
+- A step looks often enough to find bubbles that come and go inside it, just when an interval begins
   and ends, and the size of its peak.
-- That an adjustment leaves a valve's reading alone if its preload stays, that turning away and straight back
-  changes nothing, the lag that follows, and which setting a refusal names.
-- The other checks on a design, and the C side.
+- An adjustment leaves a valve's reading alone if its preload stays, and turning away and straight back changes
+  nothing. The force follows with the right lag, and a refusal names the right setting.
+- The other checks on a design refuse what they should, and the library works from C.
 
 Nothing has been compared with measurements of a real damper.
