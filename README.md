@@ -291,8 +291,8 @@ volume matches its share of that air is only tested.
 - The other laws in the model's table agree with hand formulas for steady force, lag, the gas spring, cooling
   and fading.
 - The figure for the oil that was poured in is right, and each chamber's mass matches its pressure and volume.
-- A step looks often enough to find bubbles that come and go inside it, just when an interval begins
-  and ends, and the size of its peak.
+- A step looks often enough to find bubbles that come and go inside it. Each interval begins and ends at the right
+  time, and has the right peak.
 - An adjustment leaves a valve's reading alone if its preload stays, and turning away and straight back changes
   nothing. The force follows with the right lag, and a refusal names the right setting.
 - The other checks on a design refuse what they should, and the library works from C.
